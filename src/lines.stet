@@ -1,0 +1,91 @@
+// Splits a file into lines, and says what each one is.
+
+import unicode
+import ./times { Millis, decimal_marks, digits, read_time }
+
+pub const spaces = ascii_set(" \t")
+const carriage_returns = ascii_set("\r")
+const byte_order_mark = "\u{feff}"
+
+pub type Kind =
+  | blank
+  | number  // Only digits.
+  | timing  // A timing line, whether or not it can be read.
+  | text
+
+// A timing line that could be read. `rest` is whatever follows the end time.
+pub data Timing { start: Millis, end: Millis, rest: Str }
+
+// A line ends at LF, CR LF or CR. A file that was converted twice has CR CR LF, which counts once,
+// or no label would be directly above its timing line. Files that were joined have a byte order
+// mark at each one's start, so any line may have one.
+pub fn split_lines(source: Str) -> List<Str> {
+  var lines = List<Str>()
+  for part in source.split('\n') {
+    for line in part.trim_end_chars(carriage_returns).split('\r') {
+      lines.push(line.trim_prefix(byte_order_mark))
+    }
+  }
+
+  lines
+}
+
+pub fn read_timing(line: Str) -> Timing? {
+  (before, after) = try cut_at_arrow(unicode.trim(line))
+  (end, rest) = after.cut_in(spaces)
+  Timing { start: try read_time(before), end: try read_time(end), rest: (rest else "").trim() }
+}
+
+// An arrow is "-->", with any number of dashes.
+fn cut_at_arrow(line: Str) -> (Str, Str)? {
+  (before, after) = line.cut_text("->")
+  (unicode.trim(before.trim_end_chars("-")), unicode.trim(try after))
+}
+
+pub fn classify(lines: [Str]) -> List<Kind> {
+  var kinds = List<Kind>()
+  for line in lines {
+    // Where a timing line belongs, an arrow is enough to show that one was meant.
+    is_timing_due = kinds[..] is [] | [:number] | [.., :blank] | [.., :blank, :number]
+    kinds.push(if is_timing_due and line.contains("-->") { :timing } else { kind_of(line) })
+  }
+
+  kinds
+}
+
+fn kind_of(line: Str) -> Kind {
+  if read_timing(line) is not none { return :timing }
+
+  text = unicode.trim(line)
+  if text.is_empty() { return :blank }
+  if text.bytes.all(byte => byte.is_digit()) { return :number }
+  if is_damaged_timing(text) { :timing } else { :text }
+}
+
+// A damaged timing line still has to end the cue above it, which would otherwise take its text.
+// But captions have arrows and times too, so neither is enough by itself.
+fn is_damaged_timing(text: Str) -> Bool {
+  if cut_at_arrow(text) is some((before, after)) {
+    return starts_like_time(before) or starts_like_time(after)
+  }
+
+  if not starts_like_time(text) { return false }
+
+  // The arrow is gone. Either the end time is still there, or the line was cut short.
+  (first, rest) = text.cut_in(spaces)
+  if rest is some(others) and others.words_n(3).first_items(2).any(word => starts_like_time(word)) {
+    return true
+  }
+
+  is_whole_time = first.count(":") >= 2 and first.bytes.find_in(decimal_marks) is not none
+  is_whole_time and not (rest else "").chars.any(char => unicode.is_letter(char))
+}
+
+// True of 0:00:0…, 00:00.0… and 00:00,0…, but not of 10:30 or of a lap time such as 1:23.456.
+fn starts_like_time(text: [u8]) -> Bool {
+  leading = text.skip(0, digits)
+  [':', tens, units, mark, next, ..] = text[leading..] else return false
+  if not (tens.is_digit() and units.is_digit() and next.is_digit()) { return false }
+
+  (mark == ':' and leading >= 1) or (decimal_marks.has(mark) and leading >= 2)
+}
