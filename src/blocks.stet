@@ -1,0 +1,81 @@
+// Divides a file's lines among its cues. Only timing lines start a cue, so blank lines and numbers
+// can be missing or wrong.
+
+import ./lines { Kind }
+
+// One cue's lines, by index: from `first` up to but not including `end`. If `first` isn't the
+// timing line, it's the cue's label.
+pub data Block { first: Size, timing: Size, end: Size } where first <= timing < end
+
+pub fn Block.has_label(self) -> Bool { @first < @timing }
+
+// Whether a line labels the cue below it. Text does so only if it's alone between a blank line and
+// a timing line, where it's a cue's name or a damaged number.
+fn is_label(kinds: [Kind], at: Size) -> Bool {
+  if at + 1 >= kinds.size or kinds[at + 1] != :timing { return false }
+
+  match kinds[at] {
+    :number => true
+    :text => at == 0 or kinds[at - 1] == :blank
+    :blank | :timing => false
+  }
+}
+
+pub fn find_blocks(kinds: [Kind]) -> List<Block> {
+  // Each timing line has a block, and each block has just one timing line.
+  claim every at in 0..kinds.size {
+    if kinds[at] == :timing {
+      any block in result { block.timing == at }
+    }
+  }
+
+  claim every block in result { is_one_cue(kinds, block) }
+
+  // The blocks follow one another to the end of the file, so no line is left out or used twice.
+  claim every at in 1..result.size { result[at - 1].end == result[at].first }
+  claim if result.last() is some(last) { last.end == kinds.size }
+
+  timings = timing_lines(kinds)
+  blocks = List.filled_by(timings.size, at => Block {
+    first: first_line(kinds, timings[at]),
+    timing: timings[at],
+    end: if at + 1 < timings.size { first_line(kinds, timings[at + 1]) } else { kinds.size },
+  })
+
+  prove every at in 0..timings.size { blocks[at].timing == timings[at] }
+  blocks
+}
+
+spec fn is_one_cue(kinds: [Kind], block: Block) -> Bool {
+  block.end <= kinds.size
+    and block.first >= block.timing - 1
+    and every at in block.first..block.end {
+      (kinds[at] == :timing) == (at == block.timing)
+        // A number is the label exactly when a timing line follows it directly.
+        and if kinds[at] == :number {
+          (at < block.timing) == (at + 1 < kinds.size and kinds[at + 1] == :timing)
+        }
+    }
+}
+
+fn timing_lines(kinds: [Kind]) -> List<Size> {
+  claim every at in 0..kinds.size {
+    if kinds[at] == :timing { result.has(at) }
+  }
+
+  claim every at in result { at < kinds.size and kinds[at] == :timing }
+  claim every a in 0..result.size {
+    every b in a + 1..result.size { result[a] < result[b] }
+  }
+
+  var found = List<Size>()
+  for at, kind in kinds {
+    if kind == :timing { found.push(at) }
+  }
+
+  found
+}
+
+fn first_line(kinds: [Kind], timing: Size) -> Size {
+  if timing > 0 and is_label(kinds, timing - 1) { timing - 1 } else { timing }
+}
