@@ -1,0 +1,11 @@
+// A cue, as callers see it.
+
+import ./times { Millis }
+
+pub data Cue {
+  line: Size,    // Where its timing line is in the file, counting from 1.
+  label: Text?,  // Its number or name, as written.
+  start: Millis,
+  end: Millis,
+  raw: Text,  // Its lines as written, without the blank ones.
+} where start <= end

@@ -1,0 +1,32 @@
+// What the reader skipped, guessed or found odd.
+
+// `line` counts from 1.
+pub data Warning { line: Size, problem: Problem }
+
+pub type Problem =
+  // These three hold the lines that were skipped.
+  | unreadable_timing(Text)
+  | ends_before_start(Text)
+  | text_before_first_cue(Text)
+  | missing_blank_line     // No blank line is above this cue.
+  | text_after_blank_line  // The text stays in the cue above, but may have lost its timing line.
+
+Warning is Shown {
+  fn text(self) -> Text { "line {@line}: {describe(@problem)}" }
+}
+
+// A message never quotes the file, so it's safe to log.
+fn describe(problem: Problem) -> Text {
+  match problem {
+    :unreadable_timing(_) => "the timing line can't be read, so the cue was skipped"
+    :ends_before_start(_) => "the cue ends before it starts, so it was skipped"
+    :text_before_first_cue(_) => "text before the first cue was skipped"
+    :missing_blank_line => "there's no blank line above this cue"
+    :text_after_blank_line => "text after a blank line was kept in the cue above"
+  }
+}
+
+// `index` is the line's index, which counts from 0.
+pub fn warn(edit warnings: List<Warning>, index: Size, take problem: Problem) {
+  warnings.push(Warning { line: index + 1, problem })
+}

@@ -1,0 +1,104 @@
+import timedtext { parse }
+import ./helpers { passages, problems }
+
+test "a tidy file is read with no warnings" {
+  track = parse("""
+    1
+    00:00:01,000 --> 00:00:02,500
+    Good morning,
+    everyone.
+
+    2
+    00:00:03.000 --> 00:00:04.001
+    Let's begin.
+
+    """)
+
+  expect passages(track) == [(1000, 2500, "Good morning,\neveryone."), (3000, 4001, "Let's begin.")]
+  expect track.cues[1].label == "2" and track.cues[1].line == 7
+  expect track.warnings.is_empty()
+}
+
+test "an empty file has no cues and no warnings" {
+  track = parse(each("", "\n\n", "\u{feff}"))
+  expect track.cues.is_empty() and track.warnings.is_empty()
+}
+
+test "cues are found without blank lines" {
+  track = parse("""
+    1
+    00:00:01,000 --> 00:00:02,000
+    One
+    2
+    00:00:02,000 --> 00:00:03,000
+    Two
+    """)
+
+  expect passages(track) == [(1000, 2000, "One"), (2000, 3000, "Two")]
+  expect problems(track) == [(4, :missing_blank_line)]
+  expect "{track.warnings[0]}" == "line 4: there's no blank line above this cue"
+}
+
+test "a number stays in the spoken text unless a timing line follows it directly" {
+  track = parse("""
+    1
+    00:00:01,000 --> 00:00:02,000
+    The answer is
+    42
+    2
+    00:00:02,000 --> 00:00:03,000
+    1984
+
+    3
+    00:00:03,000 --> 00:00:04,000
+    Count down from
+
+    4
+    """)
+
+  expect track.cues.map(cue => cue.raw) == ["The answer is\n42", "1984", "Count down from\n4"]
+  expect track.cues.filter_map(cue => cue.label) == ["1", "2", "3"]
+  expect problems(track) == [(5, :missing_blank_line), (13, :text_after_blank_line)]
+}
+
+test "a damaged cue is skipped, and its warning holds its lines" {
+  track = parse("""
+    1
+    00:00:01,000 --> 00:00:02,000
+    One
+
+    2
+    00:00:0?,000 --> 00:00:03,000
+    Two
+
+    3
+    00:00:04,000 --> 00:00:03,000
+    Three
+
+    4
+    00:00:04,000 --> 00:00:05,000
+    Four
+    """)
+
+  expect passages(track) == [(1000, 2000, "One"), (4000, 5000, "Four")]
+  expect problems(track) == [
+    (6, :unreadable_timing("2\n00:00:0?,000 --> 00:00:03,000\nTwo")),
+    (10, :ends_before_start("3\n00:00:04,000 --> 00:00:03,000\nThree")),
+  ]
+}
+
+test "a cue may have no text, or no length" {
+  track = parse("00:01.000 --> 00:02.000\n\n00:02.000 --> 00:02.000\nBlink")
+  expect passages(track) == [(1000, 2000, ""), (2000, 2000, "Blink")]
+}
+
+test "text on the timing line is spoken text" {
+  expect passages(parse("00:01.000 --> 00:02.000 Hello\nthere")) == [(1000, 2000, "Hello\nthere")]
+}
+
+test "text before the first cue is reported" {
+  track = parse("\nLecture 3\nMonday\n\n00:01.000 --> 00:02.000\nHello")
+  expect passages(track) == [(1000, 2000, "Hello")]
+  expect problems(track) == [(2, :text_before_first_cue("Lecture 3\nMonday"))]
+  expect problems(parse("No times")) == [(1, :text_before_first_cue("No times"))]
+}
