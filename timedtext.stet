@@ -21,15 +21,30 @@ pub type Cue = cues.Cue
 pub type Warning = warnings.Warning
 pub type Problem = warnings.Problem
 
+// A file is headed if it begins with WEBVTT, and is otherwise read as SubRip.
+pub type Format = numbered | headed
+
 // All that was read from one file.
-pub type Track { pub readonly cues: List<Cue>, pub readonly warnings: List<Warning> }
+pub type Track {
+  pub readonly format: Format,
+  pub readonly header: List<Text>,  // The WEBVTT line and those directly below it.
+  pub readonly cues: List<Cue>,
+  pub readonly warnings: List<Warning>,
+}
 
 // Reads a file's text. This never fails: what can't be read is skipped, and is in the warnings.
 pub fn parse(text: Str) -> Track {
   var found = List<Warning>()
-  cue_list = reader.read_cues(lines.split_lines(text), edit found)
+  file_lines = lines.split_lines(text)
+  source = reader.Source(file_lines)
+  cue_list = source.read_cues(edit found)
   found.sort_by_int(warning => warning.line)
-  Track { cues: cue_list, warnings: found }
+  Track {
+    format: if source.is_headed { :headed } else { :numbered },
+    header: source.header(),
+    cues: cue_list,
+    warnings: found,
+  }
 }
 
 // Writes a time as 01:02:03.456.

@@ -7,5 +7,6 @@ pub data Cue {
   label: Text?,  // Its number or name, as written.
   start: Millis,
   end: Millis,
-  raw: Text,  // Its lines as written, without the blank ones.
+  settings: Map<Text, Text>,  // What follows its end time, such as "align" and "start".
+  raw: Text,                  // Its lines as written, without the blank ones.
 } where start <= end

@@ -12,6 +12,7 @@ pub type Kind =
   | number  // Only digits.
   | timing  // A timing line, whether or not it can be read.
   | text
+  | aside  // Part of a header, a comment, a style sheet or a region.
 
 // A timing line that could be read. `rest` is whatever follows the end time.
 pub data Timing { start: Millis, end: Millis, rest: Str }
@@ -34,6 +35,23 @@ pub fn read_timing(line: Str) -> Timing? {
   (before, after) = try cut_at_arrow(unicode.trim(line))
   (end, rest) = after.cut_in(spaces)
   Timing { start: try read_time(before), end: try read_time(end), rest: (rest else "").trim() }
+}
+
+// Takes settings such as "align:start" from the front of a Timing's `rest`. What's left is speech
+// that lost its line break.
+pub fn read_settings(rest: Str) -> (Map<Text, Text>, Str) {
+  var settings = Map<Text, Text>(), left = rest
+  while not left.is_empty() {
+    decreases left.size
+
+    (word, others) = left.cut_in(spaces)
+    (name, some(value)) = word.cut(':') else break
+    if value.is_empty() or not (name.get(0) is some(first) and first.is_letter()) { break }
+    settings[name] = value
+    left = (others else "").trim_start()
+  }
+
+  (settings, left)
 }
 
 // An arrow is "-->", with any number of dashes.

@@ -4,25 +4,35 @@
 import unicode
 import ./blocks { Block, find_blocks }
 import ./cues { Cue }
-import ./lines { Kind, classify, read_timing }
+import ./headed
+import ./lines { Kind, classify, read_settings, read_timing }
 import ./warnings { Warning, warn }
 
 // A file's lines, and what each one is.
-type Source { lines: [Str], kinds: List<Kind> } where lines.size == kinds.size
+pub type Source { lines: [Str], kinds: List<Kind>, pub readonly is_headed: Bool }
+  where lines.size == kinds.size
+
+pub fn Source.new(lines: [Str]) -> Source {
+  var kinds = classify(lines)
+  is_headed = headed.is_headed(lines)
+  if is_headed { headed.mark_asides(lines, edit kinds) }
+  Source { lines, kinds, is_headed }
+}
+
+pub fn Source.header(self) -> List<Text> { headed.read_header(@lines, @kinds) }
 
 // Returns the cues in the file's order.
-pub fn read_cues(lines: [Str], edit warnings: List<Warning>) -> List<Cue> {
-  source = Source { lines, kinds: classify(lines) }
-  blocks = find_blocks(source.kinds)
-  source.check_preamble(blocks.first()?.first else lines.size, edit warnings)
+pub fn Source.read_cues(self, edit warnings: List<Warning>) -> List<Cue> {
+  blocks = find_blocks(@kinds)
+  @check_preamble(blocks.first()?.first else @lines.size, edit warnings)
 
   var cues = List<Cue>()
   for block in blocks {
-    if block.first > 0 and source.kinds[block.first - 1] != :blank {
+    if block.first > 0 and @kinds[block.first - 1] != :blank {
       warn(edit warnings, block.first, :missing_blank_line)
     }
 
-    if source.read_cue(block, edit warnings) is some(cue) { cues.push(cue) }
+    if @read_cue(block, edit warnings) is some(cue) { cues.push(cue) }
   }
 
   cues
@@ -31,7 +41,7 @@ pub fn read_cues(lines: [Str], edit warnings: List<Warning>) -> List<Cue> {
 fn Source.check_preamble(self, end: Size, edit warnings: List<Warning>) {
   require end <= @lines.size
 
-  first = @kinds[..end].find_where(kind => kind != :blank) else return
+  first = @kinds[..end].find_where(kind => kind is :text | :number) else return
   warn(edit warnings, first, :text_before_first_cue(@written(first, end)))
 }
 
@@ -48,11 +58,18 @@ fn Source.read_cue(self, block: Block, edit warnings: List<Warning>) -> Cue? {
     return none
   }
 
+  (settings, run_on) = read_settings(timing.rest)
   var spoken = List<Str>()
-  if not timing.rest.is_empty() { spoken.push(timing.rest) }
+  if not run_on.is_empty() { spoken.push(run_on) }
   for at in block.timing + 1..block.end {
-    if @kinds[at] == :blank { continue }
-    if @kinds[at - 1] == :blank { warn(edit warnings, at, :text_after_blank_line) }
+    if @kinds[at] is :blank | :aside { continue }
+
+    // Automatic captions write a space for an empty top row, and that's no sign of damage.
+    is_below_empty_row = at == block.timing + 2 and not @lines[at - 1].is_empty()
+    if @kinds[at - 1] == :blank and not is_below_empty_row {
+      warn(edit warnings, at, :text_after_blank_line)
+    }
+
     spoken.push(@lines[at])
   }
 
@@ -61,6 +78,7 @@ fn Source.read_cue(self, block: Block, edit warnings: List<Warning>) -> Cue? {
     label: if block.has_label() { unicode.trim(@lines[block.first]) } else { none },
     start: timing.start,
     end: timing.end,
+    settings,
     raw: spoken.join("\n"),
   }
 }

@@ -1,0 +1,52 @@
+// What a WebVTT file has besides cues: its header, comments, style sheets and regions.
+
+import unicode
+import ./lines { Kind, spaces }
+
+const signature = "WEBVTT"
+
+pub fn is_headed(lines: [Str]) -> Bool {
+  lines.first_where(line => not unicode.trim(line).is_empty()) is some(first)
+    and first_word(first) == signature
+}
+
+// Marks the lines of a headed file that aren't part of any cue. An aside ends at a blank line, or
+// at the next cue if that blank line is missing.
+pub fn mark_asides(lines: [Str], edit kinds: [Kind]) {
+  require lines.size == kinds.size
+
+  var is_in_aside = false
+  for at, line in lines {
+    if (at == 0 or kinds[at - 1] == :blank) and opens_aside(line) {
+      is_in_aside = true
+    } else if kinds[at..] is [:blank, ..] | [:timing, ..] | [:number, :timing, ..] {
+      is_in_aside = false
+    }
+
+    if is_in_aside { kinds[at] = :aside }
+  }
+}
+
+// A header may come again, where the segments of a stream were joined.
+fn opens_aside(line: Str) -> Bool {
+  word = first_word(line)
+  word == signature or word == "NOTE" or line.trim() is "STYLE" | "REGION"
+}
+
+fn first_word(line: Str) -> Str { line.trim().cut_in(spaces).0 }
+
+// Returns the header's lines, once the asides are marked.
+pub fn read_header(lines: [Str], kinds: [Kind]) -> List<Text> {
+  require lines.size == kinds.size
+
+  var header = List<Text>()
+  for at, kind in kinds {
+    if kind == :aside {
+      header.push(lines[at].trim())
+    } else if kind != :blank or not header.is_empty() {
+      break
+    }
+  }
+
+  header
+}

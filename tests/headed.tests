@@ -1,0 +1,71 @@
+import timedtext { parse }
+import ./helpers { passages, problems }
+
+test "the header, comments, style sheets and regions aren't speech" {
+  track = parse("""
+    WEBVTT - Lecture 3
+    Language: en
+
+    STYLE
+    ::cue \{ color: white }
+
+    REGION
+    id:top
+
+    intro scene
+    00:01.000 --> 00:02.000 region:top align:start
+    One
+
+    NOTE checked by Ann in
+    2024
+
+    NOTE 00:02.000 --> 00:03.000 was cut
+
+    00:03.000 --> 00:04.000
+    NOTE this is spoken
+    """)
+
+  expect track.format == :headed and track.header == ["WEBVTT - Lecture 3", "Language: en"]
+  expect passages(track) == [(1000, 2000, "One"), (3000, 4000, "NOTE this is spoken")]
+  expect track.cues[0].label == "intro scene" and track.cues[1].label is none
+  expect track.cues[0].settings == Map.of_pairs([("region", "top"), ("align", "start")])
+  expect track.warnings.is_empty()
+}
+
+test "a header or a comment doesn't swallow a cue when the blank line is missing" {
+  track = parse("""
+    WEBVTT
+    00:01.000 --> 00:02.000
+    One
+
+    NOTE unfinished
+    2
+    00:02.000 --> 00:03.000
+    Two
+    """)
+
+  expect track.header == ["WEBVTT"]
+  expect passages(track) == [(1000, 2000, "One"), (2000, 3000, "Two")]
+  expect track.cues[0].label is none and track.cues[1].label == "2"
+  expect problems(track) == [(2, :missing_blank_line), (6, :missing_blank_line)]
+}
+
+test "joined segments are read as one file" {
+  first = "\u{feff}WEBVTT\n\n00:01.000 --> 00:02.000\nOne\n\n"
+  second = "\u{feff}WEBVTT\nKind: captions\n\n00:02.000 --> 00:03.000\nTwo\n"
+  track = parse(first + second)
+  expect passages(track) == [(1000, 2000, "One"), (2000, 3000, "Two")]
+  expect track.header == ["WEBVTT"] and track.warnings.is_empty()
+}
+
+test "an empty top row isn't damage" {
+  track = parse("WEBVTT\n\n00:01.000 --> 00:02.000\n \nOne\n")
+  expect passages(track) == [(1000, 2000, "One")] and track.warnings.is_empty()
+}
+
+test "a numbered file has no comments" {
+  track = parse("1\n00:00:01,000 --> 00:00:02,000 X1:10 Ann: hi\n\nNOTE this")
+  expect track.format == :numbered and track.header.is_empty()
+  expect passages(track) == [(1000, 2000, "Ann: hi\nNOTE this")]
+  expect track.cues[0].settings == Map.of_pairs([("X1", "10")])
+}
