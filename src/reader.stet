@@ -6,6 +6,7 @@ import ./blocks { Block, find_blocks }
 import ./cues { Cue }
 import ./headed
 import ./lines { Kind, classify, read_settings, read_timing }
+import ./numbering { check_numbering }
 import ./warnings { Warning, warn }
 
 // A file's lines, and what each one is.
@@ -25,6 +26,7 @@ pub fn Source.header(self) -> List<Text> { headed.read_header(@lines, @kinds) }
 pub fn Source.read_cues(self, edit warnings: List<Warning>) -> List<Cue> {
   blocks = find_blocks(@kinds)
   @check_preamble(blocks.first()?.first else @lines.size, edit warnings)
+  if not @is_headed { check_numbering(@lines, blocks, edit warnings) }
 
   var cues = List<Cue>()
   for block in blocks {

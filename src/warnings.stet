@@ -10,6 +10,9 @@ pub type Problem =
   | text_before_first_cue(Text)
   | missing_blank_line     // No blank line is above this cue.
   | text_after_blank_line  // The text stays in the cue above, but may have lost its timing line.
+  | missing_number
+  | unreadable_number(Text)
+  | number_out_of_sequence(Int)
 
 Warning is Shown {
   fn text(self) -> Text { "line {@line}: {describe(@problem)}" }
@@ -23,6 +26,9 @@ fn describe(problem: Problem) -> Text {
     :text_before_first_cue(_) => "text before the first cue was skipped"
     :missing_blank_line => "there's no blank line above this cue"
     :text_after_blank_line => "text after a blank line was kept in the cue above"
+    :missing_number => "the cue has no number"
+    :unreadable_number(_) => "the cue's number can't be read"
+    :number_out_of_sequence(number) => "cue number {number} is out of sequence"
   }
 }
 

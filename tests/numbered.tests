@@ -102,3 +102,37 @@ test "text before the first cue is reported" {
   expect problems(track) == [(2, :text_before_first_cue("Lecture 3\nMonday"))]
   expect problems(parse("No times")) == [(1, :text_before_first_cue("No times"))]
 }
+
+// A file with a cue for each label. A cue whose label is "" has none.
+fn labeled(labels: [Str]) -> Text {
+  var file = ""
+  for at, label in labels {
+    file.add("{label}\n00:00:0{at},000 --> 00:00:0{at},500\nCue {at}\n\n")
+  }
+
+  file
+}
+
+test "damaged numbering costs no cue and no text" {
+  track = parse(labeled(["1", "#2", "", "99", "5", "5", "6"]))
+  expect track.cues.map(cue => cue.raw) == List.filled_by(7, at => "Cue {at}")
+  expect track.cues[1].label == "#2" and track.cues[2].label is none
+  expect problems(track) == [
+    (5, :unreadable_number("#2")),
+    (10, :missing_number),
+    (13, :number_out_of_sequence(99)),
+    (21, :number_out_of_sequence(5)),
+  ]
+}
+
+test "a file may start at any number, or have none" {
+  expect parse(labeled(["0", "1", "2"])).warnings.is_empty()
+  expect parse(labeled(["017", "018"])).warnings.is_empty()
+  expect parse(labeled(["", "", ""])).warnings.is_empty()
+}
+
+test "a number too large to count with is still the label" {
+  track = parse(labeled(["1", "9".repeat(30)]))
+  expect track.cues[1].label == "9".repeat(30)
+  expect problems(track) == [(5, :unreadable_number("9".repeat(30)))]
+}
