@@ -5,6 +5,7 @@ pub module
 import ./src/cues
 import ./src/lines
 import ./src/reader
+import ./src/timeline
 import ./src/times
 import ./src/warnings
 
@@ -28,23 +29,41 @@ pub type Format = numbered | headed
 pub type Track {
   pub readonly format: Format,
   pub readonly header: List<Text>,  // The WEBVTT line and those directly below it.
-  pub readonly cues: List<Cue>,
-  pub readonly warnings: List<Warning>,
+  pub readonly cues: List<Cue>,  // By start time, and in the file's order if that's the same.
+  pub readonly warnings: List<Warning>,  // By line.
+  skips: List<Size>,
 }
+  claim timeline.is_in_order(@cues) and timeline.is_index(@cues, @skips)
 
 // Reads a file's text. This never fails: what can't be read is skipped, and is in the warnings.
 pub fn parse(text: Str) -> Track {
   var found = List<Warning>()
   file_lines = lines.split_lines(text)
   source = reader.Source(file_lines)
-  cue_list = source.read_cues(edit found)
+  var cue_list = source.read_cues(edit found)
+  cue_list.sort_by_int(cue => cue.start)
+  skips = timeline.build_index(cue_list)
   found.sort_by_int(warning => warning.line)
   Track {
     format: if source.is_headed { :headed } else { :numbered },
     header: source.header(),
     cues: cue_list,
     warnings: found,
+    skips,
   }
+}
+
+// Returns the cues that are showing at a time in milliseconds, earliest first. A cue shows from its
+// start up to but not including its end. The cues are borrowed, and not copied.
+pub fn Track.showing_at(self, time: Int) -> List<read Cue> {
+  claim every cue in result { cue.start <= time < cue.end and @cues.has(cue) }
+  claim every cue in @cues {
+    if cue.start <= time < cue.end { result.has(cue) }
+  }
+
+  var showing = List<read Cue>()
+  for at in timeline.find_showing(@cues, @skips, time) { showing.push(@cues[at]) }
+  showing
 }
 
 // Writes a time as 01:02:03.456.

@@ -3,7 +3,7 @@
 import ./times { Millis }
 
 pub data Cue {
-  line: Size,    // Where its timing line is in the file, counting from 1.
+  line: Int,     // Where its timing line is in the file, counting from 1.
   label: Text?,  // Its number or name, as written.
   start: Millis,
   end: Millis,

@@ -1,7 +1,7 @@
 // What the reader skipped, guessed or found odd.
 
 // `line` counts from 1.
-pub data Warning { line: Size, problem: Problem }
+pub data Warning { line: Int, problem: Problem }
 
 pub type Problem =
   // These three hold the lines that were skipped.

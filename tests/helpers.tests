@@ -6,5 +6,5 @@ pub fn passages(track: Track) -> List<(Int, Int, Text)> {
 }
 
 pub fn problems(track: Track) -> List<(Int, Problem)> {
-  track.warnings.map(warning => (Int(warning.line), warning.problem))
+  track.warnings.map(warning => (warning.line, warning.problem))
 }

@@ -1,0 +1,89 @@
+// Finds the cues that are showing at a moment.
+//
+// A search goes backward from the last cue that has started. When it meets one that has ended, it
+// skips all the cues before it that ended no later. So one very long cue, such as a title or a
+// mistyped hour, doesn't make each search visit every cue.
+
+import ./cues { Cue }
+
+// The cues from `skips[at]` up to `at` end no later than the cue at `at` does.
+pub spec fn is_index(cues: [Cue], skips: [Size]) -> Bool {
+  skips.size == cues.size and every at in 0..skips.size {
+    skips[at] <= at and every passed in skips[at]..at { cues[passed].end <= cues[at].end }
+  }
+}
+
+pub spec fn is_in_order(cues: [Cue]) -> Bool {
+  every a in 0..cues.size {
+    every b in a..cues.size { cues[a].start <= cues[b].start }
+  }
+}
+
+pub fn build_index(cues: [Cue]) -> List<Size> {
+  claim is_index(cues, result)
+
+  var skips = List<Size>()
+  for at, cue in cues {
+    invariant is_index(cues[..at], skips)
+
+    skips.push(
+      if last_ending_after(cues[..at], skips, at, cue.end) is some(found) { found + 1 } else { 0 }
+    )
+  }
+
+  skips
+}
+
+// Returns the last of the first `count` cues that ends after `time`.
+fn last_ending_after(cues: [Cue], skips: [Size], count: Size, time: Int) -> Size? {
+  proved require is_index(cues, skips) and count <= cues.size
+
+  claim if result is some(found) {
+    found < count
+      and cues[found].end > time
+      and every at in found + 1..count { cues[at].end <= time }
+  } else {
+    every at in 0..count { cues[at].end <= time }
+  }
+
+  var left = count
+  while left > 0 {
+    invariant left <= count and every at in left..count { cues[at].end <= time }
+    decreases left
+
+    if cues[left - 1].end > time { return left - 1 }
+    left = skips[left - 1]
+  }
+
+  none
+}
+
+// Returns the indexes of the cues that have started and haven't ended, in order.
+pub fn find_showing(cues: [Cue], skips: [Size], time: Int) -> List<Size> {
+  proved require is_index(cues, skips) and is_in_order(cues)
+
+  claim every at in result { at < cues.size and cues[at].start <= time < cues[at].end }
+  claim every at in 0..cues.size {
+    if cues[at].start <= time < cues[at].end { result.has(at) }
+  }
+
+  claim every at in 1..result.size { result[at - 1] < result[at] }
+
+  started = cues.partition_point(cue => cue.start <= time)
+  var found = List<Size>(), left: Size = started
+  while last_ending_after(cues, skips, left, time) is some(showing) {
+    invariant left <= started
+    invariant every at in found { left <= at < started and time < cues[at].end }
+    invariant every at in left..started {
+      if time < cues[at].end { found.has(at) }
+    }
+
+    invariant every at in 1..found.size { found[at - 1] > found[at] }
+    decreases left
+
+    found.push(showing)
+    left = showing
+  }
+
+  found.reversed()
+}

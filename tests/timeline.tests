@@ -1,0 +1,38 @@
+import timedtext { Track, format_time, parse }
+
+// With few moments, cues often tie, touch and nest.
+type Second = Int where 0 <= it <= 7
+
+// Each cue's text is its position in the file.
+fn track_of(times: [(Second, Second)]) -> Track {
+  var file = ""
+  for at, (a, b) in times {
+    file.add("{format_time(min(a, b) * 1000)} --> {format_time(max(a, b) * 1000)}\n{at}.\n\n")
+  }
+
+  parse(file)
+}
+
+fn showing(track: Track, time: Int) -> List<Text> { track.showing_at(time).map(cue => cue.raw) }
+
+test "a cue shows from its start until just before its end" {
+  track = track_of([(1, 2), (2, 3), (5, 5)])
+  expect showing(track, 999) == [] and showing(track, 1000) == ["0."]
+  expect showing(track, 1999) == ["0."] and showing(track, 2000) == ["1."]
+  expect showing(track, each(3000, 5000, -1, Int.min_value(), Int.max_value())) == []
+}
+
+test "a long cue is found behind short ones, and ties keep the file's order" {
+  track = track_of([(5, 7), (1, 2), (0, 7), (3, 4), (5, 6)])
+  expect track.cues.map(cue => cue.raw) == ["2.", "1.", "3.", "0.", "4."]
+  expect showing(track, 4500) == ["2."] and showing(track, 5500) == ["2.", "0.", "4."]
+}
+
+test "the lookup agrees with a plain search" (times: List<(Second, Second)>) {
+  track = track_of(times)
+  expect track.cues.size == times.size
+  for time in 0..8000 by 500 {
+    plain = track.cues.filter(cue => cue.start <= time and time < cue.end)
+    expect showing(track, time) == plain.map(cue => cue.raw)
+  }
+}
