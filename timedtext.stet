@@ -43,6 +43,7 @@ pub fn parse(text: Str) -> Track {
   var cue_list = source.read_cues(edit found)
   cue_list.sort_by_int(cue => cue.start)
   skips = timeline.build_index(cue_list)
+  found.append(timeline.overlap_warnings(cue_list, skips))
   found.sort_by_int(warning => warning.line)
   Track {
     format: if source.is_headed { :headed } else { :numbered },

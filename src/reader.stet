@@ -34,7 +34,12 @@ pub fn Source.read_cues(self, edit warnings: List<Warning>) -> List<Cue> {
       warn(edit warnings, block.first, :missing_blank_line)
     }
 
-    if @read_cue(block, edit warnings) is some(cue) { cues.push(cue) }
+    cue = @read_cue(block, edit warnings) else continue
+    if cues.last() is some(above) and cue.start < above.start {
+      warn(edit warnings, block.timing, :out_of_order)
+    }
+
+    cues.push(cue)
   }
 
   cues

@@ -1,10 +1,11 @@
-// Finds the cues that are showing at a moment.
+// Finds the cues that are showing at a moment, and those that overlap.
 //
 // A search goes backward from the last cue that has started. When it meets one that has ended, it
 // skips all the cues before it that ended no later. So one very long cue, such as a title or a
 // mistyped hour, doesn't make each search visit every cue.
 
 import ./cues { Cue }
+import ./warnings { Warning }
 
 // The cues from `skips[at]` up to `at` end no later than the cue at `at` does.
 pub spec fn is_index(cues: [Cue], skips: [Size]) -> Bool {
@@ -86,4 +87,52 @@ pub fn find_showing(cues: [Cue], skips: [Size], time: Int) -> List<Size> {
   }
 
   found.reversed()
+}
+
+// Whether there's a moment when both cues are showing.
+pub spec fn overlap(a: Cue, b: Cue) -> Bool { max(a.start, b.start) < min(a.end, b.end) }
+
+// Returns the nearest cue before the one at `at` that overlaps it. Naming just one keeps the number
+// of warnings down to the number of cues, even if they all overlap.
+fn find_overlap(cues: [Cue], skips: [Size], at: Size) -> Size? {
+  proved require is_index(cues, skips) and is_in_order(cues) and at < cues.size
+
+  claim if result is some(earlier) {
+    earlier < at and overlap(cues[earlier], cues[at])
+  } else {
+    every earlier in 0..at { not overlap(cues[earlier], cues[at]) }
+  }
+
+  if cues[at].start == cues[at].end { return none }
+  last_ending_after(cues, skips, at, cues[at].start)
+}
+
+pub fn overlap_warnings(cues: [Cue], skips: [Size]) -> List<Warning> {
+  proved require is_index(cues, skips) and is_in_order(cues)
+
+  // Each overlap is reported on the later cue, and each warning names two cues that do overlap.
+  claim every at in 0..cues.size {
+    if any earlier in 0..at { overlap(cues[earlier], cues[at]) } {
+      any warning in result { warning.line == cues[at].line }
+    }
+  }
+
+  claim every warning in result { names_an_overlap(cues, warning) }
+
+  var found = List<Warning>()
+  for at, cue in cues {
+    if find_overlap(cues, skips, at) is some(earlier) {
+      found.push(Warning { line: cue.line, problem: :overlap(other_line: cues[earlier].line) })
+    }
+  }
+
+  found
+}
+
+spec fn names_an_overlap(cues: [Cue], warning: Warning) -> Bool {
+  warning.problem is :overlap(other_line) and any at in 0..cues.size {
+    cues[at].line == warning.line and any earlier in 0..at {
+      cues[earlier].line == other_line and overlap(cues[earlier], cues[at])
+    }
+  }
 }

@@ -13,6 +13,8 @@ pub type Problem =
   | missing_number
   | unreadable_number(Text)
   | number_out_of_sequence(Int)
+  | out_of_order              // This cue starts before the one above it in the file.
+  | overlap(other_line: Int)  // This cue starts while the one at other_line is showing.
 
 Warning is Shown {
   fn text(self) -> Text { "line {@line}: {describe(@problem)}" }
@@ -29,6 +31,8 @@ fn describe(problem: Problem) -> Text {
     :missing_number => "the cue has no number"
     :unreadable_number(_) => "the cue's number can't be read"
     :number_out_of_sequence(number) => "cue number {number} is out of sequence"
+    :out_of_order => "the cue starts before the one above it"
+    :overlap(other_line) => "the cue overlaps the one at line {other_line}"
   }
 }
 

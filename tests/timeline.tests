@@ -1,4 +1,5 @@
 import timedtext { Track, format_time, parse }
+import ./helpers { problems }
 
 // With few moments, cues often tie, touch and nest.
 type Second = Int where 0 <= it <= 7
@@ -35,4 +36,33 @@ test "the lookup agrees with a plain search" (times: List<(Second, Second)>) {
     plain = track.cues.filter(cue => cue.start <= time and time < cue.end)
     expect showing(track, time) == plain.map(cue => cue.raw)
   }
+}
+
+test "cues that touch or have no length don't overlap" {
+  expect track_of([(1, 2), (2, 4), (3, 3), (4, 5)]).warnings.is_empty()
+}
+
+test "an overlap names the nearest cue that's still showing" {
+  track = track_of([(0, 7), (1, 3), (2, 4), (5, 6)])
+  expect problems(track) == [(4, :overlap(1)), (7, :overlap(4)), (10, :overlap(1))]
+  expect "{track.warnings[1]}" == "line 7: the cue overlaps the one at line 4"
+}
+
+test "a cue that's out of order isn't thereby an overlap" {
+  expect problems(track_of([(5, 6), (1, 2)])) == [(4, :out_of_order)]
+}
+
+test "a cue is warned of just when it shows along with an earlier one" (
+  times: List<(Second, Second)>,
+) {
+  track = track_of(times)
+  var crowded = Set<Int>()
+  for time in 0..8000 by 1000 {
+    for at, cue in track.cues.filter(cue => cue.start <= time and time < cue.end) {
+      if at > 0 { crowded.add(cue.line) }
+    }
+  }
+
+  warned = track.warnings.filter(warning => warning.problem is :overlap(_))
+  expect warned.map(warning => warning.line) == crowded.keys().sorted()
 }
