@@ -18,6 +18,10 @@ pub type Millis = times.Millis
 // A passage, with the times when it starts and ends.
 pub type Cue = cues.Cue
 
+// A stretch of a cue's text, and how it looks.
+pub type Span = cues.Span
+pub type Style = cues.Style
+
 // Something that was skipped, guessed or odd, and the line where it was.
 pub type Warning = warnings.Warning
 pub type Problem = warnings.Problem

@@ -7,6 +7,7 @@ import ./cues { Cue }
 import ./headed
 import ./lines { Kind, classify, read_settings, read_timing }
 import ./numbering { check_numbering }
+import ./speech { Speech }
 import ./warnings { Warning, warn }
 
 // A file's lines, and what each one is.
@@ -80,6 +81,9 @@ fn Source.read_cue(self, block: Block, edit warnings: List<Warning>) -> Cue? {
     spoken.push(@lines[at])
   }
 
+  var speech = Speech()
+  for line in spoken { speech.add_line(line) }
+
   Cue {
     line: block.timing + 1,
     label: if block.has_label() { unicode.trim(@lines[block.first]) } else { none },
@@ -87,6 +91,7 @@ fn Source.read_cue(self, block: Block, edit warnings: List<Warning>) -> Cue? {
     end: timing.end,
     settings,
     raw: spoken.join("\n"),
+    spans: speech.finish(),
   }
 }
 

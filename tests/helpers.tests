@@ -1,4 +1,4 @@
-import timedtext { Problem, Track }
+import timedtext { Cue, Problem, Track, parse }
 
 // Each cue's start, end and lines.
 pub fn passages(track: Track) -> List<(Int, Int, Text)> {
@@ -8,3 +8,8 @@ pub fn passages(track: Track) -> List<(Int, Int, Text)> {
 pub fn problems(track: Track) -> List<(Int, Problem)> {
   track.warnings.map(warning => (warning.line, warning.problem))
 }
+
+// A file with one cue, from 1 to 9 seconds, whose text starts on line 2.
+pub fn file_with(text: Str) -> Text { "00:01.000 --> 00:09.000\n{text}" }
+
+pub fn cue_with(text: Str) -> Cue { parse(file_with(text)).cues[0] }

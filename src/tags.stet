@@ -1,0 +1,134 @@
+// Splits a line of a cue into text and tags. Only known tags count, since people also write
+// "a < b", "<inaudible>" and "\frac{\alpha}{2}" in captions, and those are text.
+
+import html
+import ./lines { spaces }
+
+pub type Effect = bold | italic | underline | strikethrough | ruby_text
+
+pub type Token =
+  | text(Text)
+  | effect(Effect, is_on: Bool)
+  | color_start(Text?)  // With none, the tag has no color, but still has an end to match.
+  | color_end
+
+const markup_starts = ascii_set("<\{&")
+const angle_brackets = ascii_set("<>")
+const braces = ascii_set("\{}")
+const quotes = ascii_set("\"'")
+const value_ends = ascii_set("\"' \t")
+
+// The classes that WebVTT gives a color.
+const color_classes: List<Text> = [
+  "white", "lime", "cyan", "red", "yellow", "magenta", "blue", "black",
+]
+
+// The size of "lightgoldenrodyellow", the longest name of a color in CSS.
+const max_color_size = 20
+
+pub fn tokenize(line: Str) -> List<Token> {
+  var tokens = List<Token>(), text = "", rest = line
+  while rest.bytes.find_in(markup_starts) is some(at) {
+    decreases rest.size
+
+    text.add(rest[..at])
+    opener = rest[at]
+    rest = rest[at + 1..]
+    if opener == '&' and read_entity(rest) is some((decoded, after)) {
+      text.add(decoded)
+      rest = after
+    } else if read_markup(opener, rest) is some((found, after)) {
+      if not text.is_empty() { tokens.push(:text(replace(edit text, ""))) }
+      tokens.append(found)
+      rest = after
+    } else {
+      text.push_char(Char(opener))
+    }
+  }
+
+  text.add(rest)
+  if not text.is_empty() { tokens.push(:text(text)) }
+  tokens
+}
+
+// HTML also takes some names without their semicolon, which would spoil "?a=1&copy=2".
+fn read_entity(rest: Str) -> (Text, Str)? {
+  (decoded, size) = try html.parse_reference(rest, false)
+  if rest[size - 1] != ';' { return none }
+  (decoded, try rest.slice(size, rest.size))
+}
+
+// Each search stops at the next opener too, so a line full of them is read in linear time.
+fn read_markup(opener: u8, rest: Str) -> (List<Token>, Str)? {
+  if opener == '<' and rest.bytes.find_in(angle_brackets) is some(end) and rest[end] == '>' {
+    return (try read_tag(rest[..end]), rest[end + 1..])
+  }
+
+  if opener == '{' and rest.bytes.find_in(braces) is some(end) and rest[end] == '}' {
+    return (try read_overrides(rest[..end]), rest[end + 1..])
+  }
+
+  none
+}
+
+// Reads what's between < and >, such as "/i", "c.yellow" or "font color=red".
+fn read_tag(inside: Str) -> List<Token>? {
+  is_start = not inside.starts_with("/")
+  (head, tail) = inside.trim_prefix("/").cut_in(spaces)
+  (written_name, classes) = head.cut('.')
+  name = written_name.lower_ascii()
+  annotation = (tail else "").trim()
+  if effect_named(name) is some(effect) and annotation.is_empty() {
+    return [:effect(effect, is_start)]
+  }
+
+  match (name[..], is_start, annotation) {
+    ("font", true, _) => [:color_start(font_color(annotation))]
+    ("c", true, "") => [:color_start(class_color(classes else ""))]
+    ("font" | "c", false, "") => [:color_end]
+    ("br" | "br/", true, "" | "/") => [:text("\n")]
+    ("ruby", _, "") => [:effect(:ruby_text, false)]  // </ruby> may stand in for </rt>.
+    ("lang", _, _) => []
+    else => none
+  }
+}
+
+table effect_named(name: Str) -> Effect? {
+  "b" or "strong" => :bold
+  "i" or "em"     => :italic
+  "u"             => :underline
+  "s"             => :strikethrough
+  "rt"            => :ruby_text
+  else            => none
+}
+
+// A player may put the color in a style sheet, so it's only ever a word or a hex code.
+fn font_color(attributes: Str) -> Text? {
+  lowered = attributes.lower_ascii()
+  after_name = try lowered.cut_text("color").1
+  value = (try after_name.trim_start().strip_prefix("=")).trim_start().trim_start_chars(quotes)
+  color = value.cut_in(value_ends).0
+  word = color.trim_prefix("#")
+  is_plain = word.bytes.all(byte => byte.is_letter() or byte.is_digit())
+  if is_plain and 1 <= word.size <= max_color_size { color } else { none }
+}
+
+fn class_color(classes: Str) -> Text? {
+  try classes.split('.').list().last_where(class => color_classes.has(class))
+}
+
+// Reads what's between braces, such as "\an8" or "\i1\b1". SubRip files borrow these from the
+// SubStation format. Those that place the cue are dropped.
+fn read_overrides(inside: Str) -> List<Token>? {
+  var tokens = List<Token>()
+  for command in (try inside.strip_prefix("\\")).split('\\') {
+    match command.bytes {
+      [_, '0' | '1'] if effect_named(command.first_bytes(1)) is some(effect) =>
+        tokens.push(:effect(effect, command.ends_with("1")))
+      ['a', 'n', '1'..='9'] | ['a', '1'..='9'] | ['p', 'o', 's', '(', .., ')'] => {}
+      else => return none
+    }
+  }
+
+  tokens
+}
