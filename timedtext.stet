@@ -5,6 +5,7 @@ pub module
 import ./src/cues
 import ./src/lines
 import ./src/reader
+import ./src/speakers
 import ./src/timeline
 import ./src/times
 import ./src/warnings
@@ -18,7 +19,13 @@ pub type Millis = times.Millis
 // A passage, with the times when it starts and ends.
 pub type Cue = cues.Cue
 
-// A stretch of a cue's text, and how it looks.
+// What one speaker says in a cue.
+pub type Turn = cues.Turn
+
+// Which labels in the text are taken to name a speaker.
+pub type SpeakerLabels = speakers.SpeakerLabels
+
+// A stretch of a turn's text, and how it looks.
 pub type Span = cues.Span
 pub type Style = cues.Style
 
@@ -40,11 +47,11 @@ pub type Track {
   claim timeline.is_in_order(@cues) and timeline.is_index(@cues, @skips)
 
 // Reads a file's text. This never fails: what can't be read is skipped, and is in the warnings.
-pub fn parse(text: Str) -> Track {
+pub fn parse(text: Str, speaker_labels: SpeakerLabels = :names) -> Track {
   var found = List<Warning>()
   file_lines = lines.split_lines(text)
   source = reader.Source(file_lines)
-  var cue_list = source.read_cues(edit found)
+  var cue_list = source.read_cues(speaker_labels, edit found)
   cue_list.sort_by_int(cue => cue.start)
   skips = timeline.build_index(cue_list)
   found.append(timeline.overlap_warnings(cue_list, skips))

@@ -9,8 +9,11 @@ pub data Cue {
   end: Millis,
   settings: Map<Text, Text>,  // What follows its end time, such as "align" and "start".
   raw: Text,                  // Its lines as written, without the blank ones.
-  spans: List<Span>,
+  turns: List<Turn>,
 } where start <= end
+
+// What one speaker says in a cue. The speaker is none if the cue doesn't name one.
+pub data Turn { speaker: Text?, spans: List<Span> }
 
 // A stretch of text in one style. The text is decoded, so escape it before you put it in HTML.
 pub data Span { text: Text, style: Style }
@@ -24,5 +27,12 @@ pub data Style {
   color: Text? = none,      // Letters and digits in lower case, such as "red" or "#ff8800".
 }
 
-// The spoken text, without its tags.
-pub fn Cue.text(self) -> Text { @spans.map(span => span.text).join("") }
+// The spoken text, without tags or speaker labels. Each turn begins a line.
+pub fn Cue.text(self) -> Text {
+  @turns.map(turn => turn.text()).filter(text => not text.is_empty()).join("\n")
+}
+
+pub fn Turn.text(self) -> Text { @spans.map(span => span.text).join("") }
+
+// Each speaker that the cue names, once, in the order that they first speak.
+pub fn Cue.speakers(self) -> List<Text> { Set.of(@turns.filter_map(turn => turn.speaker)).keys() }

@@ -7,6 +7,7 @@ import ./cues { Cue }
 import ./headed
 import ./lines { Kind, classify, read_settings, read_timing }
 import ./numbering { check_numbering }
+import ./speakers { SpeakerLabels }
 import ./speech { Speech }
 import ./warnings { Warning, warn }
 
@@ -24,7 +25,7 @@ pub fn Source.new(lines: [Str]) -> Source {
 pub fn Source.header(self) -> List<Text> { headed.read_header(@lines, @kinds) }
 
 // Returns the cues in the file's order.
-pub fn Source.read_cues(self, edit warnings: List<Warning>) -> List<Cue> {
+pub fn Source.read_cues(self, labels: SpeakerLabels, edit warnings: List<Warning>) -> List<Cue> {
   blocks = find_blocks(@kinds)
   @check_preamble(blocks.first()?.first else @lines.size, edit warnings)
   if not @is_headed { check_numbering(@lines, blocks, edit warnings) }
@@ -35,7 +36,7 @@ pub fn Source.read_cues(self, edit warnings: List<Warning>) -> List<Cue> {
       warn(edit warnings, block.first, :missing_blank_line)
     }
 
-    cue = @read_cue(block, edit warnings) else continue
+    cue = @read_cue(block, labels, edit warnings) else continue
     if cues.last() is some(above) and cue.start < above.start {
       warn(edit warnings, block.timing, :out_of_order)
     }
@@ -53,7 +54,12 @@ fn Source.check_preamble(self, end: Size, edit warnings: List<Warning>) {
   warn(edit warnings, first, :text_before_first_cue(@written(first, end)))
 }
 
-fn Source.read_cue(self, block: Block, edit warnings: List<Warning>) -> Cue? {
+fn Source.read_cue(
+  self,
+  block: Block,
+  labels: SpeakerLabels,
+  edit warnings: List<Warning>,
+) -> Cue? {
   require block.end <= @lines.size
 
   timing = read_timing(@lines[block.timing]) else {
@@ -81,8 +87,8 @@ fn Source.read_cue(self, block: Block, edit warnings: List<Warning>) -> Cue? {
     spoken.push(@lines[at])
   }
 
-  var speech = Speech()
-  for line in spoken { speech.add_line(line) }
+  var speech = Speech(labels)
+  for at, line in spoken { speech.add_line(line, is_last: at + 1 == spoken.size) }
 
   Cue {
     line: block.timing + 1,
@@ -91,7 +97,7 @@ fn Source.read_cue(self, block: Block, edit warnings: List<Warning>) -> Cue? {
     end: timing.end,
     settings,
     raw: spoken.join("\n"),
-    spans: speech.finish(),
+    turns: speech.finish(),
   }
 }
 

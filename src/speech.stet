@@ -1,24 +1,34 @@
-// Decodes a cue's lines into styled spans. No tag reaches past the end of its cue.
+// Decodes a cue's lines into turns of styled spans. No tag or speaker reaches past the end of its
+// cue.
 
-import ./cues { Span, Style }
+import ./cues { Span, Style, Turn }
+import ./speakers { SpeakerLabels, marks_change_of_speaker, read_speaker_label }
 import ./tags { Effect, Token, tokenize }
 
+// Where a turn begins.
+type Voice { speaker: Text?, first_span: Size, is_from_tag: Bool = false }
+
 pub type Speech {
+  labels: SpeakerLabels,
   spans: List<Span> = [],
+  voice: Voice = Voice { speaker: none, first_span: 0 },
+  earlier_voices: List<Voice> = [],
   style: Style = Style {},
   outer_colors: List<Text?> = [],  // The color to go back to when each open tag ends.
 }
 
-pub fn Speech.new() -> Speech { Speech {} }
+pub fn Speech.new(labels: SpeakerLabels) -> Speech { Speech { labels } }
 
-pub fn Speech.add_line(edit self, line: Str) {
+pub fn Speech.add_line(edit self, line: Str, is_last: Bool) {
   tokens = tokenize(line)
   plain = plain_text(tokens)
 
   // What's spoken is found in the plain text, since tags may stand anywhere around it.
-  first = plain.size - plain.trim_start().size
+  is_tagged = @voice.is_from_tag or tokens.any(token => token is :voice(some(_)))
+  label_size = if is_tagged { 0 } else { @read_label(plain, is_last) }
+  first = max(label_size, plain.size - plain.trim_start().size)
   end = plain.trim_end().size
-  if first < end and not @spans.is_empty() { @add_text("\n") }
+  if first < end and @has_spoken() { @add_text("\n") }
 
   var at = 0
   for token in tokens {
@@ -33,20 +43,71 @@ pub fn Speech.add_line(edit self, line: Str) {
         if color is not none { @style.color = color }
       }
       :color_end => if @outer_colors.pop() is some(outer) { @style.color = outer }
+      :voice(speaker) => @begin_turn(speaker, is_from_tag: speaker is not none)
     }
   }
 }
 
-pub fn Speech.finish(take self) -> List<Span> { @spans }
+// Begins a turn if the line shows that the speaker has changed. Returns the size of its label,
+// or 0.
+fn Speech.read_label(edit self, plain: Str, is_last: Bool) -> Size {
+  // A name with nothing after it in the cue is a lead-in, such as "Example:".
+  if read_speaker_label(plain, @labels) is some(label)
+      and (label.size < plain.size or not is_last) {
+    @begin_turn(label.name, is_from_tag: false)
+    return label.size
+  }
+
+  if marks_change_of_speaker(plain) and @has_spoken() { @begin_turn(none, is_from_tag: false) }
+  0
+}
+
+fn Speech.begin_turn(edit self, take speaker: Text?, is_from_tag: Bool) {
+  next = Voice { speaker, first_span: @spans.size, is_from_tag }
+  @earlier_voices.push(replace(edit @voice, next))
+}
+
+// Whether the current turn has any text yet.
+fn Speech.has_spoken(self) -> Bool { @spans.size > @voice.first_span }
 
 fn Speech.add_text(edit self, text: Str) {
   if text.is_empty() { return }
 
-  if edit @spans.last() is some(last) and last.style == @style {
+  if @has_spoken() and edit @spans.last() is some(last) and last.style == @style {
     last.text.add(text)
   } else {
     @spans.push(Span { text, style: @style })
   }
+}
+
+pub fn Speech.finish(take self) -> List<Turn> {
+  var spans = take @spans, voices = take @earlier_voices, turns = List<Turn>()
+  voices.push(take @voice)
+  while voices.pop() is some(voice) {
+    if voice.first_span > spans.size { panic("turns begin in order") }
+    own = trimmed(spans.split_off(voice.first_span))
+
+    // A name is kept even if nothing follows it, since it was taken out of the text.
+    if not own.is_empty() or voice.speaker is not none {
+      turns.push(Turn { speaker: voice.speaker, spans: own })
+    }
+  }
+
+  turns.reverse()
+  turns
+}
+
+// Drops the whitespace at both ends of a turn.
+fn trimmed(take spans: List<Span>) -> List<Span> {
+  last = spans.find_last_where(span => not span.text.is_blank()) else return []
+  spans.truncate(last + 1)
+  if spans.find_where(span => not span.text.is_blank()) is some(first) {
+    spans.remove_range(0, first)
+  }
+
+  if edit spans.first() is some(span) { span.text = span.text.trim_start() }
+  if edit spans.last() is some(span) { span.text = span.text.trim_end() }
+  spans
 }
 
 fn plain_text(tokens: [Token]) -> Text {

@@ -11,6 +11,7 @@ pub type Token =
   | effect(Effect, is_on: Bool)
   | color_start(Text?)  // With none, the tag has no color, but still has an end to match.
   | color_end
+  | voice(Text?)  // With none, the speaker is no longer known.
 
 const markup_starts = ascii_set("<\{&")
 const angle_brackets = ascii_set("<>")
@@ -58,6 +59,21 @@ fn read_entity(rest: Str) -> (Text, Str)? {
   (decoded, try rest.slice(size, rest.size))
 }
 
+fn decode_entities(text: Str) -> Text {
+  var decoded = ""
+  for at, part in text.split('&').list() {
+    if at == 0 {
+      decoded.add(part)
+    } else if read_entity(part) is some((entity, after)) {
+      decoded.add(entity + after)
+    } else {
+      decoded.add("&" + part)
+    }
+  }
+
+  decoded
+}
+
 // Each search stops at the next opener too, so a line full of them is read in linear time.
 fn read_markup(opener: u8, rest: Str) -> (List<Token>, Str)? {
   if opener == '<' and rest.bytes.find_in(angle_brackets) is some(end) and rest[end] == '>' {
@@ -86,6 +102,8 @@ fn read_tag(inside: Str) -> List<Token>? {
     ("font", true, _) => [:color_start(font_color(annotation))]
     ("c", true, "") => [:color_start(class_color(classes else ""))]
     ("font" | "c", false, "") => [:color_end]
+    ("v", true, _) if not annotation.is_empty() => [:voice(decode_entities(annotation))]
+    ("v", _, "") => [:voice(none)]
     ("br" | "br/", true, "" | "/") => [:text("\n")]
     ("ruby", _, "") => [:effect(:ruby_text, false)]  // </ruby> may stand in for </rt>.
     ("lang", _, _) => []

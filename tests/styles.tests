@@ -2,7 +2,7 @@ import timedtext { Style, parse }
 import ./helpers { cue_with, file_with }
 
 fn styled(text: Str) -> List<(Text, Style)> {
-  cue_with(text).spans.map(span => (span.text, span.style))
+  cue_with(text).turns[0].spans.map(span => (span.text, span.style))
 }
 
 const plain = Style {}
@@ -22,7 +22,7 @@ test "tags set the style, and leave the text" {
 test "a style carries over a line break, but not into the next cue" {
   expect styled("<i> a \n b\n</i>") == [("a\nb", italic)]
   track = parse(file_with("<i>a\n\n") + file_with("b"))
-  expect track.cues[1].spans[0].style == plain
+  expect track.cues[1].turns[0].spans[0].style == plain
 }
 
 test "colors nest" {

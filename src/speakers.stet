@@ -1,0 +1,79 @@
+// Finds a speaker's name that's written in the text, as in "ALICE: Hello".
+
+import unicode
+import ./lines { spaces }
+
+// Which labels name a speaker. A <v> tag always does.
+pub type SpeakerLabels =
+  | names     // "Alice Smith: Hello", as well as those below.
+  | capitals  // "ALICE: Hello" and "[Alice]: Hello", which leaves "Theorem: …" as text.
+  | tags_only
+
+// `size` covers the name, its colon and the spaces around them.
+pub data SpeakerLabel { name: Str, size: Size }
+
+// A phrase with more words than this is more likely a title or a sentence than a name.
+const max_name_words = 4
+
+// Words that stay in lower case in the middle of a name.
+const particles: List<Text> = ["al", "bin", "da", "de", "del", "der", "di", "la", "van", "von"]
+
+// Captions begin a line with one of these when someone else starts to speak.
+const change_marks: List<Text> = [">>>", ">>", "-", "–", "—"]
+
+pub fn marks_change_of_speaker(line: Str) -> Bool {
+  after_change_mark(line) is some(rest) and not (rest.get(0) is '0'..='9' | '-')
+}
+
+fn after_change_mark(line: Str) -> Str? {
+  from line
+
+  for mark in change_marks {
+    if line.trim_start().strip_prefix(mark) is some(rest) { return rest }
+  }
+
+  none
+}
+
+pub fn read_speaker_label(line: Str, labels: SpeakerLabels) -> SpeakerLabel? {
+  if labels == :tags_only { return none }
+
+  (before, some(after)) = (after_change_mark(line) else line).cut(':') else return none
+
+  // With no space after it, the colon is part of something like a time or a web address.
+  if after.get(0) is some(next) and not spaces.has(next) { return none }
+
+  name = try read_name(before.trim(), labels)
+  SpeakerLabel { name, size: try Size.of(line.size - after.trim_start().size) }
+}
+
+fn read_name(text: Str, labels: SpeakerLabels) -> Str? {
+  if text.strip_prefix("[")?.strip_suffix("]") is some(inside) {
+    return if inside.is_blank() or inside.has(']') { none } else { inside.trim() }
+  }
+
+  // A remark may follow the name, as in "MAN (on radio)".
+  name = if text.ends_with(")") { text.cut('(').0 } else { text }
+  if labels == :capitals and name.chars.any(char => unicode.is_lower(char)) { return none }
+  if is_name(name) { text } else { none }
+}
+
+fn is_name(text: Str) -> Bool {
+  words = text.words_n(max_name_words + 1)
+  [first, ..] = words else return false
+  if words.size > max_name_words or not is_capitalized(first) { return false }
+
+  for at, word in words {
+    is_particle = at + 1 < words.size and particles.has(word)
+    is_number = word.trim_prefix("#").bytes.parse_digits(10) is not none
+    if not (is_capitalized(word) or is_particle or is_number) { return false }
+  }
+
+  true
+}
+
+fn is_capitalized(word: Str) -> Bool {
+  word.first_chars(1).chars.any(char => unicode.is_upper(char)) and word.chars.all(char => {
+    char is '.' | '\'' | '’' | '-' | '_' or not unicode.is_punctuation_or_symbol(char)
+  })
+}

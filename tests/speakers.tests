@@ -1,0 +1,70 @@
+import timedtext { SpeakerLabels, parse }
+import ./helpers { cue_with, file_with }
+
+// Each turn as "speaker|text", with ? for a speaker who isn't named.
+fn turns(text: Str, labels: SpeakerLabels = :names) -> List<Text> {
+  cue = parse(file_with(text), labels).cues[0]
+  cue.turns.map(turn => "{turn.speaker else "?"}|{turn.text()}")
+}
+
+test turns {
+  "<v Ann Lee>Hi\nthere"              => ["Ann Lee|Hi\nthere"]
+  "<v.loud Ann> Hi </v> <v Bo &amp; Cy & Di>Yo</v>\n(door)" => ["Ann|Hi", "Bo & Cy & Di|Yo", "?|(door)"]
+  "<v Ann>Note: hi\nExample: yo"      => ["Ann|Note: hi\nExample: yo"]
+  "ANN: Hi\nBo: Yo\nagain"            => ["ANN|Hi", "Bo|Yo\nagain"]
+  "ANN:\n- Hi"                        => ["ANN|- Hi"]
+  "ANN:\nBO: Yo"                      => ["ANN|", "BO|Yo"]
+  "&gt;&gt; ANN: Hi\n>> Yo"           => ["ANN|Hi", "?|>> Yo"]
+  "- ANN: It was\n-5 degrees\n- Cold" => ["ANN|It was\n-5 degrees", "?|- Cold"]
+  "<i><b>ANN</b>: Hi: you</i>"        => ["ANN|Hi: you"]
+  "[SPEAKER_00]: Hi"                  => ["SPEAKER_00|Hi"]
+}
+
+test "names are written in many ways" {
+  name = each(
+    "Speaker 2",
+    "MAN #2",
+    "Dr. O'Neil",
+    "Élodie",
+    "Анна",
+    "Ann van der Berg",
+    "MAN (on radio)",
+  )
+
+  expect turns("{name}: Hi") == ["{name}|Hi"]
+}
+
+test "other text with a colon stays as it is" {
+  text = each(
+    "Remember this: always",
+    "so: yes",
+    "At 10:30 we go",
+    "HTTP://example.org",
+    "Example:",
+    ": a",
+    "Yes, Ann: go",
+    "One Two Three Four Five: a",
+    "[music] [laughs]: a",
+    "[]: a",
+    "12: a",
+  )
+
+  expect turns(text) == ["?|{text}"]
+}
+
+test "a caller can narrow what counts as a label" {
+  text = "Theorem: a\nANN (aside): b\n[Bo]: c\n<v Cy>d"
+  expect turns(text, :capitals) == ["?|Theorem: a", "ANN (aside)|b", "Bo|c", "Cy|d"]
+  expect turns(text, :tags_only) == ["?|Theorem: a\nANN (aside): b\n[Bo]: c", "Cy|d"]
+}
+
+test "a cue's text leaves out its speakers, and its style carries from turn to turn" {
+  cue = cue_with("<i>ANN: Hi\nBO: Yo\nANN: Bye</i>")
+  expect cue.text() == "Hi\nYo\nBye" and cue.speakers() == ["ANN", "BO"]
+  expect cue.turns.all(turn => turn.spans[0].style.italic)
+}
+
+test "a speaker doesn't carry into the next cue" {
+  track = parse(file_with("<v Ann>Hi\n\n") + file_with("Yo"))
+  expect track.cues[1].speakers().is_empty()
+}
