@@ -29,6 +29,9 @@ pub type SpeakerLabels = speakers.SpeakerLabels
 pub type Span = cues.Span
 pub type Style = cues.Style
 
+// A word, with the times between which it's spoken.
+pub type Word = cues.Word
+
 // Something that was skipped, guessed or odd, and the line where it was.
 pub type Warning = warnings.Warning
 pub type Problem = warnings.Problem

@@ -1,5 +1,6 @@
 // A cue, as callers see it.
 
+import unicode
 import ./times { Millis }
 
 pub data Cue {
@@ -15,8 +16,12 @@ pub data Cue {
 // What one speaker says in a cue. The speaker is none if the cue doesn't name one.
 pub data Turn { speaker: Text?, spans: List<Span> }
 
-// A stretch of text in one style. The text is decoded, so escape it before you put it in HTML.
-pub data Span { text: Text, style: Style }
+// A stretch of text in one style. The text is decoded, so escape it before you put it in HTML. Its
+// times are those of the timestamps on either side of it, or the cue's where there's none.
+pub data Span { text: Text, style: Style, start: Millis, end: Millis }
+
+// A word, with times as a Span has them.
+pub data Word { text: Text, start: Millis, end: Millis }
 
 pub data Style {
   bold: Bool = false,
@@ -36,3 +41,20 @@ pub fn Turn.text(self) -> Text { @spans.map(span => span.text).join("") }
 
 // Each speaker that the cue names, once, in the order that they first speak.
 pub fn Cue.speakers(self) -> List<Text> { Set.of(@turns.filter_map(turn => turn.speaker)).keys() }
+
+// The spoken text, split at whitespace and at timestamps. No time is estimated, so words with no
+// timestamp between them have the same times.
+pub fn Cue.words(self) -> List<Word> { @turns.flat_map(turn => turn.words()) }
+
+pub fn Turn.words(self) -> List<Word> {
+  var words = List<Word>()
+
+  // A word may change its style partway through, so spans with the same times are read together.
+  for stretch in @spans.chunks_by(span => (span.start, span.end)) {
+    [Span { start, end, .. }, ..] = stretch else panic("a chunk is never empty")
+    joined = stretch.map(span => span.text).join("")
+    for text in unicode.words(joined) { words.push(Word { text, start, end }) }
+  }
+
+  words
+}

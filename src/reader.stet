@@ -73,8 +73,41 @@ fn Source.read_cue(
   }
 
   (settings, run_on) = read_settings(timing.rest)
-  var spoken = List<Str>()
-  if not run_on.is_empty() { spoken.push(run_on) }
+  spoken = @spoken_lines(block, run_on, edit warnings)
+  var speech = Speech(timing.start, timing.end, labels)
+  for at, line in spoken {
+    if not speech.add_line(line.text, is_last: at + 1 == spoken.size) {
+      warn(edit warnings, line.index, :bad_word_time)
+    }
+  }
+
+  Cue {
+    line: block.timing + 1,
+    label: if block.has_label() { unicode.trim(@lines[block.first]) } else { none },
+    start: timing.start,
+    end: timing.end,
+    settings,
+    raw: spoken.map(line => line.text).join("\n"),
+    turns: speech.finish(),
+  }
+}
+
+type SpokenLine { index: Size, text: Str }
+
+// `run_on` is any speech on the timing line itself.
+fn Source.spoken_lines(
+  self,
+  block: Block,
+  run_on: Str,
+  edit warnings: List<Warning>,
+) -> List<SpokenLine> {
+  require block.end <= @lines.size
+
+  var spoken = List<SpokenLine>()
+  if not run_on.is_empty() {
+    spoken.push(SpokenLine { index: block.timing, text: run_on })
+  }
+
   for at in block.timing + 1..block.end {
     if @kinds[at] is :blank | :aside { continue }
 
@@ -84,21 +117,10 @@ fn Source.read_cue(
       warn(edit warnings, at, :text_after_blank_line)
     }
 
-    spoken.push(@lines[at])
+    spoken.push(SpokenLine { index: at, text: @lines[at] })
   }
 
-  var speech = Speech(labels)
-  for at, line in spoken { speech.add_line(line, is_last: at + 1 == spoken.size) }
-
-  Cue {
-    line: block.timing + 1,
-    label: if block.has_label() { unicode.trim(@lines[block.first]) } else { none },
-    start: timing.start,
-    end: timing.end,
-    settings,
-    raw: spoken.join("\n"),
-    turns: speech.finish(),
-  }
+  spoken
 }
 
 // The lines from `first` up to `end`, for a warning to hold.

@@ -1,26 +1,33 @@
-// Decodes a cue's lines into turns of styled spans. No tag or speaker reaches past the end of its
-// cue.
+// Decodes a cue's lines into turns of styled, timed spans. No tag or speaker reaches past the end
+// of its cue.
 
 import ./cues { Span, Style, Turn }
 import ./speakers { SpeakerLabels, marks_change_of_speaker, read_speaker_label }
 import ./tags { Effect, Token, tokenize }
+import ./timed_spans { TimedSpans }
+import ./times { Millis }
 
 // Where a turn begins.
 type Voice { speaker: Text?, first_span: Size, is_from_tag: Bool = false }
 
 pub type Speech {
   labels: SpeakerLabels,
-  spans: List<Span> = [],
+  timed: TimedSpans,
   voice: Voice = Voice { speaker: none, first_span: 0 },
   earlier_voices: List<Voice> = [],
   style: Style = Style {},
   outer_colors: List<Text?> = [],  // The color to go back to when each open tag ends.
 }
 
-pub fn Speech.new(labels: SpeakerLabels) -> Speech { Speech { labels } }
+pub fn Speech.new(start: Millis, end: Millis, labels: SpeakerLabels) -> Speech {
+  require start <= end
 
-pub fn Speech.add_line(edit self, line: Str, is_last: Bool) {
-  tokens = tokenize(line)
+  Speech { labels, timed: TimedSpans(start, end) }
+}
+
+// Returns false if a timestamp in the line had to be ignored.
+pub fn Speech.add_line(edit self, line: Str, is_last: Bool) -> Bool {
+  var tokens = tokenize(line)
   plain = plain_text(tokens)
 
   // What's spoken is found in the plain text, since tags may stand anywhere around it.
@@ -28,15 +35,13 @@ pub fn Speech.add_line(edit self, line: Str, is_last: Bool) {
   label_size = if is_tagged { 0 } else { @read_label(plain, is_last) }
   first = max(label_size, plain.size - plain.trim_start().size)
   end = plain.trim_end().size
+  keep_text(edit tokens, first, end)
   if first < end and @has_spoken() { @add_text("\n") }
 
-  var at = 0
+  var are_times_good = true
   for token in tokens {
     match token {
-      :text(text) => {
-        @add_text(part_of(plain, max(at, first), min(at + text.size, end)))
-        at += text.size
-      }
+      :text(text) => @add_text(text)
       :effect(effect, is_on) => set_effect(edit @style, effect, is_on)
       :color_start(color) => {
         @outer_colors.push(@style.color)
@@ -44,8 +49,13 @@ pub fn Speech.add_line(edit self, line: Str, is_last: Bool) {
       }
       :color_end => if @outer_colors.pop() is some(outer) { @style.color = outer }
       :voice(speaker) => @begin_turn(speaker, is_from_tag: speaker is not none)
+      :time(stamp) => if not (stamp is some(time) and @timed.advance(time)) {
+        are_times_good = false
+      }
     }
   }
+
+  are_times_good
 }
 
 // Begins a turn if the line shows that the speaker has changed. Returns the size of its label,
@@ -63,25 +73,19 @@ fn Speech.read_label(edit self, plain: Str, is_last: Bool) -> Size {
 }
 
 fn Speech.begin_turn(edit self, take speaker: Text?, is_from_tag: Bool) {
-  next = Voice { speaker, first_span: @spans.size, is_from_tag }
+  next = Voice { speaker, first_span: @timed.spans.size, is_from_tag }
   @earlier_voices.push(replace(edit @voice, next))
 }
 
 // Whether the current turn has any text yet.
-fn Speech.has_spoken(self) -> Bool { @spans.size > @voice.first_span }
+fn Speech.has_spoken(self) -> Bool { @timed.spans.size > @voice.first_span }
 
 fn Speech.add_text(edit self, text: Str) {
-  if text.is_empty() { return }
-
-  if @has_spoken() and edit @spans.last() is some(last) and last.style == @style {
-    last.text.add(text)
-  } else {
-    @spans.push(Span { text, style: @style })
-  }
+  if not text.is_empty() { @timed.add(text, @style, may_join: @has_spoken()) }
 }
 
 pub fn Speech.finish(take self) -> List<Turn> {
-  var spans = take @spans, voices = take @earlier_voices, turns = List<Turn>()
+  var spans = (take @timed).finish(), voices = take @earlier_voices, turns = List<Turn>()
   voices.push(take @voice)
   while voices.pop() is some(voice) {
     if voice.first_span > spans.size { panic("turns begin in order") }
@@ -119,9 +123,19 @@ fn plain_text(tokens: [Token]) -> Text {
   plain
 }
 
-fn part_of(plain: Str, first: Int, end: Int) -> Str {
-  if first >= end { return "" }
-  plain.slice(first, end) else panic("tokens and trimming both end between characters")
+// Drops the text that's outside `first..end` of the tokens' plain text.
+fn keep_text(edit tokens: [Token], first: Size, end: Size) {
+  var to_drop = first, to_keep: Size = max(end - first, 0)
+  for edit token in tokens {
+    :text(text) = edit token else continue
+    dropped = min(to_drop, text.size)
+    kept = min(to_keep, text.size - dropped)
+    to_drop -= dropped
+    to_keep -= kept
+    if kept < text.size {
+      text = text.slice(dropped, dropped + kept) else panic("the range splits no character")
+    }
+  }
 }
 
 fn set_effect(edit style: Style, effect: Effect, is_on: Bool) {

@@ -3,6 +3,7 @@
 
 import html
 import ./lines { spaces }
+import ./times { Millis, read_time }
 
 pub type Effect = bold | italic | underline | strikethrough | ruby_text
 
@@ -11,7 +12,8 @@ pub type Token =
   | effect(Effect, is_on: Bool)
   | color_start(Text?)  // With none, the tag has no color, but still has an end to match.
   | color_end
-  | voice(Text?)  // With none, the speaker is no longer known.
+  | voice(Text?)   // With none, the speaker is no longer known.
+  | time(Millis?)  // With none, the timestamp can't be read.
 
 const markup_starts = ascii_set("<\{&")
 const angle_brackets = ascii_set("<>")
@@ -87,8 +89,10 @@ fn read_markup(opener: u8, rest: Str) -> (List<Token>, Str)? {
   none
 }
 
-// Reads what's between < and >, such as "/i", "c.yellow" or "font color=red".
+// Reads what's between < and >, such as "/i", "c.yellow", "font color=red" or "00:01.500".
 fn read_tag(inside: Str) -> List<Token>? {
+  if looks_like_timestamp(inside) { return [:time(read_time(inside))] }
+
   is_start = not inside.starts_with("/")
   (head, tail) = inside.trim_prefix("/").cut_in(spaces)
   (written_name, classes) = head.cut('.')
@@ -109,6 +113,10 @@ fn read_tag(inside: Str) -> List<Token>? {
     ("lang", _, _) => []
     else => none
   }
+}
+
+fn looks_like_timestamp(inside: Str) -> Bool {
+  inside.get(0) is '0'..='9' and inside.has(':') and inside.bytes.find_in(spaces) is none
 }
 
 table effect_named(name: Str) -> Effect? {

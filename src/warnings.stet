@@ -13,8 +13,9 @@ pub type Problem =
   | missing_number
   | unreadable_number(Text)
   | number_out_of_sequence(Int)
-  | out_of_order              // This cue starts before the one above it in the file.
+  | out_of_order  // This cue starts before the one above it in the file.
   | overlap(other_line: Int)  // This cue starts while the one at other_line is showing.
+  | bad_word_time  // A timestamp in this line can't be read, goes back or is outside the cue.
 
 Warning is Shown {
   fn text(self) -> Text { "line {@line}: {describe(@problem)}" }
@@ -33,6 +34,7 @@ fn describe(problem: Problem) -> Text {
     :number_out_of_sequence(number) => "cue number {number} is out of sequence"
     :out_of_order => "the cue starts before the one above it"
     :overlap(other_line) => "the cue overlaps the one at line {other_line}"
+    :bad_word_time => "a timestamp in the text is unreadable or out of place, so it was ignored"
   }
 }
 
