@@ -3,6 +3,7 @@
 pub module
 
 import ./src/cues
+import ./src/encodings
 import ./src/lines
 import ./src/reader
 import ./src/speakers
@@ -53,6 +54,7 @@ pub type Track {
 pub fn parse(text: Str, speaker_labels: SpeakerLabels = :names) -> Track {
   var found = List<Warning>()
   file_lines = lines.split_lines(text)
+  encodings.check_characters(file_lines, edit found)
   source = reader.Source(file_lines)
   var cue_list = source.read_cues(speaker_labels, edit found)
   cue_list.sort_by_int(cue => cue.start)
@@ -66,6 +68,12 @@ pub fn parse(text: Str, speaker_labels: SpeakerLabels = :names) -> Track {
     warnings: found,
     skips,
   }
+}
+
+// Like `parse`, for a file's bytes. They may be UTF-8, or UTF-16 with a byte order mark. An invalid
+// byte becomes U+FFFD, with a warning.
+pub fn parse_bytes(bytes: [u8], speaker_labels: SpeakerLabels = :names) -> Track {
+  parse(encodings.decode(bytes), speaker_labels)
 }
 
 // Returns the cues that are showing at a time in milliseconds, earliest first. A cue shows from its

@@ -16,6 +16,7 @@ pub type Problem =
   | out_of_order  // This cue starts before the one above it in the file.
   | overlap(other_line: Int)  // This cue starts while the one at other_line is showing.
   | bad_word_time  // A timestamp in this line can't be read, goes back or is outside the cue.
+  | unreadable_character  // This line has U+FFFD, which stands for bytes that weren't valid.
 
 Warning is Shown {
   fn text(self) -> Text { "line {@line}: {describe(@problem)}" }
@@ -35,6 +36,7 @@ fn describe(problem: Problem) -> Text {
     :out_of_order => "the cue starts before the one above it"
     :overlap(other_line) => "the cue overlaps the one at line {other_line}"
     :bad_word_time => "a timestamp in the text is unreadable or out of place, so it was ignored"
+    :unreadable_character => "a character can't be read, so the file may be in another encoding"
   }
 }
 
