@@ -89,9 +89,10 @@ fn is_damaged_timing(text: Str) -> Bool {
 
   if not starts_like_time(text) { return false }
 
-  // The arrow is gone. Either the end time is still there, or the line was cut short.
+  // The arrow is gone, or is in pieces. Either the end time is still there, or the line was cut
+  // short.
   (first, rest) = text.cut_in(spaces)
-  if rest is some(others) and others.words_n(3).first_items(2).any(word => starts_like_time(word)) {
+  if rest is some(others) and others.words_n(4).first_items(3).any(word => starts_like_time(word)) {
     return true
   }
 

@@ -22,6 +22,7 @@ test "a damaged timing line is still a timing line" {
     "00:00:01,000 -->",
     "00:00:01,000 00:00:04,000",
     "00:01.000 - 00:04.000 align:start",
+    "00:01.000 - > 00:04.000 align:start",
     "00:00:01,000 --",
     "00:00:01,0",
     "-00:00:01,000 --> 00:00:04,000",
