@@ -52,6 +52,18 @@ pub type Track {
 
 // Reads a file's text. This never fails: what can't be read is skipped, and is in the warnings.
 pub fn parse(text: Str, speaker_labels: SpeakerLabels = :names) -> Track {
+  spec written = lines.split_lines(text)
+
+  // Each sound timing line gives a cue with its times, whatever the other lines hold.
+  claim every cue in result.cues { reader.is_timed_by(written, cue) }
+  claim every at in 0..written.size {
+    if reader.is_sound_timing(written[at]) {
+      any cue in result.cues { cue.line == at + 1 }
+    }
+  }
+
+  claim terminates
+
   var found = List<Warning>()
   file_lines = lines.split_lines(text)
   encodings.check_characters(file_lines, edit found)

@@ -15,6 +15,11 @@ pub fn is_headed(lines: [Str]) -> Bool {
 pub fn mark_asides(lines: [Str], edit kinds: [Kind]) {
   require lines.size == kinds.size
 
+  // No aside swallows the timing line of a cue below it.
+  claim every at in 0..lines.size {
+    if (old kinds)[at] == :timing and not opens_aside(lines[at]) { kinds[at] == :timing }
+  }
+
   var is_in_aside = false
   for at, line in lines {
     if (at == 0 or kinds[at - 1] == :blank) and opens_aside(line) {
@@ -28,7 +33,7 @@ pub fn mark_asides(lines: [Str], edit kinds: [Kind]) {
 }
 
 // A header may come again, where the segments of a stream were joined.
-fn opens_aside(line: Str) -> Bool {
+pub fn opens_aside(line: Str) -> Bool {
   word = first_word(line)
   word == signature or word == "NOTE" or line.trim() is "STYLE" | "REGION"
 }

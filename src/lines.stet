@@ -61,8 +61,18 @@ fn cut_at_arrow(line: Str) -> (Str, Str)? {
 }
 
 pub fn classify(lines: [Str]) -> List<Kind> {
+  claim result.size == lines.size
+  claim every at in 0..lines.size {
+    if read_timing(lines[at]) is not none { result[at] == :timing }
+  }
+
   var kinds = List<Kind>()
-  for line in lines {
+  for done, line in lines {
+    invariant kinds.size == done
+    invariant every at in 0..done {
+      if read_timing(lines[at]) is not none { kinds[at] == :timing }
+    }
+
     // Where a timing line belongs, an arrow is enough to show that one was meant.
     is_timing_due = kinds[..] is [] | [:number] | [.., :blank] | [.., :blank, :number]
     kinds.push(if is_timing_due and line.contains("-->") { :timing } else { kind_of(line) })

@@ -12,10 +12,28 @@ import ./speech { Speech }
 import ./warnings { Warning, warn }
 
 // A file's lines, and what each one is.
-pub type Source { lines: [Str], kinds: List<Kind>, pub readonly is_headed: Bool }
+pub type Source { pub readonly lines: [Str], kinds: List<Kind>, pub readonly is_headed: Bool }
   where lines.size == kinds.size
+  claim every at in 0..@lines.size {
+    if is_sound_timing(@lines[at]) { @kinds[at] == :timing }
+  }
+
+// Whether a line is a readable timing line that doesn't end before it starts, and isn't a comment.
+pub spec fn is_sound_timing(line: Str) -> Bool {
+  read_timing(line) is some(timing) and timing.start <= timing.end and not headed.opens_aside(line)
+}
+
+// Whether a cue has just the times that its timing line gives.
+pub spec fn is_timed_by(lines: [Str], cue: Cue) -> Bool {
+  1 <= cue.line <= lines.size
+    and read_timing(lines[cue.line - 1]) is some(timing)
+    and cue.start == timing.start
+    and cue.end == timing.end
+}
 
 pub fn Source.new(lines: [Str]) -> Source {
+  claim result.lines == lines
+
   var kinds = classify(lines)
   is_headed = headed.is_headed(lines)
   if is_headed { headed.mark_asides(lines, edit kinds) }
@@ -26,12 +44,26 @@ pub fn Source.header(self) -> List<Text> { headed.read_header(@lines, @kinds) }
 
 // Returns the cues in the file's order.
 pub fn Source.read_cues(self, labels: SpeakerLabels, edit warnings: List<Warning>) -> List<Cue> {
+  claim every cue in result { is_timed_by(@lines, cue) }
+  claim every at in 0..@lines.size {
+    if is_sound_timing(@lines[at]) {
+      any cue in result { cue.line == at + 1 }
+    }
+  }
+
   blocks = find_blocks(@kinds)
   @check_preamble(blocks.first()?.first else @lines.size, edit warnings)
   if not @is_headed { check_numbering(@lines, blocks, edit warnings) }
 
   var cues = List<Cue>()
-  for block in blocks {
+  for done, block in blocks {
+    invariant every cue in cues { is_timed_by(@lines, cue) }
+    invariant every earlier in blocks[..done] {
+      if is_sound_timing(@lines[earlier.timing]) {
+        any cue in cues { cue.line == earlier.timing + 1 }
+      }
+    }
+
     if block.first > 0 and @kinds[block.first - 1] != :blank {
       warn(edit warnings, block.first, :missing_blank_line)
     }
@@ -61,6 +93,9 @@ fn Source.read_cue(
   edit warnings: List<Warning>,
 ) -> Cue? {
   require block.end <= @lines.size
+
+  claim if is_sound_timing(@lines[block.timing]) { result is not none }
+  claim if result is some(cue) { cue.line == block.timing + 1 and is_timed_by(@lines, cue) }
 
   timing = read_timing(@lines[block.timing]) else {
     warn(edit warnings, block.timing, :unreadable_timing(@written(block.first, block.end)))
