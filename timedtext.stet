@@ -62,6 +62,15 @@ pub fn parse(text: Str, speaker_labels: SpeakerLabels = :names) -> Track {
     }
   }
 
+  // Each overlap is reported on the later cue.
+  claim every at in 0..result.cues.size {
+    if any earlier in 0..at { timeline.overlap(result.cues[earlier], result.cues[at]) } {
+      any warning in result.warnings {
+        warning.line == result.cues[at].line and warning.problem is :overlap(_)
+      }
+    }
+  }
+
   claim terminates
 
   var found = List<Warning>()

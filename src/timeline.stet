@@ -113,7 +113,9 @@ pub fn overlap_warnings(cues: [Cue], skips: [Size]) -> List<Warning> {
   // Each overlap is reported on the later cue, and each warning names two cues that do overlap.
   claim every at in 0..cues.size {
     if any earlier in 0..at { overlap(cues[earlier], cues[at]) } {
-      any warning in result { warning.line == cues[at].line }
+      any warning in result {
+        warning.line == cues[at].line and warning.problem is :overlap(_)
+      }
     }
   }
 

@@ -9,6 +9,8 @@ pub const decimal_marks = ascii_set(",.")
 // Reads hours:minutes:seconds with an optional fraction, or minutes:seconds with a fraction.
 // A bare 10:30 is refused, since it could mean hours or minutes, and people say it in captions.
 pub fn read_time(text: Str) -> Millis? {
+  claim if is_usual_form(text) { result is some(time) and time == usual_value(text) }
+
   (clock, fraction) = text.cut_in(decimal_marks)
   (first, rest) = clock.cut(':')
   (second, third) = (try rest).cut(':')
@@ -22,6 +24,26 @@ pub fn read_time(text: Str) -> Millis? {
   if fraction is none { return none }
   to_millis(0, leading, try read_sixtieths(second), millis)
 }
+
+// Whether text is a time such as 01:02:03,456 or 01:02:03.456.
+spec fn is_usual_form(text: [u8]) -> Bool {
+  text.size == 12
+    and text[2] == ':'
+    and text[5] == ':'
+    and text[8] is ',' | '.'
+    and text[3] <= '5'
+    and text[6] <= '5'
+    and every at in 0..12 { at == 2 or at == 5 or at == 8 or '0' <= text[at] <= '9' }
+}
+
+spec fn usual_value(text: [u8]) -> Int {
+  hours = digit(text, 0) * 10 + digit(text, 1)
+  minutes = hours * 60 + digit(text, 3) * 10 + digit(text, 4)
+  seconds = minutes * 60 + digit(text, 6) * 10 + digit(text, 7)
+  seconds * 1000 + digit(text, 9) * 100 + digit(text, 10) * 10 + digit(text, 11)
+}
+
+spec fn digit(text: [u8], at: Int) -> Int { Int(text.get(at) else '0') - '0' }
 
 // Reads a field that follows a colon. A value of 60 or more is most likely a damaged digit, and
 // would put the cue at the wrong time.
