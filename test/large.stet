@@ -1,0 +1,81 @@
+// Reads a very long file, and files that are built to make a reader slow. Work that grew with the
+// square of their size would take minutes, so the time limit can be loose.
+
+import timedtext { format_time, parse }
+
+const count = 200_000
+const time_limit = 30s
+const timing = "00:01.000 --> 00:09.000\n"
+
+fn main() {
+  timed("a long file, with a lookup at each cue", () => is_long_file_read())
+  timed(
+    "cues that all overlap",
+    () => parse("{timing}a\n\n".repeat(count)).warnings.size == count - 1,
+  )
+  timed("nested cues", () => are_nested_cues_read())
+
+  for piece in [
+    "<",
+    "\{",
+    "&",
+    "&amp",
+    "<i>",
+    "<font color=red>a",
+    "<00:02.000>a ",
+    "a\n",
+    "A: a\n",
+    "-",
+  ] {
+    timed("a cue full of {piece.trim()}", () => is_one_cue(piece.repeat(count * 5)))
+  }
+
+  timed("a long name and many spans", () => {
+    is_one_cue("<v {"A".repeat(count)}>" + "<b>a</b> ".repeat(count))
+  })
+}
+
+fn timed(title: Str, check: fn() -> Bool) {
+  began = Clock.monotonic()
+  if not check() { panic("a file was read wrongly") }
+
+  took = Clock.monotonic() - began
+  Console.print("{title}: {took.ms()} ms")
+  if took > time_limit { panic("a file took too long") }
+}
+
+fn cue(start: Int, end: Int, text: Str) -> Text {
+  "{format_time(start)} --> {format_time(end)}\n{text}\n\n"
+}
+
+// The title shows throughout, so a lookup can't stop at the first cue that has ended.
+fn is_long_file_read() -> Bool {
+  var file = "WEBVTT\n\n" + cue(0, count * 3000, "Title")
+  for at in 0..count {
+    start = at * 3000
+    file.add(
+      cue(start, start + 2000, "<v Ann>This is <{format_time(start + 900)}><i>passage</i> {at}")
+    )
+  }
+
+  track = parse(file)
+  for at in 0..count {
+    showing = track.showing_at(at * 3000 + 1000)
+    if showing.map(cue => cue.text()) != ["Title", "This is passage {at}"] { return false }
+  }
+
+  track.cues.size == count + 1 and track.warnings.size == count
+}
+
+fn are_nested_cues_read() -> Bool {
+  var file = ""
+  for at in 0..count { file.add(cue(at, 2 * count - at, "Nested")) }
+  for at in 2 * count..3 * count { file.add(cue(at, at + 1, "After")) }
+  track = parse(file)
+  track.showing_at(count).size == count and track.warnings.size == count - 1
+}
+
+fn is_one_cue(text: Str) -> Bool {
+  track = parse(timing + text)
+  track.cues.size == 1 and track.cues[0].words().size <= text.size
+}
