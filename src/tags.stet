@@ -18,7 +18,6 @@ pub type Token =
 const markup_starts = ascii_set("<\{&")
 const angle_brackets = ascii_set("<>")
 const braces = ascii_set("\{}")
-const quotes = ascii_set("\"'")
 const value_ends = ascii_set("\"' \t")
 
 // The classes that WebVTT gives a color.
@@ -131,12 +130,26 @@ table effect_named(name: Str) -> Effect? {
 // A player may put the color in a style sheet, so it's only ever a word or a hex code.
 fn font_color(attributes: Str) -> Text? {
   lowered = attributes.lower_ascii()
-  after_name = try lowered.cut_text("color").1
-  value = (try after_name.trim_start().strip_prefix("=")).trim_start().trim_start_chars(quotes)
-  color = value.cut_in(value_ends).0
+  color = try attribute_value(lowered, "color")
   word = color.trim_prefix("#")
   is_plain = word.bytes.all(byte => byte.is_letter() or byte.is_digit())
   if is_plain and 1 <= word.size <= max_color_size { color } else { none }
+}
+
+// Between two = signs stand one attribute's value and then the next one's name.
+fn attribute_value(attributes: Str, name: Str) -> Str? {
+  from attributes
+
+  var is_wanted = false
+  for part in attributes.split('=') {
+    if is_wanted {
+      return part.trim_start_chars(value_ends).cut_in(value_ends).0
+    }
+
+    is_wanted = part.words().last() == name
+  }
+
+  none
 }
 
 fn class_color(classes: Str) -> Text? {

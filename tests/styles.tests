@@ -31,6 +31,12 @@ test "colors nest" {
   expect spans == [("a", orange), ("bc", Style { color: "red" }), ("d", orange), ("e", plain)]
 }
 
+test "only the color attribute gives the color" {
+  expect styled(`<font face="Color Sans" bgcolor=blue color='red'>a`)
+    == [("a", Style { color: "red" })]
+  expect styled(`<font bgcolor=blue>a`) == [("a", plain)]
+}
+
 test "a color can't carry anything else into a style sheet" {
   expect styled(`<font color="red;background:url(x)">a`) == [("a", plain)]
 }
