@@ -9,8 +9,9 @@ const byte_order_mark = "\u{feff}"
 
 pub type Kind =
   | blank
-  | number  // Only digits.
-  | timing  // A timing line, whether or not it can be read.
+  | empty_row  // Spaces directly below a timing line, which automatic captions write as padding.
+  | number     // Only digits.
+  | timing     // A timing line, whether or not it can be read.
   | text
   | aside  // Part of a header, a comment, a style sheet or a region.
 
@@ -75,7 +76,11 @@ pub fn classify(lines: [Str]) -> List<Kind> {
 
     // Where a timing line belongs, an arrow is enough to show that one was meant.
     is_timing_due = kinds[..] is [] | [:number] | [.., :blank] | [.., :blank, :number]
-    kinds.push(if is_timing_due and line.contains("-->") { :timing } else { kind_of(line) })
+    kind = if is_timing_due and line.contains("-->") { :timing } else { kind_of(line) }
+
+    // If padding counted as a blank line, the speech below it could pass for a comment or a label.
+    is_padding = kind == :blank and not line.is_empty() and kinds.last() == :timing
+    kinds.push(if is_padding { :empty_row } else { kind })
   }
 
   kinds

@@ -64,7 +64,7 @@ pub fn Source.read_cues(self, labels: SpeakerLabels, edit warnings: List<Warning
       }
     }
 
-    if block.first > 0 and @kinds[block.first - 1] != :blank {
+    if block.first > 0 and @kinds[block.first - 1] is not :blank | :empty_row {
       warn(edit warnings, block.first, :missing_blank_line)
     }
 
@@ -144,14 +144,8 @@ fn Source.spoken_lines(
   }
 
   for at in block.timing + 1..block.end {
-    if @kinds[at] is :blank | :aside { continue }
-
-    // Automatic captions write a space for an empty top row, and that's no sign of damage.
-    is_below_empty_row = at == block.timing + 2 and not @lines[at - 1].is_empty()
-    if @kinds[at - 1] == :blank and not is_below_empty_row {
-      warn(edit warnings, at, :text_after_blank_line)
-    }
-
+    if @kinds[at] is :blank | :empty_row | :aside { continue }
+    if @kinds[at - 1] == :blank { warn(edit warnings, at, :text_after_blank_line) }
     spoken.push(SpokenLine { index: at, text: @lines[at] })
   }
 

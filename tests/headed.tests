@@ -63,6 +63,13 @@ test "an empty top row isn't damage" {
   expect passages(track) == [(1000, 2000, "One")] and track.warnings.is_empty()
 }
 
+test "speech below an empty top row is neither a comment, a label nor a timing line" {
+  said = each("NOTE this", "Hello", "a --> b")
+  track = parse("WEBVTT\n\n00:01.000 --> 00:02.000\n \n{said}\n00:02.000 --> 00:03.000\nTwo")
+  expect passages(track) == [(1000, 2000, said), (2000, 3000, "Two")]
+  expect problems(track) == [(6, :missing_blank_line)]
+}
+
 test "a numbered file has no comments" {
   track = parse("1\n00:00:01,000 --> 00:00:02,000 X1:10 Ann: hi\n\nNOTE this")
   expect track.format == :numbered and track.header.is_empty()
