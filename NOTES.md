@@ -13,3 +13,21 @@
 5. When I ask what's showing, I get every cue that has started and hasn't ended, and no other.
 6. I'm warned of each cue that starts while another is showing, and never of cues that only touch.
 7. No file crashes or hangs my program.
+
+## Other rules
+- The digits after the decimal mark are a fraction, so `,5` is 500 ms. Digits past the third are dropped.
+- Minutes or seconds of 60 or more after a colon are damage. A bare `10:30` isn't a time.
+- An arrow may have any number of dashes, and needs no spaces around it.
+- A line is a damaged timing line if it has an arrow and a time at its start or after the arrow, starts with two times, or is a full time with no words. So is any line with `-->` that's first in the file or below a blank line, with or without a number between. Other arrows and times are speech.
+- A cue that ends before it starts is skipped. One with no length or no text is kept, and one with no length never shows or overlaps.
+- Words such as `align:start` after the end time are settings. Anything after them is spoken text.
+- Text that's alone between a blank line and a timing line is a label: a name in a headed file, and a damaged number in a numbered one. Without that blank line, it's the speech of the cue above.
+- A line of whitespace is a blank line, except directly below a timing line, where it's padding.
+- Numbers are only checked in a numbered file that has some, and may start anywhere.
+- In a headed file, NOTE, STYLE, REGION and repeated WEBVTT blocks are left out with no warning. Each needs a blank line above it, and ends at the next blank line or cue.
+- Cues that start together keep the file's order. A cue gets at most one overlap warning, which names the nearest earlier cue that's still showing.
+- Styles and speakers end with their cue. Inside it, a speaker lasts until the next label or voice tag, or for a label, until a line starts with a dash or `>>`.
+- A name in a label has up to four words, each capitalized, a number or a particle such as "van". It may follow a dash or `>>`, and have a remark in parentheses. In a script without capitals, it needs brackets or a voice tag.
+- Labels aren't looked for inside a voice tag, or alone on a cue's last line.
+- A timestamp in the text that can't be read, goes back or is outside its cue is ignored, with a warning.
+- Older encodings such as Windows-1252 aren't guessed. Their letters outside ASCII become U+FFFD, with a warning for each line.
