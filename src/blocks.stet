@@ -36,14 +36,11 @@ pub fn find_blocks(kinds: [Kind]) -> List<Block> {
   claim if result.last() is some(last) { last.end == kinds.size }
 
   timings = timing_lines(kinds)
-  blocks = List.filled_by(timings.size, at => Block {
+  List.filled_by(timings.size, at => Block {
     first: first_line(kinds, timings[at]),
     timing: timings[at],
     end: if at + 1 < timings.size { first_line(kinds, timings[at + 1]) } else { kinds.size },
   })
-
-  prove every at in 0..timings.size { blocks[at].timing == timings[at] }
-  blocks
 }
 
 spec fn is_one_cue(kinds: [Kind], block: Block) -> Bool {

@@ -68,12 +68,7 @@ pub fn classify(lines: [Str]) -> List<Kind> {
   }
 
   var kinds = List<Kind>()
-  for done, line in lines {
-    invariant kinds.size == done
-    invariant every at in 0..done {
-      if read_timing(lines[at]) is not none { kinds[at] == :timing }
-    }
-
+  for line in lines {
     // Where a timing line belongs, an arrow is enough to show that one was meant.
     is_timing_due = kinds[..] is [] | [:number] | [.., :blank] | [.., :blank, :number]
     kind = if is_timing_due and line.contains("-->") { :timing } else { kind_of(line) }

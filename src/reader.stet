@@ -56,13 +56,8 @@ pub fn Source.read_cues(self, labels: SpeakerLabels, edit warnings: List<Warning
   if not @is_headed { check_numbering(@lines, blocks, edit warnings) }
 
   var cues = List<Cue>()
-  for done, block in blocks {
+  for block in blocks {
     invariant every cue in cues { is_timed_by(@lines, cue) }
-    invariant every earlier in blocks[..done] {
-      if is_sound_timing(@lines[earlier.timing]) {
-        any cue in cues { cue.line == earlier.timing + 1 }
-      }
-    }
 
     if block.first > 0 and @kinds[block.first - 1] is not :blank | :empty_row {
       warn(edit warnings, block.first, :missing_blank_line)

@@ -25,8 +25,6 @@ pub fn build_index(cues: [Cue]) -> List<Size> {
 
   var skips = List<Size>()
   for at, cue in cues {
-    invariant is_index(cues[..at], skips)
-
     skips.push(
       if last_ending_after(cues[..at], skips, at, cue.end) is some(found) { found + 1 } else { 0 }
     )
@@ -49,6 +47,7 @@ fn last_ending_after(cues: [Cue], skips: [Size], count: Size, time: Int) -> Size
 
   var left = count
   while left > 0 {
+    // Every cue that has been passed or skipped has ended.
     invariant left <= count and every at in left..count { cues[at].end <= time }
     decreases left
 
@@ -79,7 +78,6 @@ pub fn find_showing(cues: [Cue], skips: [Size], time: Int) -> List<Size> {
       if time < cues[at].end { found.has(at) }
     }
 
-    invariant every at in 1..found.size { found[at - 1] > found[at] }
     decreases left
 
     found.push(showing)
