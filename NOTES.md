@@ -1,7 +1,7 @@
 # Notes
 
 ## Open questions about the spec
-- **Whose is text that follows a blank line, with no timing line above it?** It may be the rest of a cue, or a cue whose timing line is wholly gone. The spec takes boundaries from timing lines and keeps a lone number in the spoken text, so it stays in the cue above, with a warning. In that one case a damaged cue adds to its neighbor's text, though it takes nothing away.
+- **Whose is text that follows a blank line, with no timing line above it?** It may be the rest of a cue, or a cue whose timing line is wholly gone. The spec takes boundaries from timing lines and keeps a lone number in the spoken text, so it stays in the cue above, with a warning. So does the front of a timing line that's broken too early to be known for one, such as `00:00:0`. A damaged cue then adds to its neighbor's text, though it takes nothing away.
 - **Which styles are "numbered" and "headed"?** They're taken to be SubRip (.srt) and WebVTT (.vtt).
 - **Is `Alice: hello` a speaker label?** Podcast and meeting tools write theirs that way, so it is by default. But `Theorem: …` looks the same, so a caller can turn it off.
 
@@ -18,7 +18,8 @@
 - The digits after the decimal mark are a fraction, so `,5` is 500 ms. Digits past the third are dropped.
 - Minutes or seconds of 60 or more after a colon are damage. A bare `10:30` isn't a time.
 - An arrow may have any number of dashes, and needs no spaces around it.
-- A line is a damaged timing line if it has an arrow and a time at its start or after the arrow, starts with two times, or is a full time with no words. So is any line with `-->` that's first in the file or below a blank line, with or without a number between. Other arrows and times are speech.
+- A line is a damaged timing line if it has an arrow and a time at its start or after the arrow, starts with two times, is a full time with no words, or is a time such as `01:02.345` with only dashes after it. So is any line with `-->` that's first in the file or below a blank line, with or without a number between. Other arrows and times are speech.
+- If a cue's last line and the next timing line are run together, that's a damaged timing line, so both are in its warning.
 - A cue that ends before it starts is skipped. One with no length or no text is kept, and one with no length never shows or overlaps.
 - Words such as `align:start` after the end time are settings. Anything after them is spoken text.
 - Text that's alone between a blank line and a timing line is a label: a name in a headed file, and a damaged number in a numbered one. Without that blank line, it's the speech of the cue above.

@@ -106,8 +106,13 @@ fn is_damaged_timing(text: Str) -> Bool {
     return true
   }
 
-  is_whole_time = first.count(":") >= 2 and first.bytes.find_in(decimal_marks) is not none
-  is_whole_time and not (rest else "").chars.any(char => unicode.is_letter(char))
+  if first.bytes.find_in(decimal_marks) is none { return false }
+  if first.count(":") >= 2 {
+    return not (rest else "").chars.any(char => unicode.is_letter(char))
+  }
+
+  // Without its hours it may be a lap time, so it needs the start of its arrow too.
+  rest is some(others) and others.trim_start().trim_start_chars("-").is_empty()
 }
 
 // True of 0:00:0…, 00:00.0… and 00:00,0…, but not of 10:30 or of a lap time such as 1:23.456.

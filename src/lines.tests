@@ -24,6 +24,7 @@ test "a damaged timing line is still a timing line" {
     "00:01.000 - 00:04.000 align:start",
     "00:01.000 - > 00:04.000 align:start",
     "00:00:01,000 --",
+    "00:01.000 --",
     "00:00:01,0",
     "-00:00:01,000 --> 00:00:04,000",
     "00:99:01,000 --> 00:99:04,000",
@@ -39,7 +40,10 @@ test "speech with an arrow or a time is text" {
     "x -> x + 1",
     "10:30 --> 11:00",
     "New record --> 1:23.456",
+    "01:23.456",
+    "01:23.456 - a record",
     "12:30:45",
+    "12:30:45 --",
     "12:30:45, he said",
     "00:00:01,000 is a time",
     "<!-- hidden -->",

@@ -1,7 +1,8 @@
 // Damages files in many ways, and looks at what's left.
 
-import timedtext { Track, format_time, parse }
-import ./helpers { passages }
+import timedtext { Track, format_time, parse, parse_bytes }
+import /src/lines { split_lines }
+import ./helpers { passages, problems }
 
 type Layout { is_headed: Bool, has_numbers: Bool, has_blank_lines: Bool }
 
@@ -22,12 +23,12 @@ fn Layout.header(self) -> Str {
   if @is_headed { "WEBVTT\n\n" } else { "" }
 }
 
+// What stands above and below the second of three cues.
+fn Layout.above(self) -> Text { @header() + @cue(1, "00:00:01,000 --> 00:00:02,000\nBefore") }
+fn Layout.below(self) -> Text { @cue(3, "00:00:05,000 --> 00:00:06,000\nAfter") }
+
 // Reads three cues, of which the second is `middle`.
-fn Layout.parse_around(self, middle: Str) -> Track {
-  first = @cue(1, "00:00:01,000 --> 00:00:02,000\nBefore")
-  last = @cue(3, "00:00:05,000 --> 00:00:06,000\nAfter")
-  parse(@header() + first + @cue(2, middle) + last)
-}
+fn Layout.parse_around(self, middle: Str) -> Track { parse(@above() + @cue(2, middle) + @below()) }
 
 // Each way to drop, add or change one character of a line.
 fn slips(line: Str) -> List<Text> {
@@ -46,8 +47,11 @@ fn slips(line: Str) -> List<Text> {
 fn expect_neighbors_untouched(track: Track) {
   found = passages(track)
   expect found.has((1000, 2000, "Before")) and found.has((5000, 6000, "After"))
+  expect_middle_kept(track)
+}
 
-  // The damaged cue's words are either in a cue of their own or in a warning.
+// The damaged cue's words are either in a cue of their own or in a warning.
+fn expect_middle_kept(track: Track) {
   expect track.cues.any(cue => cue.raw.ends_with("Middle")) != track.warnings.any(warning => {
     warning.problem is :unreadable_timing(lines) | :ends_before_start(lines)
       and lines.ends_with("Middle")
@@ -71,6 +75,107 @@ test "nor does a timing line that's cut short after its first time" {
   }
 }
 
+const middle_cues: List<Text> = [
+  "00:00:03,000 --> 00:00:04,000\nIn the\nMiddle",
+  "00:03.000 --> 00:04.000 align:start\n<v Ann><i>In the\nMiddle",
+]
+
+test "a line break that's lost inside a cue doesn't touch the cues around it" {
+  layout = every_layout()
+  cue = layout.cue(2, middle_cues[each(0..middle_cues.size)])
+  for at in 0..cue.trim_end().size {
+    if cue[at] != '\n' { continue }
+    expect_neighbors_untouched(parse(layout.above() + cue[..at] + cue[at + 1..] + layout.below()))
+  }
+}
+
+test "a line break that's lost between two cues costs neither, if a separator is left" {
+  layout = Layout {
+    is_headed: each(false, true),
+    has_numbers: each(false, true),
+    has_blank_lines: true,
+  }
+
+  track = parse(layout.above().trim_suffix("\n") + layout.below())
+  expect passages(track) == [(1000, 2000, "Before"), (5000, 6000, "After")]
+}
+
+test "if no separator is left, what follows runs into the speech" {
+  above = "1\n00:00:01,000 --> 00:00:02,000\nOne\nTwo"
+  below = "00:00:05,000 --> 00:00:06,000\nAfter"
+
+  numbered = parse("{above}2\n{below}")
+  expect passages(numbered) == [(1000, 2000, "One\nTwo2"), (5000, 6000, "After")]
+  expect problems(numbered) == [(5, :missing_number), (5, :missing_blank_line)]
+
+  bare = parse(above + below)
+  expect passages(bare) == [(1000, 2000, "One")]
+  expect problems(bare).has((4, :unreadable_timing("Two{below}")))
+}
+
+test "a line break that's added to a cue takes nothing from the cues around it" {
+  layout = every_layout()
+  cue = layout.cue(2, middle_cues[each(0..middle_cues.size)])
+
+  // The front of a timing line is known for one once it has a full time, or some of its arrow.
+  recognized = if cue.find_bytes(",") is some(mark) {
+    mark + 2
+  } else {
+    try cue.find_bytes("-") + 1
+  }
+
+  last_line = try cue.find_bytes("Middle")
+  for at in 0..=last_line {
+    track = parse(layout.above() + cue[..at] + "\n" + cue[at..] + layout.below())
+
+    // Text that's left alone between a blank line and a timing line can't be told from a label.
+    if at >= last_line - 1 and not layout.has_blank_lines and not layout.has_numbers {
+      found = passages(track)
+      expect found[0] == (1000, 2000, "Before") and found[2] == (5000, 6000, "After")
+      expect track.cues[2].label == "Middle"
+      continue
+    }
+
+    if at == 0 or at >= recognized {
+      expect_neighbors_untouched(track)
+      continue
+    }
+
+    // Until then, what's above the break may stay in the spoken text, as the number has to.
+    above = try track.cues.min_by(found => found.line)
+    added = try above.raw.strip_prefix("Before")
+    expect above.start == 1000 and above.end == 2000 and "\n{cue[..at]}".starts_with(added)
+    expect added.is_empty() or not track.warnings.is_empty()
+    expect passages(track).has((5000, 6000, "After"))
+    expect_middle_kept(track)
+  }
+}
+
+test "a file that's cut short keeps all that's above the cut" {
+  layout = every_layout()
+  middle = "00:00:03,000 --> 00:00:04,000\n<v Zoé>Déjà <00:03.500><i>vu</i>\n42 🎵"
+  file = layout.above() + layout.cue(2, middle) + layout.below()
+  whole = parse(file)
+  for size in 0..=file.size {
+    track = parse_bytes(file.bytes[..size])
+    lines = file.bytes[..size].utf8_lossy().split('\n').list()
+    for at, cue in whole.cues {
+      if cue.line >= lines.size { continue }
+
+      kept = track.cues[at]
+      expect (kept.line, kept.label, kept.start, kept.end)
+        == (cue.line, cue.label, cue.start, cue.end)
+      if whole.cues.get(at + 1) is some(next) and next.line < lines.size {
+        expect kept == cue
+      } else {
+        // The last cue has what's left below its timing line, less the start of the next cue.
+        left = lines[cue.line..].filter(line => not line.is_empty()).join("\n")
+        expect left.starts_with(kept.raw) and kept.raw.size >= min(left.size, cue.raw.size)
+      }
+    }
+  }
+}
+
 // Random text seldom looks like a caption file, so junk is mostly made from these.
 type Junk = fragment(Fragment) | other(Text)
 
@@ -89,23 +194,54 @@ table Fragment | written: Str {
   entity       | "&#"
 }
 
-test "whatever a cue is replaced by, its neighbors keep their times and text" (
-  layout: Layout,
-  junk: List<Junk>,
-) {
-  middle = junk.map(piece => match piece {
+fn write_junk(junk: [Junk]) -> Text {
+  pieces = junk.map(piece => match piece {
     :fragment(fragment) => "{fragment.written}"
     :other(text) => text
   })
 
-  track = layout.parse_around(middle.join(""))
-  expect track.cues.any(
-    cue => cue.start == 1000 and cue.end == 2000 and cue.text().starts_with("Before")
-  )
+  pieces.join("")
+}
+
+test "whatever a cue is replaced by, its neighbors keep their times and text" (
+  layout: Layout,
+  junk: List<Junk>,
+) {
+  middle = write_junk(junk)
+  track = layout.parse_around(middle)
+  before = try track.cues.min_by(cue => cue.line)
+  undamaged = parse(layout.above()).cues[0]
+  expect before.start == 1000 and before.end == 2000 and before.label == undamaged.label
+  expect before.text().starts_with("Before") and before.words()[0] == undamaged.words()[0]
+
+  // The cue above gains only whole lines of the junk, and across a blank line only with a warning.
+  kept = before.raw.split('\n').list()
+  expect kept[0] == "Before"
+  gained = kept[1..]
+  var junk_lines = split_lines(layout.cue(2, middle))
+  for line in gained {
+    at = try junk_lines.find(line)
+    junk_lines.remove_range(0, at + 1)
+  }
+
+  if layout.has_blank_lines and not gained.is_empty() {
+    expect track.warnings.any(warning => warning.problem == :text_after_blank_line)
+  }
 
   after = try track.cues.max_by(cue => cue.line)
   alone = parse("00:00:05,000 --> 00:00:06,000\nAfter").cues[0]
   expect after.start == 5000 and after.end == 6000 and after.turns == alone.turns
+  expect after.raw == "After" and (after.label == "3" or not layout.has_numbers)
+}
+
+test "junk below a timing line leaves the cue above exactly as it was" (
+  layout: Layout,
+  junk: List<Junk>,
+  is_readable: Bool,
+) {
+  timing = if is_readable { "00:00:03,000 --> 00:00:04,000" } else { "00:00:03,000 --> ?" }
+  track = layout.parse_around("{timing}\n{write_junk(junk)}")
+  expect track.cues.min_by(cue => cue.line) == parse(layout.above()).cues[0]
 }
 
 table Saying | written: Str {
