@@ -15,8 +15,13 @@ pub type Kind =
   | text
   | aside  // Part of a header, a comment, a style sheet or a region.
 
-// A timing line that could be read. `rest` is whatever follows the end time.
-pub data Timing { start: Millis, end: Millis, rest: Str }
+// A timing line that could be read.
+pub data Timing {
+  start: Millis,
+  end: Millis,
+  has_stray_digits: Bool,  // The end time has digits past the third, and more than the start has.
+  rest: Str,               // Whatever follows the end time.
+}
 
 // A line ends at LF, CR LF or CR. A file that was converted twice has CR CR LF, which counts once,
 // or no label would be directly above its timing line. Files that were joined have a byte order
@@ -35,25 +40,15 @@ pub fn split_lines(source: Str) -> List<Str> {
 pub fn read_timing(line: Str) -> Timing? {
   (before, after) = try cut_at_arrow(unicode.trim(line))
   (end, rest) = after.cut_in(spaces)
-  Timing { start: try read_time(before), end: try read_time(end), rest: (rest else "").trim() }
-}
-
-// Takes settings such as "align:start" from the front of a Timing's `rest`. What's left is speech
-// that lost its line break.
-pub fn read_settings(rest: Str) -> (Map<Text, Text>, Str) {
-  var settings = Map<Text, Text>(), left = rest
-  while not left.is_empty() {
-    decreases left.size
-
-    (word, others) = left.cut_in(spaces)
-    (name, some(value)) = word.cut(':') else break
-    if value.is_empty() or not (name.get(0) is some(first) and first.is_letter()) { break }
-    settings[name] = value
-    left = (others else "").trim_start()
+  Timing {
+    start: try read_time(before),
+    end: try read_time(end),
+    has_stray_digits: decimal_places(end) > max(decimal_places(before), 3),
+    rest: (rest else "").trim(),
   }
-
-  (settings, left)
 }
+
+fn decimal_places(time: Str) -> Size { time.cut_in(decimal_marks).1?.size else 0 }
 
 // An arrow is "-->", with any number of dashes.
 fn cut_at_arrow(line: Str) -> (Str, Str)? {

@@ -5,8 +5,9 @@ import unicode
 import ./blocks { Block, find_blocks }
 import ./cues { Cue }
 import ./headed
-import ./lines { Kind, classify, read_settings, read_timing }
+import ./lines { Kind, classify, read_timing }
 import ./numbering { check_numbering }
+import ./settings { read_settings }
 import ./speakers { SpeakerLabels }
 import ./speech { Speech }
 import ./warnings { Warning, warn }
@@ -102,8 +103,12 @@ fn Source.read_cue(
     return none
   }
 
-  (settings, run_on) = read_settings(timing.rest)
-  spoken = @spoken_lines(block, run_on, edit warnings)
+  settings = read_settings(timing.rest)
+  if timing.has_stray_digits or not settings.are_usual {
+    warn(edit warnings, block.timing, :odd_timing_line(@lines[block.timing]))
+  }
+
+  spoken = @spoken_lines(block, settings.run_on, edit warnings)
   var speech = Speech(timing.start, timing.end, labels)
   for at, line in spoken {
     if not speech.add_line(line.text, is_last: at + 1 == spoken.size) {
@@ -116,7 +121,7 @@ fn Source.read_cue(
     label: if block.has_label() { unicode.trim(@lines[block.first]) } else { none },
     start: timing.start,
     end: timing.end,
-    settings,
+    settings: settings.values,
     raw: spoken.map(line => line.text).join("\n"),
     turns: speech.finish(),
   }

@@ -8,6 +8,8 @@ pub type Problem =
   | unreadable_timing(Text)
   | ends_before_start(Text)
   | text_before_first_cue(Text)
+  // This holds a timing line whose end time or settings may have swallowed speech. The cue is kept.
+  | odd_timing_line(Text)
   | missing_blank_line     // No blank line is above this cue.
   | text_after_blank_line  // The text stays in the cue above, but may have lost its timing line.
   | missing_number
@@ -28,6 +30,7 @@ fn describe(problem: Problem) -> Text {
     :unreadable_timing(_) => "the timing line can't be read, so the cue was skipped"
     :ends_before_start(_) => "the cue ends before it starts, so it was skipped"
     :text_before_first_cue(_) => "text before the first cue was skipped"
+    :odd_timing_line(_) => "the timing line ends oddly, so speech may have run into it"
     :missing_blank_line => "there's no blank line above this cue"
     :text_after_blank_line => "text after a blank line was kept in the cue above"
     :missing_number => "the cue has no number"

@@ -96,6 +96,36 @@ test "text on the timing line is spoken text" {
   expect passages(parse("00:01.000 --> 00:02.000 Hello\nthere")) == [(1000, 2000, "Hello\nthere")]
 }
 
+test "speech that may have run into the end time or a setting is in a warning" {
+  line = "00:01.000 --> 00:02.000" + each(
+    "42",
+    " http://example.org",
+    " align:startHello",
+    " position:10%42",
+    " line:0,endHello",
+    " vertical:rlHello",
+    " X1:10 Y2:20Hello",
+    " align:Hello align:end",
+  )
+
+  track = parse("{line}\nthere")
+  expect passages(track) == [(1000, 2000, "there")]
+  expect problems(track) == [(1, :odd_timing_line(line))]
+}
+
+test "the usual settings, and times that both have more digits, get no warning" {
+  line = each(
+    "00:01.000900 --> 00:02.000900",
+    "00:01.0 --> 00:02.000",
+    "00:01.000 --> 00:02.000 X1:10 X2:200 Y1:30 Y2:400",
+    "00:01.000 --> 00:02.000 line:-1 position:12.5%,line-left size:80% align:middle",
+    "00:01.000 --> 00:02.000 line:auto vertical:lr region:top",
+  )
+
+  track = parse("{line}\nthere")
+  expect passages(track) == [(1000, 2000, "there")] and track.warnings.is_empty()
+}
+
 test "text before the first cue is reported" {
   track = parse("\nLecture 3\nMonday\n\n00:01.000 --> 00:02.000\nHello")
   expect passages(track) == [(1000, 2000, "Hello")]
