@@ -48,6 +48,9 @@ pub fn read_speaker_label(line: Str, labels: SpeakerLabels) -> SpeakerLabel? {
 }
 
 fn read_name(text: Str, labels: SpeakerLabels) -> Str? {
+  // What stands in front of a <br> is the line above, and would be lost as part of the name.
+  if text.has('\n') { return none }
+
   if text.strip_prefix("[")?.strip_suffix("]") is some(inside) {
     return if inside.is_blank() or inside.has(']') { none } else { inside.trim() }
   }

@@ -52,6 +52,10 @@ test "other text with a colon stays as it is" {
   expect turns(text) == ["?|{text}"]
 }
 
+test "speech in front of a line break isn't part of a name" {
+  expect turns("Hello{each("<br>", "&#10;")}BO: Yo") == ["?|Hello\nBO: Yo"]
+}
+
 test "a caller can narrow what counts as a label" {
   text = "Theorem: a\nANN (aside): b\n[Bo]: c\n<v Cy>d"
   expect turns(text, :capitals) == ["?|Theorem: a", "ANN (aside)|b", "Bo|c", "Cy|d"]
