@@ -22,6 +22,9 @@ pub fn mark_asides(lines: [Str], edit kinds: [Kind]) {
 
   var is_in_aside = false
   for at, line in lines {
+    // A comment with an arrow isn't a timing line after all, so the spaces below it aren't padding.
+    if is_in_aside and kinds[at] == :empty_row { kinds[at] = :blank }
+
     if (at == 0 or kinds[at - 1] == :blank) and opens_aside(line) {
       is_in_aside = true
     } else if kinds[at..] is [:blank, ..] | [:timing, ..] | [:number, :timing, ..] {

@@ -50,6 +50,13 @@ test "a header or a comment doesn't swallow a cue when the blank line is missing
   expect problems(track) == [(2, :missing_blank_line), (6, :missing_blank_line)]
 }
 
+test "a line of spaces ends a comment, even one that looks like a timing line" {
+  comment = each("NOTE cut", "NOTE a --> b", "NOTE 00:02.000 --> 00:03.000")
+  track = parse("WEBVTT\n\n00:01.000 --> 00:02.000\nOne\n\n{comment}\n \nTwo")
+  expect passages(track) == [(1000, 2000, "One\nTwo")]
+  expect problems(track) == [(8, :text_after_blank_line)]
+}
+
 test "joined segments are read as one file" {
   first = "\u{feff}WEBVTT\n\n00:01.000 --> 00:02.000\nOne\n\n"
   second = "\u{feff}WEBVTT\nKind: captions\n\n00:02.000 --> 00:03.000\nTwo\n"
