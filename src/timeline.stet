@@ -7,10 +7,10 @@
 import ./cues { Cue }
 import ./warnings { Warning }
 
-// The cues from `skips[at]` up to `at` end no later than the cue at `at` does.
+// The `skips[at]` cues directly before the one at `at` end no later than it does.
 pub spec fn is_index(cues: [Cue], skips: [Size]) -> Bool {
   skips.size == cues.size and every at in 0..skips.size {
-    skips[at] <= at and every passed in skips[at]..at { cues[passed].end <= cues[at].end }
+    skips[at] <= at and every passed in at - skips[at]..at { cues[passed].end <= cues[at].end }
   }
 }
 
@@ -25,9 +25,8 @@ pub fn build_index(cues: [Cue]) -> List<Size> {
 
   var skips = List<Size>()
   for at, cue in cues {
-    skips.push(
-      if last_ending_after(cues[..at], skips, at, cue.end) is some(found) { found + 1 } else { 0 }
-    )
+    outlasting = last_ending_after(cues[..at], skips, at, cue.end)
+    skips.push(if outlasting is some(found) { at - found - 1 } else { at })
   }
 
   skips
@@ -37,22 +36,21 @@ pub fn build_index(cues: [Cue]) -> List<Size> {
 fn last_ending_after(cues: [Cue], skips: [Size], count: Size, time: Int) -> Size? {
   proved require is_index(cues, skips) and count <= cues.size
 
+  claim if result is some(found) { found < count }
   claim if result is some(found) {
-    found < count
-      and cues[found].end > time
-      and every at in found + 1..count { cues[at].end <= time }
+    cues[found].end > time and every at in found + 1..count { cues[at].end <= time }
   } else {
     every at in 0..count { cues[at].end <= time }
   }
 
-  var left = count
+  var left: Int = count
   while left > 0 {
     // Every cue that has been passed or skipped has ended.
-    invariant left <= count and every at in left..count { cues[at].end <= time }
+    invariant 0 <= left <= count and every at in left..count { cues[at].end <= time }
     decreases left
 
     if cues[left - 1].end > time { return left - 1 }
-    left = skips[left - 1]
+    left -= 1 + skips[left - 1]
   }
 
   none
