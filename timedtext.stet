@@ -11,8 +11,8 @@ import ./src/timeline
 import ./src/times
 import ./src/warnings
 
-// Files come from strangers, so each index and sum has to be proved safe.
-must only panic explicitly
+// Files come from strangers, so it has to be proved that none can crash the caller's program.
+must not panic
 
 // A time from the start of the recording, in whole milliseconds.
 pub type Millis = times.Millis
@@ -94,6 +94,8 @@ pub fn parse(text: Str, speaker_labels: SpeakerLabels = :names) -> Track {
 // Like `parse`, for a file's bytes. They may be UTF-8, or UTF-16 with a byte order mark. An invalid
 // byte becomes U+FFFD, with a warning.
 pub fn parse_bytes(bytes: [u8], speaker_labels: SpeakerLabels = :names) -> Track {
+  claim terminates
+
   parse(encodings.decode(bytes), speaker_labels)
 }
 
@@ -104,6 +106,8 @@ pub fn Track.showing_at(self, time: Int) -> List<read Cue> {
   claim every cue in @cues {
     if cue.start <= time < cue.end { result.has(cue) }
   }
+
+  claim terminates
 
   var showing = List<read Cue>()
   for at in timeline.find_showing(@cues, @skips, time) { showing.push(@cues[at]) }

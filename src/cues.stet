@@ -44,14 +44,18 @@ pub fn Cue.speakers(self) -> List<Text> { Set.of(@turns.filter_map(turn => turn.
 
 // The spoken text, split at whitespace and at timestamps. No time is estimated, so words with no
 // timestamp between them have the same times.
-pub fn Cue.words(self) -> List<Word> { @turns.flat_map(turn => turn.words()) }
+pub fn Cue.words(self) -> List<Word> {
+  claim terminates
+
+  @turns.flat_map(turn => turn.words())
+}
 
 pub fn Turn.words(self) -> List<Word> {
   var words = List<Word>()
 
   // A word may change its style partway through, so spans with the same times are read together.
   for stretch in @spans.chunks_by(span => (span.start, span.end)) {
-    [Span { start, end, .. }, ..] = stretch else panic("a chunk is never empty")
+    Span { start, end, .. } = stretch[0]
     joined = stretch.map(span => span.text).join("")
     for text in unicode.words(joined) { words.push(Word { text, start, end }) }
   }

@@ -36,6 +36,8 @@ fn after_change_mark(line: Str) -> Str? {
 }
 
 pub fn read_speaker_label(line: Str, labels: SpeakerLabels) -> SpeakerLabel? {
+  claim if result is some(label) { line.is_boundary(label.size) }
+
   if labels == :tags_only { return none }
 
   (before, some(after)) = (after_change_mark(line) else line).cut(':') else return none

@@ -18,6 +18,15 @@ pub type Speech {
   style: Style = Style {},
   outer_colors: List<Text?> = [],  // The color to go back to when each open tag ends.
 }
+  // Turns begin in order, so each span is in just one.
+  claim are_in_order(@earlier_voices, @voice.first_span) and @voice.first_span <= @timed.spans.size
+
+spec fn are_in_order(voices: [Voice], end: Int) -> Bool {
+  every at in 0..voices.size {
+    voices[at].first_span <= end
+      and every earlier in 0..at { voices[earlier].first_span <= voices[at].first_span }
+  }
+}
 
 pub fn Speech.new(start: Millis, end: Millis, labels: SpeakerLabels) -> Speech {
   require start <= end
@@ -61,6 +70,8 @@ pub fn Speech.add_line(edit self, line: Str, is_last: Bool) -> Bool {
 // Begins a turn if the line shows that the speaker has changed. Returns the size of its label,
 // or 0.
 fn Speech.read_label(edit self, plain: Str, is_last: Bool) -> Size {
+  claim plain.is_boundary(result)
+
   // A name with nothing after it in the cue is a lead-in, such as "Example:".
   if read_speaker_label(plain, @labels) is some(label)
       and (label.size < plain.size or not is_last) {
@@ -88,7 +99,8 @@ pub fn Speech.finish(take self) -> List<Turn> {
   var spans = (take @timed).finish(), voices = take @earlier_voices, turns = List<Turn>()
   voices.push(take @voice)
   while voices.pop() is some(voice) {
-    if voice.first_span > spans.size { panic("turns begin in order") }
+    invariant are_in_order(voices, spans.size)
+
     own = trimmed(spans.split_off(voice.first_span))
 
     // A name is kept even if nothing follows it, since it was taken out of the text.
@@ -114,9 +126,26 @@ fn trimmed(take spans: List<Span>) -> List<Span> {
   spans
 }
 
+spec fn joined_text(tokens: [Token]) -> [u8] {
+  last = tokens.last() else return []
+  before = joined_text(tokens[..tokens.size - 1])
+  if last is :text(text) { before + text.bytes } else { before }
+}
+
+// The text of the first few tokens is the start of the text of them all.
+proof fn joined_text_grows(tokens: [Token], count: Int) {
+  require 0 <= count <= tokens.size
+
+  claim joined_text(tokens[..count]).is_prefix_of(joined_text(tokens))
+}
+
 fn plain_text(tokens: [Token]) -> Text {
+  claim result == joined_text(tokens)
+
   var plain = ""
-  for token in tokens {
+  for at, token in tokens {
+    invariant plain == joined_text(tokens[..at])
+
     if token is :text(text) { plain.add(text) }
   }
 
@@ -125,16 +154,21 @@ fn plain_text(tokens: [Token]) -> Text {
 
 // Drops the text that's outside `first..end` of the tokens' plain text.
 fn keep_text(edit tokens: [Token], first: Size, end: Size) {
+  proved require joined_text(tokens).is_boundary(first) and joined_text(tokens).is_boundary(end)
+
   var to_drop = first, to_keep: Size = max(end - first, 0)
-  for edit token in tokens {
+  for at, edit token in tokens {
+    invariant identical(tokens[at..], (old tokens)[at..])
+    invariant to_drop == max(first - joined_text((old tokens)[..at]).size, 0)
+    invariant to_keep == max(end - max(first, joined_text((old tokens)[..at]).size), 0)
+
     :text(text) = edit token else continue
+    proof joined_text_grows(old tokens, at + 1)
     dropped = min(to_drop, text.size)
     kept = min(to_keep, text.size - dropped)
     to_drop -= dropped
     to_keep -= kept
-    if kept < text.size {
-      text = text.slice(dropped, dropped + kept) else panic("the range splits no character")
-    }
+    if kept < text.size { text = text[dropped..dropped + kept] }
   }
 }
 
