@@ -62,6 +62,20 @@ pub fn parse(text: Str, speaker_labels: SpeakerLabels = :names) -> Track {
     }
   }
 
+  // No cue comes twice, and those that start together keep the file's order.
+  claim result.cues.all_distinct(cue => cue.line)
+  claim every a in 0..result.cues.size {
+    every b in a + 1..result.cues.size {
+      (result.cues[a].start, result.cues[a].line) < (result.cues[b].start, result.cues[b].line)
+    }
+  }
+
+  // Each overlap is reported on the later cue, and each such warning names two cues that do
+  // overlap.
+  claim every warning in result.warnings {
+    if warning.problem is :overlap(_) { timeline.names_an_overlap(result.cues, warning) }
+  }
+
   // Each overlap is reported on the later cue.
   claim every at in 0..result.cues.size {
     if any earlier in 0..at { timeline.overlap(result.cues[earlier], result.cues[at]) } {
@@ -73,14 +87,14 @@ pub fn parse(text: Str, speaker_labels: SpeakerLabels = :names) -> Track {
 
   claim terminates
 
-  var found = List<Warning>()
+  var log = warnings.ReadingLog()
   file_lines = lines.split_lines(text)
-  encodings.check_characters(file_lines, edit found)
+  encodings.check_characters(file_lines, edit log)
   source = reader.Source(file_lines)
-  var cue_list = source.read_cues(speaker_labels, edit found)
+  var cue_list = source.read_cues(speaker_labels, edit log)
   cue_list.sort_by_int(cue => cue.start)
   skips = timeline.build_index(cue_list)
-  found.append(timeline.overlap_warnings(cue_list, skips))
+  var found = log.warnings + timeline.overlap_warnings(cue_list, skips)
   found.sort_by_int(warning => warning.line)
   Track {
     format: if source.is_headed { :headed } else { :numbered },
@@ -102,15 +116,24 @@ pub fn parse_bytes(bytes: [u8], speaker_labels: SpeakerLabels = :names) -> Track
 // Returns the cues that are showing at a time in milliseconds, earliest first. A cue shows from its
 // start up to but not including its end. The cues are borrowed, and not copied.
 pub fn Track.showing_at(self, time: Int) -> List<read Cue> {
-  claim every cue in result { cue.start <= time < cue.end and @cues.has(cue) }
-  claim every cue in @cues {
-    if cue.start <= time < cue.end { result.has(cue) }
-  }
-
+  // Each cue that's showing comes once, in the track's order, and no other comes.
+  claim identical(result, @cues.filter(cue => cue.start <= time < cue.end))
   claim terminates
 
+  found = timeline.find_showing(@cues, @skips, time)
   var showing = List<read Cue>()
-  for at in timeline.find_showing(@cues, @skips, time) { showing.push(@cues[at]) }
+  spec var done = 0
+  for position, at in found {
+    invariant done == if position == 0 { 0 } else { found[position - 1] + 1 }
+    invariant identical(showing, @cues[..done].filter(cue => cue.start <= time < cue.end))
+
+    prove every skipped in done..at { not found.has(skipped) }
+    proof filter_none(@cues[done..at], cue => cue.start <= time < cue.end)
+    proof filter_join(@cues[..done], @cues[done..at], cue => cue.start <= time < cue.end)
+    spec done = at + 1
+    showing.push(@cues[at])
+  }
+
   showing
 }
 

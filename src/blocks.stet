@@ -30,6 +30,9 @@ pub fn find_blocks(kinds: [Kind]) -> List<Block> {
   }
 
   claim every block in result { is_one_cue(kinds, block) }
+  claim every a in 0..result.size {
+    every b in a + 1..result.size { result[a].timing < result[b].timing }
+  }
 
   // The blocks follow one another to the end of the file, so no line is left out or used twice.
   claim every at in 1..result.size { result[at - 1].end == result[at].first }

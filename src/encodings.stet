@@ -1,6 +1,6 @@
 // Turns a file's bytes into text, so that one bad byte doesn't cost the whole file.
 
-import ./warnings { Warning, warn }
+import ./warnings { ReadingLog }
 
 const replacement_character = "\u{fffd}"
 
@@ -20,8 +20,8 @@ fn decode_utf16(bytes: [u8], read_unit: fn([u8]) -> u16?) -> Text {
 }
 
 // This also finds what an earlier program failed to decode.
-pub fn check_characters(lines: [Str], edit warnings: List<Warning>) {
+pub fn check_characters(lines: [Str], edit log: ReadingLog) {
   for at, line in lines {
-    if line.contains(replacement_character) { warn(edit warnings, at, :unreadable_character) }
+    if line.contains(replacement_character) { log.warn(at, :unreadable_character) }
   }
 }

@@ -2,9 +2,9 @@
 
 import unicode
 import ./blocks { Block }
-import ./warnings { Warning, warn }
+import ./warnings { ReadingLog }
 
-pub fn check_numbering(lines: [Str], blocks: [Block], edit warnings: List<Warning>) {
+pub fn check_numbering(lines: [Str], blocks: [Block], edit log: ReadingLog) {
   require every block in blocks { block.end <= lines.size }
 
   // Many transcripts have no numbers at all, and that isn't damage.
@@ -16,13 +16,13 @@ pub fn check_numbering(lines: [Str], blocks: [Block], edit warnings: List<Warnin
   var agreed_offset: Int? = none, latest_offset: Int? = none
   for position, block in blocks {
     if not block.has_label() {
-      warn(edit warnings, block.timing, :missing_number)
+      log.warn(block.timing, :missing_number)
       continue
     }
 
     label = unicode.trim(lines[block.first])
     number = label.bytes.parse_digits(10) else {
-      warn(edit warnings, block.first, :unreadable_number(label))
+      log.warn(block.first, :unreadable_number(label))
       continue
     }
 
@@ -30,7 +30,7 @@ pub fn check_numbering(lines: [Str], blocks: [Block], edit warnings: List<Warnin
     if agreed_offset is none or agreed_offset == offset or latest_offset == offset {
       agreed_offset = offset
     } else {
-      warn(edit warnings, block.first, :number_out_of_sequence(number))
+      log.warn(block.first, :number_out_of_sequence(number))
     }
 
     latest_offset = offset

@@ -10,7 +10,7 @@ import ./numbering { check_numbering }
 import ./settings { read_settings }
 import ./speakers { SpeakerLabels }
 import ./speech { Speech }
-import ./warnings { Warning, warn }
+import ./warnings { ReadingLog }
 
 // A file's lines, and what each one is.
 pub type Source { pub readonly lines: [Str], kinds: List<Kind>, pub readonly is_headed: Bool }
@@ -44,7 +44,7 @@ pub fn Source.new(lines: [Str]) -> Source {
 pub fn Source.header(self) -> List<Text> { headed.read_header(@lines, @kinds) }
 
 // Returns the cues in the file's order.
-pub fn Source.read_cues(self, labels: SpeakerLabels, edit warnings: List<Warning>) -> List<Cue> {
+pub fn Source.read_cues(self, labels: SpeakerLabels, edit log: ReadingLog) -> List<Cue> {
   claim every cue in result { is_timed_by(@lines, cue) }
   claim every at in 0..@lines.size {
     if is_sound_timing(@lines[at]) {
@@ -52,21 +52,26 @@ pub fn Source.read_cues(self, labels: SpeakerLabels, edit warnings: List<Warning
     }
   }
 
+  claim every a in 0..result.size {
+    every b in a + 1..result.size { result[a].line < result[b].line }
+  }
+
   blocks = find_blocks(@kinds)
-  @check_preamble(blocks.first()?.first else @lines.size, edit warnings)
-  if not @is_headed { check_numbering(@lines, blocks, edit warnings) }
+  @check_preamble(blocks.first()?.first else @lines.size, edit log)
+  if not @is_headed { check_numbering(@lines, blocks, edit log) }
 
   var cues = List<Cue>()
-  for block in blocks {
+  for position, block in blocks {
     invariant every cue in cues { is_timed_by(@lines, cue) }
+    invariant every cue in cues { position > 0 and cue.line <= blocks[position - 1].timing + 1 }
 
     if block.first > 0 and @kinds[block.first - 1] is not :blank | :empty_row {
-      warn(edit warnings, block.first, :missing_blank_line)
+      log.warn(block.first, :missing_blank_line)
     }
 
-    cue = @read_cue(block, labels, edit warnings) else continue
+    cue = @read_cue(block, labels, edit log) else continue
     if cues.last() is some(above) and cue.start < above.start {
-      warn(edit warnings, block.timing, :out_of_order)
+      log.warn(block.timing, :out_of_order)
     }
 
     cues.push(cue)
@@ -75,44 +80,39 @@ pub fn Source.read_cues(self, labels: SpeakerLabels, edit warnings: List<Warning
   cues
 }
 
-fn Source.check_preamble(self, end: Size, edit warnings: List<Warning>) {
+fn Source.check_preamble(self, end: Size, edit log: ReadingLog) {
   require end <= @lines.size
 
   first = @kinds[..end].find_where(kind => kind is :text | :number) else return
-  warn(edit warnings, first, :text_before_first_cue(@written(first, end)))
+  log.warn(first, :text_before_first_cue(@written(first, end)))
 }
 
-fn Source.read_cue(
-  self,
-  block: Block,
-  labels: SpeakerLabels,
-  edit warnings: List<Warning>,
-) -> Cue? {
+fn Source.read_cue(self, block: Block, labels: SpeakerLabels, edit log: ReadingLog) -> Cue? {
   require block.end <= @lines.size
 
   claim if is_sound_timing(@lines[block.timing]) { result is not none }
   claim if result is some(cue) { cue.line == block.timing + 1 and is_timed_by(@lines, cue) }
 
   timing = read_timing(@lines[block.timing]) else {
-    warn(edit warnings, block.timing, :unreadable_timing(@written(block.first, block.end)))
+    log.warn(block.timing, :unreadable_timing(@written(block.first, block.end)))
     return none
   }
 
   if timing.end < timing.start {
-    warn(edit warnings, block.timing, :ends_before_start(@written(block.first, block.end)))
+    log.warn(block.timing, :ends_before_start(@written(block.first, block.end)))
     return none
   }
 
   settings = read_settings(timing.rest)
   if timing.has_stray_digits or not settings.are_usual {
-    warn(edit warnings, block.timing, :odd_timing_line(@lines[block.timing]))
+    log.warn(block.timing, :odd_timing_line(@lines[block.timing]))
   }
 
-  spoken = @spoken_lines(block, settings.run_on, edit warnings)
+  spoken = @spoken_lines(block, settings.run_on, edit log)
   var speech = Speech(timing.start, timing.end, labels)
   for at, line in spoken {
     if not speech.add_line(line.text, is_last: at + 1 == spoken.size) {
-      warn(edit warnings, line.index, :bad_word_time)
+      log.warn(line.index, :bad_word_time)
     }
   }
 
@@ -130,12 +130,7 @@ fn Source.read_cue(
 type SpokenLine { index: Size, text: Str }
 
 // `run_on` is any speech on the timing line itself.
-fn Source.spoken_lines(
-  self,
-  block: Block,
-  run_on: Str,
-  edit warnings: List<Warning>,
-) -> List<SpokenLine> {
+fn Source.spoken_lines(self, block: Block, run_on: Str, edit log: ReadingLog) -> List<SpokenLine> {
   require block.end <= @lines.size
 
   var spoken = List<SpokenLine>()
@@ -145,7 +140,7 @@ fn Source.spoken_lines(
 
   for at in block.timing + 1..block.end {
     if @kinds[at] is :blank | :empty_row | :aside { continue }
-    if @kinds[at - 1] == :blank { warn(edit warnings, at, :text_after_blank_line) }
+    if @kinds[at - 1] == :blank { log.warn(at, :text_after_blank_line) }
     spoken.push(SpokenLine { index: at, text: @lines[at] })
   }
 

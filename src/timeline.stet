@@ -65,7 +65,9 @@ pub fn find_showing(cues: [Cue], skips: [Size], time: Int) -> List<Size> {
     if cues[at].start <= time < cues[at].end { result.has(at) }
   }
 
-  claim every at in 1..result.size { result[at - 1] < result[at] }
+  claim every a in 0..result.size {
+    every b in a + 1..result.size { result[a] < result[b] }
+  }
 
   started = cues.partition_point(cue => cue.start <= time)
   var found = List<Size>(), left: Size = started
@@ -127,7 +129,7 @@ pub fn overlap_warnings(cues: [Cue], skips: [Size]) -> List<Warning> {
   found
 }
 
-spec fn names_an_overlap(cues: [Cue], warning: Warning) -> Bool {
+pub spec fn names_an_overlap(cues: [Cue], warning: Warning) -> Bool {
   warning.problem is :overlap(other_line) and any at in 0..cues.size {
     cues[at].line == warning.line and any earlier in 0..at {
       cues[earlier].line == other_line and overlap(cues[earlier], cues[at])

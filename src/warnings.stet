@@ -43,7 +43,16 @@ fn describe(problem: Problem) -> Text {
   }
 }
 
+// The warnings that come from reading a file's lines.
+pub type ReadingLog { pub readonly warnings: List<Warning> = [] }
+  // Only the timeline can tell which cues overlap.
+  claim every warning in @warnings { warning.problem is not :overlap(_) }
+
+pub fn ReadingLog.new() -> ReadingLog { ReadingLog {} }
+
 // `index` is the line's index, which counts from 0.
-pub fn warn(edit warnings: List<Warning>, index: Size, take problem: Problem) {
-  warnings.push(Warning { line: index + 1, problem })
+pub fn ReadingLog.warn(edit self, index: Size, take problem: Problem) {
+  proved require problem is not :overlap(_)
+
+  @warnings.push(Warning { line: index + 1, problem })
 }
