@@ -62,6 +62,15 @@ pub fn parse(text: Str, speaker_labels: SpeakerLabels = :names) -> Track {
     }
   }
 
+  // A timing line in the usual form is one of those, and its cue starts and ends when it says.
+  claim every at in 0..written.size {
+    start = lines.usual_start(written[at])
+    end = lines.usual_end(written[at])
+    if lines.is_usual_timing(written[at]) and start <= end {
+      any cue in result.cues { cue.line == at + 1 and cue.start == start and cue.end == end }
+    }
+  }
+
   // No cue comes twice, and those that start together keep the file's order.
   claim result.cues.all_distinct(cue => cue.line)
   claim every a in 0..result.cues.size {
@@ -86,6 +95,14 @@ pub fn parse(text: Str, speaker_labels: SpeakerLabels = :names) -> Track {
   }
 
   claim terminates
+
+  prove every line in written {
+    if lines.is_usual_timing(line) and lines.usual_start(line) <= lines.usual_end(line) {
+      reader.is_sound_timing(line)
+    }
+  } by {
+    reader.usual_timing_is_sound(line)
+  }
 
   var log = warnings.ReadingLog()
   file_lines = lines.split_lines(text)

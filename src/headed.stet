@@ -37,6 +37,10 @@ pub fn mark_asides(lines: [Str], edit kinds: [Kind]) {
 
 // A header may come again, where the segments of a stream were joined.
 pub fn opens_aside(line: Str) -> Bool {
+  claim if result {
+    ["WEBVTT", "NOTE", "STYLE", "REGION"].any(opener => line.trim().starts_with(opener))
+  }
+
   word = first_word(line)
   word == signature or word == "NOTE" or line.trim() is "STYLE" | "REGION"
 }

@@ -1,7 +1,9 @@
 // Splits a file into lines, and says what each one is.
 
+part proofs/lines
+
 import unicode
-import ./times { Millis, decimal_marks, digits, read_time }
+import ./times { Millis, decimal_marks, digits, is_usual_form, read_time, usual_value }
 
 pub const spaces = ascii_set(" \t")
 const carriage_returns = ascii_set("\r")
@@ -38,8 +40,13 @@ pub fn split_lines(source: Str) -> List<Str> {
 }
 
 pub fn read_timing(line: Str) -> Timing? {
-  (before, after) = try cut_at_arrow(unicode.trim(line))
+  claim if is_usual_timing(line) {
+    result is some(timing) and timing.start == usual_start(line) and timing.end == usual_end(line)
+  }
+
+  (before, after) = try cut_at_arrow(line)
   (end, rest) = after.cut_in(spaces)
+  prove if is_usual_timing(line) { end == word_at(after, 0) }
   Timing {
     start: try read_time(before),
     end: try read_time(end),
@@ -48,12 +55,47 @@ pub fn read_timing(line: Str) -> Timing? {
   }
 }
 
+// Whether a line is two usual times with " --> " between them. After those it may have a space and
+// any ASCII text, such as settings.
+pub spec fn is_usual_timing(line: [u8]) -> Bool {
+  start = word_at(line, 0)
+  is_usual_form(start)
+    and appears_at(line, " --> ", start.size)
+    and is_usual_form(word_at(line, start.size + 5))
+    and every byte in line { ' ' <= byte <= '~' }
+}
+
+pub spec fn usual_start(line: [u8]) -> Int { usual_value(word_at(line, 0)) }
+pub spec fn usual_end(line: [u8]) -> Int { usual_value(word_at(line, word_at(line, 0).size + 5)) }
+
+// The bytes from `at` up to the next space.
+spec fn word_at(line: [u8], at: Int) -> [u8] {
+  if 0 <= at <= line.size { line[at..at + line[at..].find_or_end(' ')] } else { [] }
+}
+
 fn decimal_places(time: Str) -> Size { time.cut_in(decimal_marks).1?.size else 0 }
 
 // An arrow is "-->", with any number of dashes.
 fn cut_at_arrow(line: Str) -> (Str, Str)? {
+  spec size = word_at(line, 0).size
+
+  claim if is_usual_timing(line) {
+    result is some((start, others))
+      and start == word_at(line, 0)
+      and word_at(others, 0) == word_at(line, size + 5)
+  }
+
   (before, after) = line.cut_text("->")
-  (unicode.trim(before.trim_end_chars("-")), unicode.trim(try after))
+  proof if is_usual_timing(line) { usual_line_cuts_at_arrow(line) }
+  (trim(before.trim_end_chars("-")), trim(try after))
+}
+
+// The ASCII pass changes no answer. It's there since the prover can't tell where `unicode.trim`
+// cuts, unless it cuts nothing.
+fn trim(text: Str) -> Str {
+  claim if every byte in text.bytes { ' ' <= byte <= '~' } { result == text.trim() }
+
+  unicode.trim(text.trim())
 }
 
 pub fn classify(lines: [Str]) -> List<Kind> {

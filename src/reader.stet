@@ -5,7 +5,7 @@ import unicode
 import ./blocks { Block, find_blocks }
 import ./cues { Cue }
 import ./headed
-import ./lines { Kind, classify, read_timing }
+import ./lines { Kind, classify, is_usual_timing, read_timing, usual_end, usual_start }
 import ./numbering { check_numbering }
 import ./settings { read_settings }
 import ./speakers { SpeakerLabels }
@@ -22,6 +22,15 @@ pub type Source { pub readonly lines: [Str], kinds: List<Kind>, pub readonly is_
 // Whether a line is a readable timing line that doesn't end before it starts, and isn't a comment.
 pub spec fn is_sound_timing(line: Str) -> Bool {
   read_timing(line) is some(timing) and timing.start <= timing.end and not headed.opens_aside(line)
+}
+
+pub proof fn usual_timing_is_sound(line: Str) {
+  require is_usual_timing(line) and usual_start(line) <= usual_end(line)
+
+  claim is_sound_timing(line)
+
+  prove '0' <= line[0] <= '9'
+  prove line.trim().size > 0 and line.trim()[0] == line[0]
 }
 
 // Whether a cue has just the times that its timing line gives.

@@ -25,22 +25,23 @@ pub fn read_time(text: Str) -> Millis? {
   to_millis(0, leading, try read_sixtieths(second), millis)
 }
 
-// Whether text is a time such as 01:02:03,456 or 01:02:03.456.
-spec fn is_usual_form(text: [u8]) -> Bool {
-  text.size == 12
-    and text[2] == ':'
-    and text[5] == ':'
-    and text[8] is ',' | '.'
-    and text[3] <= '5'
-    and text[6] <= '5'
-    and every at in 0..12 { at == 2 or at == 5 or at == 8 or '0' <= text[at] <= '9' }
+// Whether text is a time such as 01:02:03,456 or 02:03,456, with either decimal mark.
+pub spec fn is_usual_form(text: [u8]) -> Bool {
+  (text.size == 9 or (text.size == 12 and text[2] == ':' and text[3] <= '5'))
+    and text[text.size - 7] == ':'
+    and text[text.size - 6] <= '5'
+    and text[text.size - 4] is ',' | '.'
+    and every at in 0..text.size {
+      at == 2 or at == text.size - 7 or at == text.size - 4 or '0' <= text[at] <= '9'
+    }
 }
 
-spec fn usual_value(text: [u8]) -> Int {
-  hours = digit(text, 0) * 10 + digit(text, 1)
-  minutes = hours * 60 + digit(text, 3) * 10 + digit(text, 4)
-  seconds = minutes * 60 + digit(text, 6) * 10 + digit(text, 7)
-  seconds * 1000 + digit(text, 9) * 100 + digit(text, 10) * 10 + digit(text, 11)
+pub spec fn usual_value(text: [u8]) -> Int {
+  end = text.size
+  hours = if end == 12 { digit(text, 0) * 10 + digit(text, 1) } else { 0 }
+  minutes = hours * 60 + digit(text, end - 9) * 10 + digit(text, end - 8)
+  seconds = minutes * 60 + digit(text, end - 6) * 10 + digit(text, end - 5)
+  seconds * 1000 + digit(text, end - 3) * 100 + digit(text, end - 2) * 10 + digit(text, end - 1)
 }
 
 spec fn digit(text: [u8], at: Int) -> Int { Int(text.get(at) else '0') - '0' }
