@@ -71,6 +71,9 @@ pub fn parse(text: Str, speaker_labels: SpeakerLabels = :names) -> Track {
     }
   }
 
+  // A number directly above a timing line is that cue's label, and no other number is.
+  claim every cue in result.cues { reader.is_labeled_by(written, cue) }
+
   // No cue comes twice, and those that start together keep the file's order.
   claim result.cues.all_distinct(cue => cue.line)
   claim every a in 0..result.cues.size {

@@ -46,16 +46,24 @@ pub fn find_blocks(kinds: [Kind]) -> List<Block> {
   })
 }
 
-spec fn is_one_cue(kinds: [Kind], block: Block) -> Bool {
+// Whether a block runs from a timing line, or its label, up to the next one.
+pub spec fn is_one_cue(kinds: [Kind], block: Block) -> Bool {
   block.end <= kinds.size
-    and block.first >= block.timing - 1
+    and block.first
+      == (if holds_label(kinds, block.timing - 1) { block.timing - 1 } else { block.timing })
+    and (block.end == kinds.size or kinds[block.end] == :timing or holds_label(kinds, block.end))
     and every at in block.first..block.end {
       (kinds[at] == :timing) == (at == block.timing)
-        // A number is the label exactly when a timing line follows it directly.
-        and if kinds[at] == :number {
-          (at < block.timing) == (at + 1 < kinds.size and kinds[at + 1] == :timing)
-        }
+        and holds_label(kinds, at) == (at < block.timing)
     }
+}
+
+// A number is a label exactly when a timing line follows it directly. Other text also has to be
+// alone.
+pub spec fn holds_label(kinds: [Kind], at: Int) -> Bool {
+  0 <= at < kinds.size - 1
+    and kinds[at + 1] == :timing
+    and (kinds[at] == :number or (kinds[at] == :text and (at == 0 or kinds[at - 1] == :blank)))
 }
 
 fn timing_lines(kinds: [Kind]) -> List<Size> {

@@ -1,7 +1,7 @@
 // What a WebVTT file has besides cues: its header, comments, style sheets and regions.
 
 import unicode
-import ./lines { Kind, spaces }
+import ./lines { Kind, is_blank, is_number, is_of_kind, spaces }
 
 const signature = "WEBVTT"
 
@@ -14,6 +14,19 @@ pub fn is_headed(lines: [Str]) -> Bool {
 // at the next cue if that blank line is missing.
 pub fn mark_asides(lines: [Str], edit kinds: [Kind]) {
   require lines.size == kinds.size
+  proved require every at in 0..lines.size {
+    is_of_kind(lines[at], kinds[at]) and kinds[at] != :aside
+  }
+
+  claim every at in 0..lines.size { is_of_kind(lines[at], kinds[at]) }
+  claim every at in 0..lines.size {
+    if kinds[at] == :aside { may_be_aside(lines, at) }
+  }
+
+  // No aside takes the number of a cue below it.
+  claim every at in 1..lines.size {
+    if kinds[at] == :timing { kinds[at - 1] != :aside or (old kinds)[at - 1] != :number }
+  }
 
   // No aside swallows the timing line of a cue below it.
   claim every at in 0..lines.size {
@@ -22,6 +35,24 @@ pub fn mark_asides(lines: [Str], edit kinds: [Kind]) {
 
   var is_in_aside = false
   for at, line in lines {
+    invariant every later in at..lines.size { kinds[later] == (old kinds)[later] }
+    invariant every done in 0..lines.size { is_of_kind(lines[done], kinds[done]) }
+    invariant every done in 0..lines.size { kinds[done] != :timing or (old kinds)[done] == :timing }
+    invariant is_in_aside == (at > 0 and kinds[at - 1] == :aside)
+    invariant every done in 0..at {
+      if kinds[done] == :aside { may_be_aside(lines, done) }
+    }
+
+    invariant every done in 0..at {
+      if kinds[done] == :aside and (old kinds)[done] == :number and done + 1 < lines.size {
+        (old kinds)[done + 1] != :timing
+      }
+    }
+
+    prove if opens_aside(line) { not is_blank(line) and not is_number(line) } by {
+      opener_is_text(line)
+    }
+
     // A comment with an arrow isn't a timing line after all, so the spaces below it aren't padding.
     if is_in_aside and kinds[at] == :empty_row { kinds[at] = :blank }
 
@@ -35,6 +66,18 @@ pub fn mark_asides(lines: [Str], edit kinds: [Kind]) {
   }
 }
 
+// Whether a line is in a paragraph whose first line opens an aside.
+pub spec fn may_be_aside(lines: [Str], at: Int) -> Bool {
+  decreases max(at, 0)
+
+  if not (0 <= at < lines.size) or is_blank(lines[at]) { return false }
+  if at == 0 or is_blank(lines[at - 1]) {
+    opens_aside(lines[at])
+  } else {
+    may_be_aside(lines, at - 1)
+  }
+}
+
 // A header may come again, where the segments of a stream were joined.
 pub fn opens_aside(line: Str) -> Bool {
   claim if result {
@@ -43,6 +86,16 @@ pub fn opens_aside(line: Str) -> Bool {
 
   word = first_word(line)
   word == signature or word == "NOTE" or line.trim() is "STYLE" | "REGION"
+}
+
+proof fn opener_is_text(line: Str) {
+  require opens_aside(line)
+
+  claim not is_blank(line) and not is_number(line)
+
+  prove line.trim().size > 0 and 'A' <= line.trim()[0] <= 'Z'
+  prove line.bytes.has(line.trim()[0])
+  prove unicode.trim(line).bytes.has(line.trim()[0])
 }
 
 fn first_word(line: Str) -> Str { line.trim().cut_in(spaces).0 }

@@ -40,6 +40,7 @@ pub fn split_lines(source: Str) -> List<Str> {
 }
 
 pub fn read_timing(line: Str) -> Timing? {
+  claim if result is not none { may_be_timing(line) }
   claim if is_usual_timing(line) {
     result is some(timing) and timing.start == usual_start(line) and timing.end == usual_end(line)
   }
@@ -79,6 +80,7 @@ fn decimal_places(time: Str) -> Size { time.cut_in(decimal_marks).1?.size else 0
 fn cut_at_arrow(line: Str) -> (Str, Str)? {
   spec size = word_at(line, 0).size
 
+  claim if result is not none { line.bytes.has('>') }
   claim if is_usual_timing(line) {
     result is some((start, others))
       and start == word_at(line, 0)
@@ -98,8 +100,33 @@ fn trim(text: Str) -> Str {
   unicode.trim(text.trim())
 }
 
+pub spec fn is_blank(line: Str) -> Bool { unicode.trim(line).size == 0 }
+
+// Whether a line holds only a number.
+pub spec fn is_number(line: Str) -> Bool {
+  not is_blank(line) and every byte in unicode.trim(line).bytes { '0' <= byte <= '9' }
+}
+
+// Every timing line, even a damaged one, has an arrowhead or starts with digits and has a colon.
+pub spec fn may_be_timing(line: Str) -> Bool {
+  text = unicode.trim(line)
+  text.bytes.has('>') or (text.size > 0 and '0' <= text[0] <= '9' and text.bytes.has(':'))
+}
+
+// Whether a line holds what its kind says.
+pub spec fn is_of_kind(line: Str, kind: Kind) -> Bool {
+  match kind {
+    :blank | :empty_row => is_blank(line)
+    :number => is_number(line)
+    :timing => may_be_timing(line)
+    :text => not is_blank(line) and not is_number(line)
+    :aside => not is_blank(line)
+  }
+}
+
 pub fn classify(lines: [Str]) -> List<Kind> {
   claim result.size == lines.size
+  claim every at in 0..lines.size { is_of_kind(lines[at], result[at]) and result[at] != :aside }
   claim every at in 0..lines.size {
     if read_timing(lines[at]) is not none { result[at] == :timing }
   }
@@ -110,6 +137,8 @@ pub fn classify(lines: [Str]) -> List<Kind> {
     is_timing_due = kinds[..] is [] | [:number] | [.., :blank] | [.., :blank, :number]
     kind = if is_timing_due and line.contains("-->") { :timing } else { kind_of(line) }
 
+    prove if line.contains("-->") { line.bytes.has('>') and may_be_timing(line) }
+
     // If padding counted as a blank line, the speech below it could pass for a comment or a label.
     is_padding = kind == :blank and not line.is_empty() and kinds.last() == :timing
     kinds.push(if is_padding { :empty_row } else { kind })
@@ -119,6 +148,9 @@ pub fn classify(lines: [Str]) -> List<Kind> {
 }
 
 fn kind_of(line: Str) -> Kind {
+  claim is_of_kind(line, result) and result != :aside
+  claim if read_timing(line) is not none { result == :timing }
+
   if read_timing(line) is not none { return :timing }
 
   text = unicode.trim(line)
@@ -130,6 +162,10 @@ fn kind_of(line: Str) -> Kind {
 // A damaged timing line still has to end the cue above it, which would otherwise take its text.
 // But captions have arrows and times too, so neither is enough by itself.
 fn is_damaged_timing(text: Str) -> Bool {
+  claim if result {
+    text.bytes.has('>') or (text.size > 0 and '0' <= text[0] <= '9' and text.bytes.has(':'))
+  }
+
   if cut_at_arrow(text) is some((before, after)) {
     return starts_like_time(before) or starts_like_time(after)
   }

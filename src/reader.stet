@@ -2,10 +2,13 @@
 // from spreading.
 
 import unicode
-import ./blocks { Block, find_blocks }
+import ./blocks { Block, find_blocks, is_one_cue }
 import ./cues { Cue }
 import ./headed
-import ./lines { Kind, classify, is_usual_timing, read_timing, usual_end, usual_start }
+import ./lines {
+  Kind, classify, is_blank, is_number, is_of_kind, is_usual_timing, read_timing, usual_end,
+  usual_start,
+}
 import ./numbering { check_numbering }
 import ./settings { read_settings }
 import ./speakers { SpeakerLabels }
@@ -17,6 +20,13 @@ pub type Source { pub readonly lines: [Str], kinds: List<Kind>, pub readonly is_
   where lines.size == kinds.size
   claim every at in 0..@lines.size {
     if is_sound_timing(@lines[at]) { @kinds[at] == :timing }
+  }
+  claim every at in 0..@lines.size { is_of_kind(@lines[at], @kinds[at]) }
+  claim every at in 0..@lines.size {
+    if @kinds[at] == :aside { @is_headed and headed.may_be_aside(@lines, at) }
+  }
+  claim every at in 1..@lines.size {
+    if @kinds[at] == :timing and is_number(@lines[at - 1]) { @kinds[at - 1] == :number }
   }
 
 // Whether a line is a readable timing line that doesn't end before it starts, and isn't a comment.
@@ -41,6 +51,20 @@ pub spec fn is_timed_by(lines: [Str], cue: Cue) -> Bool {
     and cue.end == timing.end
 }
 
+// Whether a cue has the label that the line above its timing line gives it. A number there is
+// always its label. Nothing else can be, but for a line that's alone above the timing line.
+pub spec fn is_labeled_by(lines: [Str], cue: Cue) -> Bool {
+  above = cue.line - 2
+  if not (0 <= above < lines.size) { return cue.label is none }
+
+  if cue.label is some(label) {
+    label == unicode.trim(lines[above])
+      and (is_number(lines[above]) or above == 0 or is_blank(lines[above - 1]))
+  } else {
+    not is_number(lines[above])
+  }
+}
+
 pub fn Source.new(lines: [Str]) -> Source {
   claim result.lines == lines
 
@@ -54,7 +78,7 @@ pub fn Source.header(self) -> List<Text> { headed.read_header(@lines, @kinds) }
 
 // Returns the cues in the file's order.
 pub fn Source.read_cues(self, labels: SpeakerLabels, edit log: ReadingLog) -> List<Cue> {
-  claim every cue in result { is_timed_by(@lines, cue) }
+  claim every cue in result { is_timed_by(@lines, cue) and is_labeled_by(@lines, cue) }
   claim every at in 0..@lines.size {
     if is_sound_timing(@lines[at]) {
       any cue in result { cue.line == at + 1 }
@@ -71,7 +95,7 @@ pub fn Source.read_cues(self, labels: SpeakerLabels, edit log: ReadingLog) -> Li
 
   var cues = List<Cue>()
   for position, block in blocks {
-    invariant every cue in cues { is_timed_by(@lines, cue) }
+    invariant every cue in cues { is_timed_by(@lines, cue) and is_labeled_by(@lines, cue) }
     invariant every cue in cues { position > 0 and cue.line <= blocks[position - 1].timing + 1 }
 
     if block.first > 0 and @kinds[block.first - 1] is not :blank | :empty_row {
@@ -98,7 +122,9 @@ fn Source.check_preamble(self, end: Size, edit log: ReadingLog) {
 
 fn Source.read_cue(self, block: Block, labels: SpeakerLabels, edit log: ReadingLog) -> Cue? {
   require block.end <= @lines.size
+  proved require is_one_cue(@kinds, block)
 
+  claim if result is some(cue) { is_labeled_by(@lines, cue) }
   claim if is_sound_timing(@lines[block.timing]) { result is not none }
   claim if result is some(cue) { cue.line == block.timing + 1 and is_timed_by(@lines, cue) }
 
