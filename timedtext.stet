@@ -74,6 +74,10 @@ pub fn parse(text: Str, speaker_labels: SpeakerLabels = :names) -> Track {
   // A number directly above a timing line is that cue's label, and no other number is.
   claim every cue in result.cues { reader.is_labeled_by(written, cue) }
 
+  // A cue has the spoken lines between its timing line and the next, and no others.
+  claim every cue in result.cues { reader.Source(written).is_raw_text_of(cue) }
+  claim every cue in result.cues { reader.keeps_its_numbers(written, cue) }
+
   // No cue comes twice, and those that start together keep the file's order.
   claim result.cues.all_distinct(cue => cue.line)
   claim every a in 0..result.cues.size {
@@ -113,6 +117,10 @@ pub fn parse(text: Str, speaker_labels: SpeakerLabels = :names) -> Track {
   source = reader.Source(file_lines)
   var cue_list = source.read_cues(speaker_labels, edit log)
   cue_list.sort_by_int(cue => cue.start)
+  prove every cue in cue_list { reader.keeps_its_numbers(written, cue) } by {
+    reader.raw_text_keeps_numbers(source, cue)
+  }
+
   skips = timeline.build_index(cue_list)
   var found = log.warnings + timeline.overlap_warnings(cue_list, skips)
   found.sort_by_int(warning => warning.line)

@@ -1,13 +1,15 @@
 // Turns each block of lines into a cue. A cue is made from its own block alone, which keeps damage
 // from spreading.
 
+part reader_rules, proofs/reader
+
 import unicode
-import ./blocks { Block, find_blocks, is_one_cue }
+import ./blocks { Block, find_blocks, holds_label, is_one_cue }
 import ./cues { Cue }
 import ./headed
 import ./lines {
-  Kind, classify, is_blank, is_number, is_of_kind, is_usual_timing, read_timing, usual_end,
-  usual_start,
+  Kind, classify, is_blank, is_number, is_of_kind, is_usual_timing, may_be_timing, read_timing,
+  usual_end, usual_start,
 }
 import ./numbering { check_numbering }
 import ./settings { read_settings }
@@ -29,42 +31,6 @@ pub type Source { pub readonly lines: [Str], kinds: List<Kind>, pub readonly is_
     if @kinds[at] == :timing and is_number(@lines[at - 1]) { @kinds[at - 1] == :number }
   }
 
-// Whether a line is a readable timing line that doesn't end before it starts, and isn't a comment.
-pub spec fn is_sound_timing(line: Str) -> Bool {
-  read_timing(line) is some(timing) and timing.start <= timing.end and not headed.opens_aside(line)
-}
-
-pub proof fn usual_timing_is_sound(line: Str) {
-  require is_usual_timing(line) and usual_start(line) <= usual_end(line)
-
-  claim is_sound_timing(line)
-
-  prove '0' <= line[0] <= '9'
-  prove line.trim().size > 0 and line.trim()[0] == line[0]
-}
-
-// Whether a cue has just the times that its timing line gives.
-pub spec fn is_timed_by(lines: [Str], cue: Cue) -> Bool {
-  1 <= cue.line <= lines.size
-    and read_timing(lines[cue.line - 1]) is some(timing)
-    and cue.start == timing.start
-    and cue.end == timing.end
-}
-
-// Whether a cue has the label that the line above its timing line gives it. A number there is
-// always its label. Nothing else can be, but for a line that's alone above the timing line.
-pub spec fn is_labeled_by(lines: [Str], cue: Cue) -> Bool {
-  above = cue.line - 2
-  if not (0 <= above < lines.size) { return cue.label is none }
-
-  if cue.label is some(label) {
-    label == unicode.trim(lines[above])
-      and (is_number(lines[above]) or above == 0 or is_blank(lines[above - 1]))
-  } else {
-    not is_number(lines[above])
-  }
-}
-
 pub fn Source.new(lines: [Str]) -> Source {
   claim result.lines == lines
 
@@ -79,6 +45,7 @@ pub fn Source.header(self) -> List<Text> { headed.read_header(@lines, @kinds) }
 // Returns the cues in the file's order.
 pub fn Source.read_cues(self, labels: SpeakerLabels, edit log: ReadingLog) -> List<Cue> {
   claim every cue in result { is_timed_by(@lines, cue) and is_labeled_by(@lines, cue) }
+  claim every cue in result { @is_raw_text_of(cue) }
   claim every at in 0..@lines.size {
     if is_sound_timing(@lines[at]) {
       any cue in result { cue.line == at + 1 }
@@ -96,6 +63,7 @@ pub fn Source.read_cues(self, labels: SpeakerLabels, edit log: ReadingLog) -> Li
   var cues = List<Cue>()
   for position, block in blocks {
     invariant every cue in cues { is_timed_by(@lines, cue) and is_labeled_by(@lines, cue) }
+    invariant every cue in cues { @is_raw_text_of(cue) }
     invariant every cue in cues { position > 0 and cue.line <= blocks[position - 1].timing + 1 }
 
     if block.first > 0 and @kinds[block.first - 1] is not :blank | :empty_row {
@@ -124,7 +92,7 @@ fn Source.read_cue(self, block: Block, labels: SpeakerLabels, edit log: ReadingL
   require block.end <= @lines.size
   proved require is_one_cue(@kinds, block)
 
-  claim if result is some(cue) { is_labeled_by(@lines, cue) }
+  claim if result is some(cue) { is_labeled_by(@lines, cue) and @is_raw_text_of(cue) }
   claim if is_sound_timing(@lines[block.timing]) { result is not none }
   claim if result is some(cue) { cue.line == block.timing + 1 and is_timed_by(@lines, cue) }
 
@@ -167,6 +135,10 @@ type SpokenLine { index: Size, text: Str }
 // `run_on` is any speech on the timing line itself.
 fn Source.spoken_lines(self, block: Block, run_on: Str, edit log: ReadingLog) -> List<SpokenLine> {
   require block.end <= @lines.size
+  proved require is_one_cue(@kinds, block)
+
+  claim result.map(line => line.text.bytes)
+    == @speech(run_on, block.timing + 1, @next_timing(block.timing + 1))
 
   var spoken = List<SpokenLine>()
   if not run_on.is_empty() {
@@ -174,11 +146,15 @@ fn Source.spoken_lines(self, block: Block, run_on: Str, edit log: ReadingLog) ->
   }
 
   for at in block.timing + 1..block.end {
+    invariant spoken.map(line => line.text.bytes) == @speech(run_on, block.timing + 1, at)
+
     if @kinds[at] is :blank | :empty_row | :aside { continue }
     if @kinds[at - 1] == :blank { log.warn(at, :text_after_blank_line) }
     spoken.push(SpokenLine { index: at, text: @lines[at] })
   }
 
+  prove @next_timing(block.timing + 1)
+    == if holds_label(@kinds, block.end) { block.end + 1 } else { block.end }
   spoken
 }
 

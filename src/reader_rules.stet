@@ -1,0 +1,81 @@
+// The terms in which the claims say how a file's lines become cues. None of this runs.
+
+part of reader
+
+// Whether a line is a readable timing line that doesn't end before it starts, and isn't a comment.
+pub spec fn is_sound_timing(line: Str) -> Bool {
+  read_timing(line) is some(timing) and timing.start <= timing.end and not headed.opens_aside(line)
+}
+
+// Whether a cue has just the times that its timing line gives.
+pub spec fn is_timed_by(lines: [Str], cue: Cue) -> Bool {
+  1 <= cue.line <= lines.size
+    and read_timing(lines[cue.line - 1]) is some(timing)
+    and cue.start == timing.start
+    and cue.end == timing.end
+}
+
+// Whether a cue has the label that the line above its timing line gives it. A number there is
+// always its label. Nothing else can be, but for a line that's alone above the timing line.
+pub spec fn is_labeled_by(lines: [Str], cue: Cue) -> Bool {
+  above = cue.line - 2
+  if not (0 <= above < lines.size) { return cue.label is none }
+
+  if cue.label is some(label) {
+    label == unicode.trim(lines[above])
+      and (is_number(lines[above]) or above == 0 or is_blank(lines[above - 1]))
+  } else {
+    not is_number(lines[above])
+  }
+}
+
+// Whether a cue's raw text is any speech on its timing line, and then each spoken line down to the
+// next timing line, once and in order.
+pub spec fn Source.is_raw_text_of(self, cue: Cue) -> Bool {
+  if not (1 <= cue.line <= @lines.size) { return false }
+
+  timing = read_timing(@lines[cue.line - 1]) else return false
+  run_on = read_settings(timing.rest).run_on
+  cue.raw == @speech(run_on, cue.line, @next_timing(cue.line)).join("\n")
+}
+
+// The spoken lines from `first` up to `end`, after `run_on` if that isn't empty.
+spec fn Source.speech(self, run_on: [u8], first: Int, end: Int) -> [[u8]] {
+  decreases max(end, 0)
+
+  if end <= max(first, 0) {
+    return if run_on.size == 0 { [] } else { [run_on] }
+  }
+
+  above = @speech(run_on, first, end - 1)
+  if @is_spoken(end - 1) { above + [@lines[end - 1].bytes] } else { above }
+}
+
+spec fn Source.is_spoken(self, at: Int) -> Bool {
+  0 <= at < @lines.size and @kinds[at] is :text | :number and not holds_label(@kinds, at)
+}
+
+// The first timing line from `from` on, or the end of the file.
+spec fn Source.next_timing(self, from: Int) -> Int {
+  require 0 <= from <= @kinds.size
+  decreases @kinds.size - from
+
+  claim from <= result <= @kinds.size and (result == @kinds.size or @kinds[result] == :timing)
+  claim every at in from..result { @kinds[at] != :timing }
+
+  if from == @kinds.size or @kinds[from] == :timing { from } else { @next_timing(from + 1) }
+}
+
+// Whether a cue's raw text has each number below it that neither a timing line follows directly nor
+// a comment holds. Unlike `is_raw_text_of`, this goes only by what the lines hold.
+pub spec fn keeps_its_numbers(lines: [Str], cue: Cue) -> Bool {
+  every at in max(cue.line, 0)..lines.size {
+    if is_number(lines[at])
+        and not headed.may_be_aside(lines, at)
+        and every below in max(cue.line, 0)..min(at + 2, lines.size) {
+          not may_be_timing(lines[below])
+        } {
+      cue.raw.bytes.contains(lines[at])
+    }
+  }
+}
