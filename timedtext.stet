@@ -78,6 +78,11 @@ pub fn parse(text: Str, speaker_labels: SpeakerLabels = :names) -> Track {
   claim every cue in result.cues { reader.Source(written).is_raw_text_of(cue) }
   claim every cue in result.cues { reader.keeps_its_numbers(written, cue) }
 
+  // No line disappears without a warning, unless it's blank or is a headed file's comment.
+  claim every at in 0..written.size {
+    reader.is_accounted_for(written, at, result.format == :headed, result.cues, result.warnings)
+  }
+
   // No cue comes twice, and those that start together keep the file's order.
   claim result.cues.all_distinct(cue => cue.line)
   claim every a in 0..result.cues.size {

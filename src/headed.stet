@@ -1,7 +1,7 @@
 // What a WebVTT file has besides cues: its header, comments, style sheets and regions.
 
 import unicode
-import ./lines { Kind, is_blank, is_number, is_of_kind, spaces }
+import ./lines { Kind, is_blank, is_number, is_of_kind, read_timing, spaces }
 
 const signature = "WEBVTT"
 
@@ -16,6 +16,10 @@ pub fn mark_asides(lines: [Str], edit kinds: [Kind]) {
   require lines.size == kinds.size
   proved require every at in 0..lines.size {
     is_of_kind(lines[at], kinds[at]) and kinds[at] != :aside
+  }
+
+  proved require every at in 0..lines.size {
+    if read_timing(lines[at]) is not none { kinds[at] == :timing }
   }
 
   claim every at in 0..lines.size { is_of_kind(lines[at], kinds[at]) }
@@ -66,7 +70,8 @@ pub fn mark_asides(lines: [Str], edit kinds: [Kind]) {
   }
 }
 
-// Whether a line is in a paragraph whose first line opens an aside.
+// Whether a line is in a paragraph whose first line opens an aside, and above any timing line
+// there.
 pub spec fn may_be_aside(lines: [Str], at: Int) -> Bool {
   decreases max(at, 0)
 
@@ -74,7 +79,7 @@ pub spec fn may_be_aside(lines: [Str], at: Int) -> Bool {
   if at == 0 or is_blank(lines[at - 1]) {
     opens_aside(lines[at])
   } else {
-    may_be_aside(lines, at - 1)
+    read_timing(lines[at]) is none and may_be_aside(lines, at - 1)
   }
 }
 

@@ -7,6 +7,8 @@ import ./warnings { ReadingLog }
 pub fn check_numbering(lines: [Str], blocks: [Block], edit log: ReadingLog) {
   require every block in blocks { block.end <= lines.size }
 
+  claim (old log.warnings).is_prefix_of(log.warnings)
+
   // Many transcripts have no numbers at all, and that isn't damage.
   if not blocks.any(block => block.has_label()) { return }
 

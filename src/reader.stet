@@ -15,7 +15,7 @@ import ./numbering { check_numbering }
 import ./settings { read_settings }
 import ./speakers { SpeakerLabels }
 import ./speech { Speech }
-import ./warnings { ReadingLog }
+import ./warnings { ReadingLog, Warning }
 
 // A file's lines, and what each one is.
 pub type Source { pub readonly lines: [Str], kinds: List<Kind>, pub readonly is_headed: Bool }
@@ -47,6 +47,10 @@ pub fn Source.read_cues(self, labels: SpeakerLabels, edit log: ReadingLog) -> Li
   claim every cue in result { is_timed_by(@lines, cue) and is_labeled_by(@lines, cue) }
   claim every cue in result { @is_raw_text_of(cue) }
   claim every at in 0..@lines.size {
+    is_accounted_for(@lines, at, @is_headed, result, log.warnings)
+  }
+
+  claim every at in 0..@lines.size {
     if is_sound_timing(@lines[at]) {
       any cue in result { cue.line == at + 1 }
     }
@@ -64,6 +68,10 @@ pub fn Source.read_cues(self, labels: SpeakerLabels, edit log: ReadingLog) -> Li
   for position, block in blocks {
     invariant every cue in cues { is_timed_by(@lines, cue) and is_labeled_by(@lines, cue) }
     invariant every cue in cues { @is_raw_text_of(cue) }
+    invariant every at in 0..(blocks.get(position)?.first else @lines.size) {
+      is_accounted_for(@lines, at, @is_headed, cues, log.warnings)
+    }
+
     invariant every cue in cues { position > 0 and cue.line <= blocks[position - 1].timing + 1 }
 
     if block.first > 0 and @kinds[block.first - 1] is not :blank | :empty_row {
@@ -84,17 +92,34 @@ pub fn Source.read_cues(self, labels: SpeakerLabels, edit log: ReadingLog) -> Li
 fn Source.check_preamble(self, end: Size, edit log: ReadingLog) {
   require end <= @lines.size
 
+  claim every at in 0..end {
+    if @kinds[at] is :text | :number {
+      log.warnings.last() is some(warning) and is_in_warning(@lines, at, warning)
+    }
+  }
+
   first = @kinds[..end].find_where(kind => kind is :text | :number) else return
   log.warn(first, :text_before_first_cue(@written(first, end)))
+  prove log.warnings.last() is some(warning) and quotes(@lines, first, end, warning)
 }
 
 fn Source.read_cue(self, block: Block, labels: SpeakerLabels, edit log: ReadingLog) -> Cue? {
   require block.end <= @lines.size
   proved require is_one_cue(@kinds, block)
 
-  claim if result is some(cue) { is_labeled_by(@lines, cue) and @is_raw_text_of(cue) }
   claim if is_sound_timing(@lines[block.timing]) { result is not none }
   claim if result is some(cue) { cue.line == block.timing + 1 and is_timed_by(@lines, cue) }
+  claim if result is some(cue) { is_labeled_by(@lines, cue) and @is_raw_text_of(cue) }
+
+  // The block's lines are in the cue, or else in a new warning.
+  claim (old log.warnings).is_prefix_of(log.warnings)
+  claim if result is some(cue) {
+    every at in block.first..block.end {
+      @kinds[at] is :blank | :empty_row | :aside or is_in_cue(@lines, at, cue)
+    }
+  } else {
+    log.warnings.last() is some(warning) and quotes(@lines, block.first, block.end, warning)
+  }
 
   timing = read_timing(@lines[block.timing]) else {
     log.warn(block.timing, :unreadable_timing(@written(block.first, block.end)))
@@ -119,7 +144,7 @@ fn Source.read_cue(self, block: Block, labels: SpeakerLabels, edit log: ReadingL
     }
   }
 
-  Cue {
+  cue = Cue {
     line: block.timing + 1,
     label: if block.has_label() { unicode.trim(@lines[block.first]) } else { none },
     start: timing.start,
@@ -128,6 +153,9 @@ fn Source.read_cue(self, block: Block, labels: SpeakerLabels, edit log: ReadingL
     raw: spoken.map(line => line.text).join("\n"),
     turns: speech.finish(),
   }
+
+  proof spoken_lines_are_in_raw_text(self, cue)
+  cue
 }
 
 type SpokenLine { index: Size, text: Str }
@@ -137,6 +165,7 @@ fn Source.spoken_lines(self, block: Block, run_on: Str, edit log: ReadingLog) ->
   require block.end <= @lines.size
   proved require is_one_cue(@kinds, block)
 
+  claim (old log.warnings).is_prefix_of(log.warnings)
   claim result.map(line => line.text.bytes)
     == @speech(run_on, block.timing + 1, @next_timing(block.timing + 1))
 

@@ -2,6 +2,8 @@
 
 part of reader
 
+const whitespace = ascii_set(" \t\n\r\u{c}")
+
 // Whether a line is a readable timing line that doesn't end before it starts, and isn't a comment.
 pub spec fn is_sound_timing(line: Str) -> Bool {
   read_timing(line) is some(timing) and timing.start <= timing.end and not headed.opens_aside(line)
@@ -78,4 +80,48 @@ pub spec fn keeps_its_numbers(lines: [Str], cue: Cue) -> Bool {
       cue.raw.bytes.contains(lines[at])
     }
   }
+}
+
+// Whether a line is blank, may be a comment, or can be found in a cue or in a warning.
+pub spec fn is_accounted_for(
+  lines: [Str],
+  at: Int,
+  is_headed: Bool,
+  cues: [Cue],
+  warnings: [Warning],
+) -> Bool {
+  require 0 <= at < lines.size
+
+  is_blank(lines[at])
+    or (is_headed and headed.may_be_aside(lines, at))
+    or (any cue in cues { is_in_cue(lines, at, cue) })
+    or (any warning in warnings { is_in_warning(lines, at, warning) })
+}
+
+// Whether a line is a cue's label, its timing line, or in its raw text with no other cue between.
+spec fn is_in_cue(lines: [Str], at: Int, cue: Cue) -> Bool {
+  if not (0 <= at < lines.size and cue.line >= 1) { return false }
+  if at < cue.line - 1 {
+    return at == cue.line - 2 and cue.label is some(label) and label == unicode.trim(lines[at])
+  }
+
+  at == cue.line - 1
+    or (cue.raw.bytes.contains(lines[at])
+      and every between in cue.line..=at { not is_sound_timing(lines[between]) })
+}
+
+// Whether a warning says that lines were skipped, and quotes this one among them.
+spec fn is_in_warning(lines: [Str], at: Int, warning: Warning) -> Bool {
+  any first in 0..=at {
+    any end in at + 1..=lines.size { quotes(lines, first, end, warning) }
+  }
+}
+
+spec fn quotes(lines: [Str], first: Int, end: Int, warning: Warning) -> Bool {
+  0 <= first < warning.line <= end <= lines.size
+    and warning.problem is :unreadable_timing(text)
+      | :ends_before_start(text)
+      | :text_before_first_cue(text)
+    and text.bytes
+      == lines[first..end].map(line => line.bytes).join("\n").trim_end_chars(whitespace)
 }
