@@ -29,14 +29,32 @@ pub data Timing {
 // or no label would be directly above its timing line. Files that were joined have a byte order
 // mark at each one's start, so any line may have one.
 pub fn split_lines(source: Str) -> List<Str> {
+  claim result.map(line => line.bytes) == source.bytes.parts('\n').flat_map(part => lines_in(part))
+
   var lines = List<Str>()
   for part in source.split('\n') {
+    invariant lines.map(line => line.bytes) + _rest.remaining().flat_map(later => lines_in(later))
+      == source.bytes.parts('\n').flat_map(any_part => lines_in(any_part))
+
+    spec above = lines.map(line => line.bytes)
     for line in part.trim_end_chars(carriage_returns).split('\r') {
+      invariant lines.map(done => done.bytes) + _rest.remaining().map(later => without_mark(later))
+        == above + lines_in(part)
+
       lines.push(line.trim_prefix(byte_order_mark))
     }
   }
 
   lines
+}
+
+// The lines in the text between two LFs.
+spec fn lines_in(part: [u8]) -> List<List<u8>> {
+  part.trim_end_chars("\r").parts('\r').map(line => without_mark(line))
+}
+
+spec fn without_mark(line: [u8]) -> List<u8> {
+  if appears_at(line, "\u{feff}", 0) { line[3..] } else { line }
 }
 
 pub fn read_timing(line: Str) -> Timing? {
@@ -80,7 +98,7 @@ fn decimal_places(time: Str) -> Size { time.cut_in(decimal_marks).1?.size else 0
 fn cut_at_arrow(line: Str) -> (Str, Str)? {
   spec size = word_at(line, 0).size
 
-  claim if result is not none { line.bytes.has('>') }
+  claim if result is not none { line.bytes.contains("->") }
   claim if is_usual_timing(line) {
     result is some((start, others))
       and start == word_at(line, 0)
@@ -107,10 +125,10 @@ pub spec fn is_number(line: Str) -> Bool {
   not is_blank(line) and every byte in unicode.trim(line).bytes { '0' <= byte <= '9' }
 }
 
-// Every timing line, even a damaged one, has an arrowhead or starts with digits and has a colon.
+// Every timing line, even a damaged one, has an arrow or starts with digits and has a colon.
 pub spec fn may_be_timing(line: Str) -> Bool {
   text = unicode.trim(line)
-  text.bytes.has('>') or (text.size > 0 and '0' <= text[0] <= '9' and text.bytes.has(':'))
+  line.bytes.contains("->") or (text.size > 0 and '0' <= text[0] <= '9' and text.bytes.has(':'))
 }
 
 // Whether a line holds what its kind says.
@@ -137,7 +155,8 @@ pub fn classify(lines: [Str]) -> List<Kind> {
     is_timing_due = kinds[..] is [] | [:number] | [.., :blank] | [.., :blank, :number]
     kind = if is_timing_due and line.contains("-->") { :timing } else { kind_of(line) }
 
-    prove if line.contains("-->") { line.bytes.has('>') and may_be_timing(line) }
+    proof contains_part_of_part(line, "-->", "->")
+    prove appears_at("-->", "->", 1)
 
     // If padding counted as a blank line, the speech below it could pass for a comment or a label.
     is_padding = kind == :blank and not line.is_empty() and kinds.last() == :timing
@@ -154,6 +173,7 @@ fn kind_of(line: Str) -> Kind {
   if read_timing(line) is not none { return :timing }
 
   text = unicode.trim(line)
+  proof contains_part_of_part(line, text, "->")
   if text.is_empty() { return :blank }
   if text.bytes.all(byte => byte.is_digit()) { return :number }
   if is_damaged_timing(text) { :timing } else { :text }
@@ -163,7 +183,7 @@ fn kind_of(line: Str) -> Kind {
 // But captions have arrows and times too, so neither is enough by itself.
 fn is_damaged_timing(text: Str) -> Bool {
   claim if result {
-    text.bytes.has('>') or (text.size > 0 and '0' <= text[0] <= '9' and text.bytes.has(':'))
+    text.bytes.contains("->") or (text.size > 0 and '0' <= text[0] <= '9' and text.bytes.has(':'))
   }
 
   if cut_at_arrow(text) is some((before, after)) {

@@ -39,3 +39,28 @@ proof fn usual_line_cuts_at_arrow(line: Str) {
   prove tail.trim().size >= end.size
   prove tail.trim() == line.bytes[size + 5..size + 5 + tail.trim().size]
 }
+
+proof fn contains_part_of_part(whole: [u8], part: [u8], piece: [u8]) {
+  claim if whole.contains(part) and part.contains(piece) { whole.contains(piece) }
+
+  prove every outer in 0..=whole.size {
+    every inner in 0..=part.size {
+      if appears_at(whole, part, outer) and appears_at(part, piece, inner) {
+        appears_at(whole, piece, outer + inner)
+      }
+    }
+  }
+}
+
+// A line with an arrow is neither blank nor a number.
+pub proof fn arrow_survives_trim(line: Str) {
+  about may_be_timing(line)
+
+  claim if line.bytes.contains("->") { unicode.trim(line).bytes.has('>') }
+
+  prove every at in 0..=line.size {
+    if appears_at(line, "->", at) { line[at + 1] == '>' }
+  }
+
+  prove if line.bytes.contains("->") { line.bytes.has('>') }
+}
