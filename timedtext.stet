@@ -106,6 +106,10 @@ pub fn parse(text: Str, speaker_labels: SpeakerLabels = :names) -> Track {
     }
   }
 
+  claim every at in 1..result.warnings.size {
+    result.warnings[at - 1].line <= result.warnings[at].line
+  }
+
   claim terminates
 
   prove every line in written {

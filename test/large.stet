@@ -14,6 +14,14 @@ fn main() {
     () => parse("{timing}a\n\n".repeat(count)).warnings.size == count - 1,
   )
   timed("nested cues", () => are_nested_cues_read())
+  timed("cues that are all damaged", () => {
+    parse("00:0?.000 --> 00:09.000\na\n\n".repeat(count)).warnings.size == count
+  })
+
+  timed("a timing line full of odd settings", () => {
+    settings = List.filled_by(count, at => " a{at}:b").join("")
+    parse(timing.trim_end() + settings).warnings.size == 1
+  })
 
   for piece in [
     "<",
