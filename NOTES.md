@@ -2,8 +2,9 @@
 
 ## Open questions about the spec
 - **Whose is text that follows a blank line, with no timing line above it?** It may be the rest of a cue, or a cue whose timing line is wholly gone. The spec takes boundaries from timing lines and keeps a lone number in the spoken text, so it stays in the cue above, with a warning. So does the front of a timing line that's broken too early to be known for one, such as `00:00:0`. A damaged cue then adds to its neighbor's text, though it takes nothing away.
+- **Is a line between a blank line and a timing line a cue's name, or speech?** WebVTT says that it's a name, so in a headed file it becomes the `label`, with no warning. If the file has a stray blank line inside a cue and none below it, that takes the cue's last line. A spoken number that's directly above a timing line goes the same way, by the spec's rule.
 - **Which styles are "numbered" and "headed"?** They're taken to be SubRip (.srt) and WebVTT (.vtt).
-- **Is `Alice: hello` a speaker label?** Podcast and meeting tools write theirs that way, so it is by default. But `Theorem: …` looks the same, so a caller can turn it off.
+- **Is `Alice: hello` a speaker label?** Podcast and meeting tools write theirs that way, so it is by default. But `Theorem: …` looks the same, so a caller can turn it off. A capitalized word that runs into a label, when a line break is lost, likewise becomes part of the name.
 
 ## Rules that must always hold
 1. Every time is the exact whole number of milliseconds that the file gives, with either decimal mark.
@@ -21,12 +22,13 @@
 - A line is a damaged timing line if it has an arrow and a time at its start or after the arrow, starts with two times, is a full time with no words, or is a time such as `01:02.345` with only dashes after it. So is any line with `-->` that's first in the file or below a blank line, with or without a number between. Other arrows and times are speech.
 - If a cue's last line and the next timing line are run together, that's a damaged timing line, so both are in its warning.
 - A cue that ends before it starts is skipped. One with no length or no text is kept, and one with no length never shows or overlaps.
-- Words such as `align:start` after the end time are settings. Anything after them is spoken text. A setting that neither format has, or one with an odd value, may be speech too, so it's kept with a warning.
+- Words such as `align:start` after the end time are settings. Anything after them is spoken text. A setting that neither format has, or one with an odd value, may be speech too, so it's kept with a warning. Speech that leaves a setting looking usual, such as a word that runs into a region's name, gets none.
 - Text that's alone between a blank line and a timing line is a label: a name in a headed file, and a damaged number in a numbered one. Without that blank line, it's the speech of the cue above.
 - A line of whitespace is a blank line, except directly below a timing line, where it's padding.
 - Numbers are only checked in a numbered file that has some, and may start anywhere.
 - In a headed file, NOTE, STYLE, REGION and repeated WEBVTT blocks are left out with no warning. Each needs a blank line above it, and ends at the next blank line or cue.
 - Cues that start together keep the file's order. A cue gets at most one overlap warning, which names the nearest earlier cue that's still showing.
+- Whatever is inside a known tag, as in `<font …>` or `<lang …>`, is markup and not speech, even if damage put it there. It's still in the cue's `raw` text.
 - Styles and speakers end with their cue. Inside it, a speaker lasts until the next label or voice tag, or for a label, until a line starts with a dash or `>>`.
 - A name in a label has up to four words, each capitalized, a number or a particle such as "van". It may follow a dash or `>>`, and have a remark in parentheses. In a script without capitals, it needs brackets or a voice tag.
 - Labels aren't looked for inside a voice tag, after speech and a `<br>`, or alone on a cue's last line.

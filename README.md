@@ -64,16 +64,26 @@ match on, and src/warnings.stet lists those.
 NOTES.md has the finer rules.
 
 ## What's proved
-- Each timing line that can be read, isn't a comment and doesn't end before it starts gives a cue, whatever the other lines hold. Each cue has the times that were read from its timing line. Splitting the file into lines, and a timing line into its two times, is only tested.
-- A time written as `01:02:03,456` or `01:02:03.456` is read as exactly that many milliseconds. The other forms are only tested.
-- From the first cue on, each line belongs to just one cue, and a number there is a label exactly when a timing line follows it directly. Telling which lines are numbers or damaged timing lines, and turning a cue's lines into its text, are only tested.
-- Cues are in order of start time, and `showing_at` returns every cue that's showing and no other.
-- Each cue that overlaps an earlier one gets an overlap warning, and the overlap check names only cues that do overlap.
-- A timestamp in the text is accepted exactly when it's inside its cue and doesn't go back. Putting the times on the words is only tested.
-- `parse` always ends, and no index or sum in the package's own code can go out of range. Three assumptions about its own data are checked at run time, and would panic. No test has reached them.
+These hold for every text that's given to `parse`. Turning bytes into that text is only tested.
+
+- **Usual timing lines.** A line such as `01:02:03,456 --> 01:02:04,000` that doesn't end before it starts gives a cue with exactly that start and end, whatever the other lines hold. Each time may have either decimal mark and may leave out its hours, and a space and printable ASCII may follow.
+- **Other timing lines.** Any other that can be read, isn't a comment and doesn't end before it starts gives a cue too, and each cue has the times that were read from its line. Which of those lines can be read, and what times they give, is only tested.
+- **No cue comes twice.** Cues are in order of start time, and in the file's order if they start together.
+- **Numbers.** A line with only a number is a cue's `label` if it's directly above that cue's timing line. No other number is a label. Any other number below a cue's timing line stays in its `raw` text, up to the next timing line or its label, unless it's in a comment.
+- **A cue's lines.** `raw` is any speech on the timing line, and then each line down to the next timing line, once and in order, less blank lines, comments and the next label. Only a line that has `->`, or starts with a digit and has a colon, can count as a timing line. Telling which of those are damaged timing lines and which are speech is only tested, and so is telling settings from speech.
+- **No line is lost.** Each line is blank, is a cue's label or timing line, is in a cue's `raw` text, or is quoted in a warning. The one exception is a headed file's paragraph that begins with WEBVTT, NOTE, STYLE or REGION, down to the first readable timing line in it. Recognizing a headed file, and leaving those paragraphs out, is only tested. So is turning `raw` into `text()`, turns and words.
+- **The lookup.** `showing_at` returns each cue that's showing, once and in the track's order, and no other.
+- **Overlaps.** Each cue that overlaps an earlier one gets an overlap warning, and each such warning names two cues that do overlap. Warnings are in order of line.
+- **Timestamps.** One that was read from the text is accepted exactly when it's inside its cue and doesn't go back. Finding them, and putting the times on the words, is only tested.
+- **No crash or hang.** No call can panic, short of running out of memory. `parse`, `parse_bytes`, `showing_at` and `words` always end. How long they take is only tested.
+
+The claims are on `parse` and `showing_at` in timedtext.stet, and src/reader_rules.stet defines most
+of their terms. They take the claims of Stet's `std`, `unicode` and `html` as given. No rule is left
+to a check at run time.
 
 ## What's only tested
-- That damage leaves the text of the cues around it alone. Tests drop, add or change a character at each place in a timing line, and replace whole cues with generated junk.
-- That no spoken text is lost, and the decoding of speakers, styles, settings, headers and encodings. The samples are written by hand or generated, and haven't been compared with another reader's results.
-- The other warnings.
+- That damage leaves the text of the cues around it alone. Tests drop, add or change a character at each place in a timing line, drop or add a line break at each place in a cue, cut a file short at each byte, and replace whole cues with generated junk.
+- That each spoken word reaches one cue's `text()` and `words()`, or a warning. A test follows every word of generated files with tags and labels, as their line breaks are damaged, lines are lost and the end is cut off. It allows for a word that looks like a cue's label or a part of a speaker's name, which the open questions in NOTES.md describe.
+- The decoding of speakers, styles, word times, settings, headers and encodings. The samples are written by hand or generated, and haven't been compared with another reader's results.
+- The other warnings, and that a cue gets just one overlap warning, which names the nearest cue.
 - Speed. A file of 200,000 cues is read, with a lookup at each one, in under a second. Files built to be slow, with a million tags or with cues that all overlap, take about as long.
