@@ -116,8 +116,6 @@ pub fn parse(text: Str, speaker_labels: SpeakerLabels = :names) -> Track {
     if lines.is_usual_timing(line) and lines.usual_start(line) <= lines.usual_end(line) {
       reader.is_sound_timing(line)
     }
-  } by {
-    reader.usual_timing_is_sound(line)
   }
 
   var log = warnings.ReadingLog()
@@ -164,9 +162,7 @@ pub fn Track.showing_at(self, time: Int) -> List<read Cue> {
     invariant done == if position == 0 { 0 } else { found[position - 1] + 1 }
     invariant identical(showing, @cues[..done].filter(cue => cue.start <= time < cue.end))
 
-    prove every skipped in done..at { not found.has(skipped) }
     proof filter_none(@cues[done..at], cue => cue.start <= time < cue.end)
-    proof filter_join(@cues[..done], @cues[done..at], cue => cue.start <= time < cue.end)
     spec done = at + 1
     showing.push(@cues[at])
   }

@@ -39,19 +39,7 @@ pub fn mark_asides(lines: [Str], edit kinds: [Kind]) {
 
   var is_in_aside = false
   for at, line in lines {
-    invariant every later in at..lines.size { kinds[later] == (old kinds)[later] }
-    invariant every done in 0..lines.size { is_of_kind(lines[done], kinds[done]) }
-    invariant every done in 0..lines.size { kinds[done] != :timing or (old kinds)[done] == :timing }
     invariant is_in_aside == (at > 0 and kinds[at - 1] == :aside)
-    invariant every done in 0..at {
-      if kinds[done] == :aside { may_be_aside(lines, done) }
-    }
-
-    invariant every done in 0..at {
-      if kinds[done] == :aside and (old kinds)[done] == :number and done + 1 < lines.size {
-        (old kinds)[done + 1] != :timing
-      }
-    }
 
     prove if opens_aside(line) { not is_blank(line) and not is_number(line) } by {
       opener_is_text(line)
@@ -98,8 +86,6 @@ proof fn opener_is_text(line: Str) {
 
   claim not is_blank(line) and not is_number(line)
 
-  prove line.trim().size > 0 and 'A' <= line.trim()[0] <= 'Z'
-  prove line.bytes.has(line.trim()[0])
   prove unicode.trim(line).bytes.has(line.trim()[0])
 }
 

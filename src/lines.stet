@@ -65,7 +65,6 @@ pub fn read_timing(line: Str) -> Timing? {
 
   (before, after) = try cut_at_arrow(line)
   (end, rest) = after.cut_in(spaces)
-  prove if is_usual_timing(line) { end == word_at(after, 0) }
   Timing {
     start: try read_time(before),
     end: try read_time(end),
@@ -155,9 +154,6 @@ pub fn classify(lines: [Str]) -> List<Kind> {
     is_timing_due = kinds[..] is [] | [:number] | [.., :blank] | [.., :blank, :number]
     kind = if is_timing_due and line.contains("-->") { :timing } else { kind_of(line) }
 
-    proof contains_part_of_part(line, "-->", "->")
-    prove appears_at("-->", "->", 1)
-
     // If padding counted as a blank line, the speech below it could pass for a comment or a label.
     is_padding = kind == :blank and not line.is_empty() and kinds.last() == :timing
     kinds.push(if is_padding { :empty_row } else { kind })
@@ -173,7 +169,6 @@ fn kind_of(line: Str) -> Kind {
   if read_timing(line) is not none { return :timing }
 
   text = unicode.trim(line)
-  proof contains_part_of_part(line, text, "->")
   if text.is_empty() { return :blank }
   if text.bytes.all(byte => byte.is_digit()) { return :number }
   if is_damaged_timing(text) { :timing } else { :text }

@@ -7,10 +7,7 @@ import unicode
 import ./blocks { Block, find_blocks, holds_label, is_one_cue }
 import ./cues { Cue }
 import ./headed
-import ./lines {
-  Kind, classify, is_blank, is_number, is_of_kind, is_usual_timing, may_be_timing, read_timing,
-  usual_end, usual_start,
-}
+import ./lines { Kind, classify, is_blank, is_number, is_of_kind, may_be_timing, read_timing }
 import ./numbering { check_numbering }
 import ./settings { read_settings }
 import ./speakers { SpeakerLabels }
@@ -66,8 +63,6 @@ pub fn Source.read_cues(self, labels: SpeakerLabels, edit log: ReadingLog) -> Li
 
   var cues = List<Cue>()
   for position, block in blocks {
-    invariant every cue in cues { is_timed_by(@lines, cue) and is_labeled_by(@lines, cue) }
-    invariant every cue in cues { @is_raw_text_of(cue) }
     invariant every at in 0..(blocks.get(position)?.first else @lines.size) {
       is_accounted_for(@lines, at, @is_headed, cues, log.warnings)
     }
@@ -182,8 +177,6 @@ fn Source.spoken_lines(self, block: Block, run_on: Str, edit log: ReadingLog) ->
     spoken.push(SpokenLine { index: at, text: @lines[at] })
   }
 
-  prove @next_timing(block.timing + 1)
-    == if holds_label(@kinds, block.end) { block.end + 1 } else { block.end }
   spoken
 }
 

@@ -99,8 +99,6 @@ pub fn Speech.finish(take self) -> List<Turn> {
   var spans = (take @timed).finish(), voices = take @earlier_voices, turns = List<Turn>()
   voices.push(take @voice)
   while voices.pop() is some(voice) {
-    invariant are_in_order(voices, spans.size)
-
     own = trimmed(spans.split_off(voice.first_span))
 
     // A name is kept even if nothing follows it, since it was taken out of the text.
@@ -143,9 +141,7 @@ fn plain_text(tokens: [Token]) -> Text {
   claim result == joined_text(tokens)
 
   var plain = ""
-  for at, token in tokens {
-    invariant plain == joined_text(tokens[..at])
-
+  for token in tokens {
     if token is :text(text) { plain.add(text) }
   }
 

@@ -28,28 +28,9 @@ proof fn usual_line_cuts_at_arrow(line: Str) {
     and line[size + 3] == '>'
     and line[size + 4] == ' '
   prove every at in 0..size { line[at] > '-' or line[at] == ',' }
-  prove can_split_at(line, "->", size + 2)
-  prove line.cut_text("->").0.size == size + 2
   prove line.bytes[..size + 2].trim_end_chars("-") == line.bytes[..size + 1]
-  prove line.bytes[..size + 1].trim() == line.bytes[..size]
   spec tail = line.bytes[size + 4..]
-  spec end = word_at(line, size + 5)
-  prove every at in 0..end.size { tail[at + 1] > ' ' }
   prove spaces_from(tail, 0) == 1
-  prove tail.trim().size >= end.size
-  prove tail.trim() == line.bytes[size + 5..size + 5 + tail.trim().size]
-}
-
-proof fn contains_part_of_part(whole: [u8], part: [u8], piece: [u8]) {
-  claim if whole.contains(part) and part.contains(piece) { whole.contains(piece) }
-
-  prove every outer in 0..=whole.size {
-    every inner in 0..=part.size {
-      if appears_at(whole, part, outer) and appears_at(part, piece, inner) {
-        appears_at(whole, piece, outer + inner)
-      }
-    }
-  }
 }
 
 // A line with an arrow is neither blank nor a number.
@@ -57,10 +38,4 @@ pub proof fn arrow_survives_trim(line: Str) {
   about may_be_timing(line)
 
   claim if line.bytes.contains("->") { unicode.trim(line).bytes.has('>') }
-
-  prove every at in 0..=line.size {
-    if appears_at(line, "->", at) { line[at + 1] == '>' }
-  }
-
-  prove if line.bytes.contains("->") { line.bytes.has('>') }
 }

@@ -2,15 +2,6 @@
 
 part of reader
 
-pub proof fn usual_timing_is_sound(line: Str) {
-  require is_usual_timing(line) and usual_start(line) <= usual_end(line)
-
-  claim is_sound_timing(line)
-
-  prove '0' <= line[0] <= '9'
-  prove line.trim().size > 0 and line.trim()[0] == line[0]
-}
-
 pub proof fn raw_text_keeps_numbers(source: Source, cue: Cue) {
   require source.is_raw_text_of(cue)
 
@@ -32,19 +23,9 @@ proof fn spoken_lines_are_in_raw_text(source: Source, cue: Cue) {
     prove every at in cue.line..end {
       if source.is_spoken(at) { cue.raw.bytes.contains(source.lines[at]) }
     } by {
-      speech_has_line(source, run_on, cue.line, end, at)
       join_contains_part(source.speech(run_on, cue.line, end), source.lines[at])
     }
   }
-}
-
-proof fn speech_has_line(source: Source, run_on: [u8], first: Int, end: Int, at: Int) {
-  require 0 <= first <= at < end and source.is_spoken(at)
-  decreases end
-
-  claim source.speech(run_on, first, end).has(source.lines[at].bytes)
-
-  if at < end - 1 { speech_has_line(source, run_on, first, end - 1, at) }
 }
 
 proof fn join_contains_part(parts: [[u8]], part: [u8]) {
@@ -57,10 +38,6 @@ proof fn join_contains_part(parts: [[u8]], part: [u8]) {
   if parts[parts.size - 1] == part {
     prove appears_at(whole, part, whole.size - part.size)
   } else {
-    spec front = parts[..parts.size - 1].join("\n")
     join_contains_part(parts[..parts.size - 1], part)
-    prove every at in 0..=front.size {
-      if appears_at(front, part, at) { appears_at(whole, part, at) }
-    }
   }
 }
