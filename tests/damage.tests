@@ -113,6 +113,25 @@ test "if no separator is left, what follows runs into the speech" {
   expect problems(bare).has((4, :unreadable_timing("Two{below}")))
 }
 
+test "a timing line that ran into speech with an arrow is in a warning" {
+  track = parse("00:01.000 --> 00:02.000\nOne\np->next00:05.000 --> 00:06.000\nAfter")
+  expect passages(track) == [(1000, 2000, "One")]
+  expect problems(track).has((3, :unreadable_timing("p->next00:05.000 --> 00:06.000\nAfter")))
+}
+
+test "so is one that ran into another timing line" {
+  line = "00:01.000 --> 00:02.000 {each("", "One ")}00:05.000 --> 00:06.000"
+  expect problems(parse("{line}\nAfter")) == [(1, :odd_timing_line(line))]
+}
+
+test "so is one that ran into a comment or the header" {
+  comment = "NOTE checked00:05.000 --> 00:06.000\nAfter"
+  expect problems(parse("WEBVTT\n\n{comment}")) == [(3, :unreadable_timing(comment))]
+
+  flattened = "WEBVTT  00:01.000 --> 00:02.000 One  00:05.000 --> 00:06.000 After"
+  expect problems(parse(flattened)) == [(1, :unreadable_timing(flattened))]
+}
+
 test "a line break that's added to a cue takes nothing from the cues around it" {
   layout = every_layout()
   cue = layout.cue(2, middle_cues[each(0..middle_cues.size)])
