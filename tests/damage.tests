@@ -2,7 +2,7 @@
 
 import timedtext { Track, format_time, parse, parse_bytes }
 import /src/lines { split_lines }
-import ./helpers { passages, problems }
+import ./helpers { passages, problems, warned_texts }
 
 type Layout { is_headed: Bool, has_numbers: Bool, has_blank_lines: Bool }
 
@@ -298,4 +298,49 @@ test "what's written is read back, whichever separators are missing" (
   }
 
   expect passages(parse(file)) == expected
+}
+
+table LineEnd | written: Str {
+  kept        | "\n"
+  lost        | ""
+  space       | " "
+}
+
+type Fragile { has_number: Bool, sayings: List<Saying>, has_blank_line: Bool }
+
+test "whichever line breaks are lost, each timing line gives a cue or is in a warning" (
+  is_headed: Bool,
+  written: List<Fragile>,
+  line_ends: List<LineEnd>,
+) {
+  var lines: List<Text> = if is_headed { ["WEBVTT", ""] } else { [] }
+  var timings = List<Text>()
+  for at, passage in written {
+    timing = "{format_time(at * 1000)} --> {format_time(at * 1000 + 900)}"
+    if passage.has_number { lines.push("{at + 1}") }
+    lines.push(timing)
+    lines.append(passage.sayings.map(saying => "{saying.written}"))
+    if passage.has_blank_line { lines.push("") }
+    timings.push(timing)
+  }
+
+  var file = ""
+  for at, line in lines { file.add(line + (line_ends.get(at) else :kept).written) }
+
+  track = parse(file)
+  warned = warned_texts(track).join("\n")
+  found = passages(track).map(((start, end, _)) => "{format_time(start)} --> {format_time(end)}")
+
+  // A comment of just one line may speak of a cue, so a whole cue in one can't be told from that.
+  comments = file.split_text("\n\n").map(paragraph => paragraph.trim()).filter(paragraph => {
+    is_headed and paragraph.starts_with("NOTE ") and not paragraph.has('\n')
+  })
+
+  lost = timings.filter(timing => {
+    not (found.has(timing)
+      or warned.contains(timing)
+      or comments.any(note => note.contains(timing)))
+  })
+
+  expect (file, lost) == (file, [])
 }

@@ -2,6 +2,7 @@
 // cue or a warning.
 
 import timedtext { Track, format_time, parse }
+import ./helpers { warned_texts }
 
 // A word is its position in the file, between these.
 table Spelling | front: Str    | back: Str {
@@ -93,15 +94,6 @@ fn apply(edit atoms: List<Atom>, damage: Damage) {
     }
     :cut_short(pick) => atoms.truncate(atoms.size - Int(pick) % atoms.size)
   }
-}
-
-// The parts of the file that the warnings hold.
-fn warned_texts(track: Track) -> List<Text> {
-  track.warnings.filter_map(warning => match warning.problem {
-    :unreadable_timing(text) | :ends_before_start(text) | :text_before_first_cue(text) => text
-    :unreadable_number(text) | :odd_timing_line(text) => text
-    else => none
-  })
 }
 
 // Two rules take a word for something else, with no warning. Both are told from the file's own

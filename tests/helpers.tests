@@ -9,6 +9,15 @@ pub fn problems(track: Track) -> List<(Int, Problem)> {
   track.warnings.map(warning => (warning.line, warning.problem))
 }
 
+// The parts of the file that the warnings hold.
+pub fn warned_texts(track: Track) -> List<Text> {
+  track.warnings.filter_map(warning => match warning.problem {
+    :unreadable_timing(text) | :ends_before_start(text) | :text_before_first_cue(text) => text
+    :unreadable_number(text) | :odd_timing_line(text) => text
+    else => none
+  })
+}
+
 // A file with one cue, from 1 to 9 seconds, whose text starts on line 2.
 pub fn file_with(text: Str) -> Text { "00:01.000 --> 00:09.000\n{text}" }
 
