@@ -20,13 +20,13 @@
 - Minutes or seconds of 60 or more after a colon are damage. A bare `10:30` isn't a time.
 - An arrow may have any number of dashes, and needs no spaces around it.
 - A line is a damaged timing line if it has an arrow and a time at its start or after the arrow, starts with two times, is a full time with no words, or is a time such as `01:02.345` with only dashes after it. So is any line with `-->` that's first in the file or below a blank line, with or without a number between. Other arrows and times are speech.
-- If a cue's last line and the next timing line are run together, that's a damaged timing line, so both are in its warning.
+- If a cue's last line and the next timing line are run together, that's a damaged timing line, so both are in its warning. If that last line is itself a readable timing line, its cue is kept and takes the other's text, with a warning.
 - A cue that ends before it starts is skipped. One with no length or no text is kept, and one with no length never shows or overlaps.
 - Words such as `align:start` after the end time are settings. Anything after them is spoken text. A setting that neither format has, or one with an odd value, may be speech too, so it's kept with a warning. Speech that leaves a setting looking usual, such as a word that runs into a region's name, gets none.
 - Text that's alone between a blank line and a timing line is a label: a name in a headed file, and a damaged number in a numbered one. Without that blank line, it's the speech of the cue above.
 - A line of whitespace is a blank line, except directly below a timing line, where it's padding.
 - Numbers are only checked in a numbered file that has some, and may start anywhere.
-- In a headed file, NOTE, STYLE, REGION and repeated WEBVTT blocks are left out with no warning. Each needs a blank line above it, and ends at the next blank line or cue.
+- In a headed file, NOTE, STYLE, REGION and repeated WEBVTT blocks are left out with no warning. Each needs a blank line above it, and ends at the next blank line or cue. A first line with an arrow and then a time is a damaged timing line instead, unless it's a NOTE of just that line.
 - Cues that start together keep the file's order. A cue gets at most one overlap warning, which names the nearest earlier cue that's still showing.
 - Whatever is inside a known tag, as in `<font …>` or `<lang …>`, is markup and not speech, even if damage put it there. It's still in the cue's `raw` text.
 - Styles and speakers end with their cue. Inside it, a speaker lasts until the next label or voice tag, or for a label, until a line starts with a dash or `>>`.

@@ -83,6 +83,7 @@ to a check at run time.
 
 ## What's only tested
 - That damage leaves the text of the cues around it alone. Tests drop, add or change a character at each place in a timing line, drop or add a line break at each place in a cue, cut a file short at each byte, and replace whole cues with generated junk.
+- That each timing line gives a cue or a warning, whichever line breaks are lost, unless it ends up in a comment of one line.
 - That each spoken word reaches one cue's `text()` and `words()`, or a warning. A test follows every word of generated files with tags and labels, as their line breaks are damaged, lines are lost and the end is cut off. It allows for a word that looks like a cue's label or a part of a speaker's name, which the open questions in NOTES.md describe.
 - The decoding of speakers, styles, word times, settings, headers and encodings. The samples are written by hand or generated, and haven't been compared with another reader's results.
 - The other warnings, and that a cue gets just one overlap warning, which names the nearest cue.

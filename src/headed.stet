@@ -1,7 +1,7 @@
 // What a WebVTT file has besides cues: its header, comments, style sheets and regions.
 
 import unicode
-import ./lines { Kind, is_blank, is_number, is_of_kind, read_timing, spaces }
+import ./lines { Kind, has_time_after_arrow, is_blank, is_number, is_of_kind, read_timing, spaces }
 
 const signature = "WEBVTT"
 
@@ -48,7 +48,7 @@ pub fn mark_asides(lines: [Str], edit kinds: [Kind]) {
     // A comment with an arrow isn't a timing line after all, so the spaces below it aren't padding.
     if is_in_aside and kinds[at] == :empty_row { kinds[at] = :blank }
 
-    if (at == 0 or kinds[at - 1] == :blank) and opens_aside(line) {
+    if (at == 0 or kinds[at - 1] == :blank) and opens_aside(line) and not hides_cue(lines, at) {
       is_in_aside = true
     } else if kinds[at..] is [:blank, ..] | [:timing, ..] | [:number, :timing, ..] {
       is_in_aside = false
@@ -79,6 +79,15 @@ pub fn opens_aside(line: Str) -> Bool {
 
   word = first_word(line)
   word == signature or word == "NOTE" or line.trim() is "STYLE" | "REGION"
+}
+
+// Whether a cue seems to have run into the first line of an aside. That makes it a damaged timing
+// line, so the cue isn't dropped without a warning. A comment of one line may just speak of a cue.
+fn hides_cue(lines: [Str], at: Size) -> Bool {
+  require at < lines.size
+
+  is_one_line = unicode.trim(lines.get(at + 1) else "").is_empty()
+  has_time_after_arrow(lines[at]) and not (is_one_line and first_word(lines[at]) == "NOTE")
 }
 
 proof fn opener_is_text(line: Str) {

@@ -181,8 +181,8 @@ fn is_damaged_timing(text: Str) -> Bool {
     text.bytes.contains("->") or (text.size > 0 and '0' <= text[0] <= '9' and text.bytes.has(':'))
   }
 
-  if cut_at_arrow(text) is some((before, after)) {
-    return starts_like_time(before) or starts_like_time(after)
+  if cut_at_arrow(text) is some((before, _)) {
+    return starts_like_time(before) or has_time_after_arrow(text)
   }
 
   if not starts_like_time(text) { return false }
@@ -201,6 +201,11 @@ fn is_damaged_timing(text: Str) -> Bool {
 
   // Without its hours it may be a lap time, so it needs the start of its arrow too.
   rest is some(others) and others.trim_start().trim_start_chars("-").is_empty()
+}
+
+// This finds a timing line that ran into another line, whatever arrows that line has of its own.
+pub fn has_time_after_arrow(text: Str) -> Bool {
+  text.split_text("->")[1..].any(after => starts_like_time(trim(after)))
 }
 
 // True of 0:00:0…, 00:00.0… and 00:00,0…, but not of 10:30 or of a lap time such as 1:23.456.

@@ -7,7 +7,9 @@ import unicode
 import ./blocks { Block, find_blocks, holds_label, is_one_cue }
 import ./cues { Cue }
 import ./headed
-import ./lines { Kind, classify, is_blank, is_number, is_of_kind, may_be_timing, read_timing }
+import ./lines {
+  Kind, classify, is_blank, is_number, is_of_kind, may_be_timing, read_timing, has_time_after_arrow,
+}
 import ./numbering { check_numbering }
 import ./settings { read_settings }
 import ./speakers { SpeakerLabels }
@@ -127,7 +129,7 @@ fn Source.read_cue(self, block: Block, labels: SpeakerLabels, edit log: ReadingL
   }
 
   settings = read_settings(timing.rest)
-  if timing.has_stray_digits or not settings.are_usual {
+  if timing.has_stray_digits or not settings.are_usual or has_time_after_arrow(timing.rest) {
     log.warn(block.timing, :odd_timing_line(@lines[block.timing]))
   }
 

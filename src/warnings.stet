@@ -8,7 +8,7 @@ pub type Problem =
   | unreadable_timing(Text)
   | ends_before_start(Text)
   | text_before_first_cue(Text)
-  // This holds a timing line whose end time or settings may have swallowed speech. The cue is kept.
+  // This holds a timing line that may have swallowed speech or another cue. Its own cue is kept.
   | odd_timing_line(Text)
   | missing_blank_line     // No blank line is above this cue.
   | text_after_blank_line  // The text stays in the cue above, but may have lost its timing line.
