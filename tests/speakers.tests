@@ -56,6 +56,22 @@ test "speech in front of a line break isn't part of a name" {
   expect turns("Hello{each("<br>", "&#10;")}BO: Yo") == ["?|Hello\nBO: Yo"]
 }
 
+test "a sentence that only begins like a name stays in the text" {
+  text = each(
+    "P(A) times P(B): the joint",
+    "Yes (sighs) I told him to go (loudly): go",
+    "Il\u{a0}a\u{a0}dit\u{a0}: bonjour",
+    "AI的定义如下: x",
+    "Hello\u{2028}BO: Yo",
+  )
+
+  expect turns(text) == ["?|{text}"]
+}
+
+test "a no-break space in front of the colon isn't part of the name" {
+  expect cue_with("ANN\u{a0}: Salut\nANN: Hi\n[ANN]\u{a0}: Bye").speakers() == ["ANN"]
+}
+
 test "a caller can narrow what counts as a label" {
   text = "Theorem: a\nANN (aside): b\n[Bo]: c\n<v Cy>d"
   expect turns(text, :capitals) == ["?|Theorem: a", "ANN (aside)|b", "Bo|c", "Cy|d"]
