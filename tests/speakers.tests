@@ -88,3 +88,45 @@ test "a speaker doesn't carry into the next cue" {
   track = parse(file_with("<v Ann>Hi\n\n") + file_with("Yo"))
   expect track.cues[1].speakers().is_empty()
 }
+
+table Phrase  | written: Str    | is_name: Bool | is_remark: Bool {
+  capitalized | "Ann"           | true          | false
+  accented    | "Mª"            | true          | false
+  lower       | "said"          | false         | false
+  uncased     | "AI的定义"      | false         | false
+  remark      | "(on radio)"    | false         | true
+  nested      | "(off (faint))" | false         | true
+}
+
+table Gap     | written: Str | is_break: Bool {
+  space       | " "          | false
+  tab         | "\t"         | false
+  no_break    | "&nbsp;"     | false
+  ideographic | "\u{3000}"   | false
+  break_tag   | "<br>"       | true
+  return_code | "&#13;"      | true
+  separator   | "\u{2028}"   | true
+}
+
+test "just a short name and its remarks leave the text to become a speaker" (
+  first: Phrase,
+  others: List<(Gap, Phrase)>,
+  has_last_gap: Bool,
+) {
+  written = others.map(((gap, phrase)) => gap.written + phrase.written)
+  front = first.written + written.join("")
+  cue = cue_with(front + if has_last_gap { "&nbsp;: Yo" } else { ": Yo" })
+
+  phrases = [first] + others.map(((_, phrase)) => phrase)
+  name_size = phrases.find_where(phrase => not phrase.is_name) else phrases.size
+  is_label = 1 <= name_size <= 4
+    and phrases[name_size..].all(phrase => phrase.is_remark)
+    and not others.any(((gap, _)) => gap.is_break)
+
+  decoded = cue_with(front).text()
+  if is_label {
+    expect cue.speakers() == [decoded] and cue.text() == "Yo"
+  } else {
+    expect cue.speakers().is_empty() and cue.text().starts_with(decoded)
+  }
+}
