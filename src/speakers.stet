@@ -45,26 +45,43 @@ pub fn read_speaker_label(line: Str, labels: SpeakerLabels) -> SpeakerLabel? {
   // With no space after it, the colon is part of something like a time or a web address.
   if after.get(0) is some(next) and not spaces.has(next) { return none }
 
-  name = try read_name(before.trim(), labels)
+  name = try read_name(unicode.trim(before), labels)
   SpeakerLabel { name, size: try Size.of(line.size - after.trim_start().size) }
 }
 
 fn read_name(text: Str, labels: SpeakerLabels) -> Str? {
   // What stands in front of a <br> is the line above, and would be lost as part of the name.
-  if text.has('\n') { return none }
+  if text.chars.any(is_line_break) { return none }
 
   if text.strip_prefix("[")?.strip_suffix("]") is some(inside) {
-    return if inside.is_blank() or inside.has(']') { none } else { inside.trim() }
+    name = unicode.trim(inside)
+    return if name.is_empty() or name.has(']') { none } else { name }
   }
 
   // A remark may follow the name, as in "MAN (on radio)".
-  name = if text.ends_with(")") { text.cut('(').0 } else { text }
+  (name, remarks) = unicode.split_prefix_where(text, char => char != '(')
   if labels == :capitals and name.chars.any(char => unicode.is_lower(char)) { return none }
-  if is_name(name) { text } else { none }
+  if is_name(name) and is_all_in_parentheses(remarks) { text } else { none }
+}
+
+fn is_line_break(char: Char) -> Bool { char is '\n'..='\r' | '\u{85}' | '\u{2028}' | '\u{2029}' }
+
+// Whether only whitespace is outside the parentheses, and each one is closed.
+fn is_all_in_parentheses(text: Str) -> Bool {
+  var depth = 0
+  for char in text.chars {
+    match char {
+      '(' => depth += 1
+      ')' if depth > 0 => depth -= 1
+      else => if depth == 0 and not char.is_space() { return false }
+    }
+  }
+
+  depth == 0
 }
 
 fn is_name(text: Str) -> Bool {
-  words = text.words_n(max_name_words + 1)
+  words = unicode.words(text)
   [first, ..] = words else return false
   if words.size > max_name_words or not is_capitalized(first) { return false }
 
@@ -78,7 +95,12 @@ fn is_name(text: Str) -> Bool {
 }
 
 fn is_capitalized(word: Str) -> Bool {
-  word.first_chars(1).chars.any(char => unicode.is_upper(char)) and word.chars.all(char => {
-    char is '.' | '\'' | '’' | '-' | '_' or not unicode.is_punctuation_or_symbol(char)
-  })
+  word.first_chars(1).chars.any(char => unicode.is_upper(char)) and word.chars.all(may_be_in_name)
+}
+
+// A script without capitals may have no spaces either, so a whole sentence would pass for a word.
+fn may_be_in_name(char: Char) -> Bool {
+  if unicode.category(char) == :other_letter { return unicode.script(char) == :latin }
+
+  char is '.' | '\'' | '’' | '-' | '_' or not unicode.is_punctuation_or_symbol(char)
 }
