@@ -72,6 +72,11 @@ test "a no-break space in front of the colon isn't part of the name" {
   expect cue_with("ANN\u{a0}: Salut\nANN: Hi\n[ANN]\u{a0}: Bye").speakers() == ["ANN"]
 }
 
+test "a lead-in stays in the text though a tag or a space follows it" {
+  cue = cue_with(each("<i>Example:\n</i>", "Example:\n<00:05.000>", "Example: &nbsp;"))
+  expect cue.speakers().is_empty() and cue.words().map(word => word.text) == ["Example:"]
+}
+
 test "a caller can narrow what counts as a label" {
   text = "Theorem: a\nANN (aside): b\n[Bo]: c\n<v Cy>d"
   expect turns(text, :capitals) == ["?|Theorem: a", "ANN (aside)|b", "Bo|c", "Cy|d"]
