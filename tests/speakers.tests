@@ -135,3 +135,33 @@ test "just a short name and its remarks leave the text to become a speaker" (
     expect cue.speakers().is_empty() and cue.text().starts_with(decoded)
   }
 }
+
+table Row | written: Str {
+  speech  | "Hello there"
+  lead_in | "Example:"
+  labeled | "ANN: Hi"
+  dashed  | "- Yo"
+  voiced  | "<v Bo>Yo"
+}
+
+table Silence | written: Str {
+  line_end    | "\n"
+  space       | " "
+  no_break    | "&nbsp;"
+  break_tag   | "<br>"
+  italic_end  | "</i>"
+  voice_end   | "</v>"
+  override    | `{\i0}`
+  timestamp   | "<00:05.000>"
+}
+
+test "markup and whitespace at the end of a cue change none of its words or speakers" (
+  rows: List<Row>,
+  ending: List<Silence>,
+) {
+  text = rows.map(row => row.written).join("\n")
+  plain = cue_with(text)
+  padded = cue_with(text + ending.map(silence => silence.written).join(""))
+  expect padded.words().map(word => word.text) == plain.words().map(word => word.text)
+  expect padded.speakers() == plain.speakers()
+}
