@@ -13,7 +13,7 @@ import ./lines {
 import ./numbering { check_numbering }
 import ./settings { read_settings }
 import ./speakers { SpeakerLabels }
-import ./speech { Speech }
+import ./speech { Speech, has_words }
 import ./warnings { ReadingLog, Warning }
 
 // A file's lines, and what each one is.
@@ -134,9 +134,10 @@ fn Source.read_cue(self, block: Block, labels: SpeakerLabels, edit log: ReadingL
   }
 
   spoken = @spoken_lines(block, settings.run_on, edit log)
+  last = if spoken.size > 1 { spoken.find_last_where(line => has_words(line.text)) } else { none }
   var speech = Speech(timing.start, timing.end, labels)
   for at, line in spoken {
-    if not speech.add_line(line.text, is_last: at + 1 == spoken.size) {
+    if not speech.add_line(line.text, is_last: at >= (last else 0)) {
       log.warn(line.index, :bad_word_time)
     }
   }

@@ -1,6 +1,7 @@
 // Decodes a cue's lines into turns of styled, timed spans. No tag or speaker reaches past the end
 // of its cue.
 
+import unicode
 import ./cues { Span, Style, Turn }
 import ./speakers { SpeakerLabels, marks_change_of_speaker, read_speaker_label }
 import ./tags { Effect, Token, tokenize }
@@ -34,7 +35,13 @@ pub fn Speech.new(start: Millis, end: Millis, labels: SpeakerLabels) -> Speech {
   Speech { labels, timed: TimedSpans(start, end) }
 }
 
-// Returns false if a timestamp in the line had to be ignored.
+// Whether a line has anything besides tags and whitespace.
+pub fn has_words(line: Str) -> Bool {
+  tokenize(line).any(token => token is :text(text) and not unicode.trim(text).is_empty())
+}
+
+// `is_last` says that no line below has words. Returns false if a timestamp in the line had to be
+// ignored.
 pub fn Speech.add_line(edit self, line: Str, is_last: Bool) -> Bool {
   var tokens = tokenize(line)
   plain = plain_text(tokens)
@@ -74,7 +81,7 @@ fn Speech.read_label(edit self, plain: Str, is_last: Bool) -> Size {
 
   // A name with nothing after it in the cue is a lead-in, such as "Example:".
   if read_speaker_label(plain, @labels) is some(label)
-      and (label.size < plain.size or not is_last) {
+      and not (is_last and unicode.trim(plain[label.size..]).is_empty()) {
     @begin_turn(label.name, is_from_tag: false)
     return label.size
   }
