@@ -62,6 +62,7 @@ test "what only looks like markup is text" {
     "<inaudible>",
     "x <b and y> z",
     "I <3 you",
+    "Write to <s.lee@example.edu> today",
     "<i",
     "<>",
     "R&D",
