@@ -75,3 +75,12 @@ test "what only looks like markup is text" {
 
   expect styled(text) == [(text, plain)]
 }
+
+test "no address in angle brackets is a tag, whatever it begins with" {
+  initials = "abcdefghijklmnopqrstuvwxyzBS".char_list().map(letter => "{letter}")
+  back = each("@example.edu", ".lee@example.edu", ".j.lee+talk@example.edu")
+  for front in initials + ["br", "em", "font", "lang", "rt", "ruby", "strong"] {
+    text = "a <{front}{back}> b"
+    expect cue_with(text).turns.size == 1 and styled(text) == [(text, plain)]
+  }
+}
