@@ -28,7 +28,7 @@
 - Numbers are only checked in a numbered file that has some, and may start anywhere.
 - In a headed file, NOTE, STYLE, REGION and repeated WEBVTT blocks are left out with no warning. Each needs a blank line above it, and ends at the next blank line or cue. A first line with an arrow and then a time is a damaged timing line instead, unless it's a NOTE of just that line.
 - Cues that start together keep the file's order. A cue gets at most one overlap warning, which names the nearest earlier cue that's still showing.
-- Whatever is inside a known tag, as in `<font …>` or `<lang …>`, is markup and not speech, even if damage put it there. It's still in the cue's `raw` text.
+- Whatever is inside a known tag, as in `<font …>` or `<lang …>`, is markup and not speech, even if damage put it there. It's still in the cue's `raw` text. A mail address in angle brackets isn't a tag.
 - Styles and speakers end with their cue. Inside it, a speaker lasts until the next label or voice tag, or for a label, until a line starts with a dash or `>>`.
 - A name in a label has up to four words, each capitalized, a number or a particle such as "van". It may follow a dash or `>>`, and have remarks in parentheses after it. If any of it is in a script without capitals, it needs brackets or a voice tag.
 - Labels aren't looked for inside a voice tag, after speech and a `<br>`, or where no word follows them in the cue.

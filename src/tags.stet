@@ -94,6 +94,10 @@ fn read_tag(inside: Str) -> List<Token>? {
 
   is_start = not inside.starts_with("/")
   (head, tail) = inside.trim_prefix("/").cut_in(spaces)
+
+  // An address such as <s.lee@example.edu> would pass for a tag with classes.
+  if head.has('@') { return none }
+
   (written_name, classes) = head.cut('.')
   name = written_name.lower_ascii()
   annotation = (tail else "").trim()
