@@ -92,6 +92,12 @@ test "a cue may have no text, or no length" {
   expect passages(track) == [(1000, 2000, ""), (2000, 2000, "Blink")]
 }
 
+test "a sentence that starts with a time and names another is speech" {
+  said = "The slots:\n10:15:00 and 10:45:00 are free,\nso come"
+  track = parse("1\n00:00:01,000 --> 00:00:02,000\n{said}")
+  expect passages(track) == [(1000, 2000, said)] and track.warnings.is_empty()
+}
+
 test "text on the timing line is spoken text" {
   expect passages(parse("00:01.000 --> 00:02.000 Hello\nthere")) == [(1000, 2000, "Hello\nthere")]
 }
