@@ -53,6 +53,15 @@ test "speech with an arrow or a time is text" {
   expect classify(["Hello", line]) == [:text, :text]
 }
 
+test "two times are speech if words stand both between them and after them" {
+  time = each("10:15:00", "1:02:03.4", "00:00:01,000", "01:23.456")
+  between = each("to", "and then", "à", "-", "–>", "--x")
+  after = each("", " align:start", " is lunch", " était tôt")
+  is_sentence = between is "to" | "and then" | "à" and after is " is lunch" | " était tôt"
+  line = "{time} {between} {time}{after}"
+  expect classify(["Hello", line]) == [:text, if is_sentence { :text } else { :timing }]
+}
+
 test "where a timing line belongs, an arrow is enough" {
   expect classify(["1", "NaN --> NaN"]) == [:number, :timing]
   expect classify(["", "1", "NaN --> NaN"]) == [:blank, :number, :timing]
