@@ -19,7 +19,7 @@
 - The digits after the decimal mark are a fraction, so `,5` is 500 ms. Digits past the third are dropped, with a warning if the end time has more of them than the start, since they may be a spoken number that lost its line break.
 - Minutes or seconds of 60 or more after a colon are damage. A bare `10:30` isn't a time.
 - An arrow may have any number of dashes, and needs no spaces around it.
-- A line is a damaged timing line if it has an arrow and a time at its start or after the arrow, starts with two times, is a full time with no words, or is a time such as `01:02.345` with only dashes after it. So is any line with `-->` that's first in the file or below a blank line, with or without a number between. Other arrows and times are speech.
+- A line is a damaged timing line if it has an arrow and a time at its start or after the arrow, starts with two times (unless words stand both between and after them), is a full time with no words, or is a time such as `01:02.345` with only dashes after it. So is any line with `-->` that's first in the file or below a blank line, with or without a number between. Other arrows and times are speech.
 - If a cue's last line and the next timing line are run together, that's a damaged timing line, so both are in its warning. If that last line is itself a readable timing line, its cue is kept and takes the other's text, with a warning.
 - A cue that ends before it starts is skipped. One with no length or no text is kept, and one with no length never shows or overlaps.
 - Words such as `align:start` after the end time are settings. Anything after them is spoken text. A setting that neither format has, or one with an odd value, may be speech too, so it's kept with a warning. Speech that leaves a setting looking usual, such as a word that runs into a region's name, gets none.

@@ -190,8 +190,10 @@ fn is_damaged_timing(text: Str) -> Bool {
   // The arrow is gone, or is in pieces. Either the end time is still there, or the line was cut
   // short.
   (first, rest) = text.cut_in(spaces)
-  if rest is some(others) and others.words_n(4).first_items(3).any(word => starts_like_time(word)) {
-    return true
+  words = (rest else "").words_n(5)
+  if words.first_items(3).find_where(word => starts_like_time(word)) is some(end_time) {
+    // A sentence, such as "10:15:00 to 10:45:00 is lunch", has words on both sides of that time.
+    return not (words[..end_time].any(is_spoken) and is_spoken(words.get(end_time + 1) else ""))
   }
 
   if first.bytes.find_in(decimal_marks) is none { return false }
@@ -201,6 +203,11 @@ fn is_damaged_timing(text: Str) -> Bool {
 
   // Without its hours it may be a lap time, so it needs the start of its arrow too.
   rest is some(others) and others.trim_start().trim_start_chars("-").is_empty()
+}
+
+// False of a piece of an arrow, and of a setting.
+fn is_spoken(word: Str) -> Bool {
+  word.first_chars(1).chars.any(char => unicode.is_letter(char)) and not word.has(':')
 }
 
 // This finds a timing line that ran into another line, whatever arrows that line has of its own.
