@@ -35,6 +35,7 @@ test "only the color attribute gives the color" {
   expect styled(`<font face="Color Sans" bgcolor=blue color='red'>a`)
     == [("a", Style { color: "red" })]
   expect styled(`<font bgcolor=blue>a`) == [("a", plain)]
+  expect styled(`<font color="" face="Arial">a`) == [("a", plain)]
 }
 
 test "a color can't carry anything else into a style sheet" {
