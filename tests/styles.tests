@@ -38,6 +38,17 @@ test "only the color attribute gives the color" {
   expect styled(`<font color="" face="Arial">a`) == [("a", plain)]
 }
 
+test "the attributes around a color don't change it" {
+  others: List<Text> = ["", `face="Arial"`, `face=""`, "size=2", "bgcolor='blue'"]
+  before = others[each(0..others.size)]
+  after = others[each(0..others.size)]
+  quote = each(`"`, "'")
+  for (written, color) in [("red", "red"), (" red ", "red"), ("", "lime"), (" ", "lime")] {
+    tag = "<font {before} color={quote}{written}{quote} {after}>"
+    expect styled("<c.lime>{tag}a")[0].1.color == color
+  }
+}
+
 test "a color can't carry anything else into a style sheet" {
   expect styled(`<font color="red;background:url(x)">a`) == [("a", plain)]
 }
