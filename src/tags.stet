@@ -147,7 +147,10 @@ fn attribute_value(attributes: Str, name: Str) -> Str? {
   var is_wanted = false
   for part in attributes.split('=') {
     if is_wanted {
-      return part.trim_start_chars(value_ends).cut_in(value_ends).0
+      // A second quote ends the value, even if it's still empty.
+      value = part.trim_start()
+      unquoted = value.strip_prefix("\"") else value.trim_prefix("'")
+      return unquoted.trim_start().cut_in(value_ends).0
     }
 
     is_wanted = part.words().last() == name
