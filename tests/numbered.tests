@@ -167,6 +167,10 @@ test "a file may start at any number, or have none" {
   expect parse(labeled(["", "", ""])).warnings.is_empty()
 }
 
+test "a title doesn't make a file one that has numbers" {
+  expect problems(parse(labeled(["Lecture 3", "", ""]))) == [(1, :unreadable_number("Lecture 3"))]
+}
+
 test "a number too large to count with is still the label" {
   track = parse(labeled(["1", "9".repeat(30)]))
   expect track.cues[1].label == "9".repeat(30)
