@@ -171,6 +171,16 @@ test "a title doesn't make a file one that has numbers" {
   expect problems(parse(labeled(["Lecture 3", "", ""]))) == [(1, :unreadable_number("Lecture 3"))]
 }
 
+test "a number is missed just where a cue has no label and another cue has a number" {
+  labels: List<Str> = [each("", "1", "Intro"), each("", "2", "#2"), each("", "3", "End")]
+  has_numbers = labels.any(label => label.to_int() is not none)
+  track = parse(labeled(labels))
+  for at, cue in track.cues {
+    is_missed = problems(track).has((cue.line, :missing_number))
+    expect is_missed == (has_numbers and labels[at].is_empty())
+  }
+}
+
 test "a number too large to count with is still the label" {
   track = parse(labeled(["1", "9".repeat(30)]))
   expect track.cues[1].label == "9".repeat(30)
