@@ -25,7 +25,7 @@
 - Words such as `align:start` after the end time are settings. Anything after them is spoken text. A setting that neither format has, or one with an odd value, may be speech too, so it's kept with a warning. Speech that leaves a setting looking usual, such as a word that runs into a region's name, gets none.
 - Text that's alone between a blank line and a timing line is a label: a name in a headed file, and a damaged number in a numbered one. Without that blank line, it's the speech of the cue above.
 - A line of whitespace is a blank line, except directly below a timing line, where it's padding.
-- Numbers are only checked in a numbered file that has some, and may start anywhere.
+- Numbers are only checked in a numbered file, and may start anywhere. A cue with none gets a warning only if another cue has one.
 - In a headed file, NOTE, STYLE, REGION and repeated WEBVTT blocks are left out with no warning. Each needs a blank line above it, and ends at the next blank line or cue. A first line with an arrow and then a time is a damaged timing line instead, unless it's a NOTE of just that line.
 - Cues that start together keep the file's order. A cue gets at most one overlap warning, which names the nearest earlier cue that's still showing.
 - Whatever is inside a known tag, as in `<font …>` or `<lang …>`, is markup and not speech, even if damage put it there. It's still in the cue's `raw` text. A mail address in angle brackets isn't a tag.

@@ -10,7 +10,9 @@ pub fn check_numbering(lines: [Str], blocks: [Block], edit log: ReadingLog) {
   claim (old log.warnings).is_prefix_of(log.warnings)
 
   // Many transcripts have no numbers at all, and that isn't damage.
-  if not blocks.any(block => block.has_label()) { return }
+  has_numbers = blocks.any(block => {
+    block.has_label() and unicode.trim(lines[block.first]).bytes.all(byte => byte.is_digit())
+  })
 
   // An offset is a cue's number less its position. After a wrong number the count may go on from
   // either that one or the ones before it, so both offsets are accepted, and one slip is one
@@ -18,7 +20,7 @@ pub fn check_numbering(lines: [Str], blocks: [Block], edit log: ReadingLog) {
   var agreed_offset: Int? = none, latest_offset: Int? = none
   for position, block in blocks {
     if not block.has_label() {
-      log.warn(block.timing, :missing_number)
+      if has_numbers { log.warn(block.timing, :missing_number) }
       continue
     }
 
