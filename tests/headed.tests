@@ -65,6 +65,15 @@ test "joined segments are read as one file" {
   expect track.header == ["WEBVTT"] and track.warnings.is_empty()
 }
 
+test "a segment's header isn't speech, though no blank line is above it" {
+  first = "WEBVTT\n\n00:01.000 --> 00:02.000\nOne\n"
+  second = "WEBVTT\nKind: captions\n\n00:02.000 --> 00:03.000\nTwo\n"
+  track = parse(first + second)
+  expect passages(track) == [(1000, 2000, "One"), (2000, 3000, "Two")]
+  expect track.cues[0].speakers().is_empty()
+  expect track.warnings.map(warning => warning.line) == [5]
+}
+
 test "an empty top row isn't damage" {
   track = parse("WEBVTT\n\n00:01.000 --> 00:02.000\n \nOne\n")
   expect passages(track) == [(1000, 2000, "One")] and track.warnings.is_empty()
