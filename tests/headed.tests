@@ -92,3 +92,32 @@ test "a numbered file has no comments" {
   expect passages(track) == [(1000, 2000, "Ann: hi\nNOTE this")]
   expect track.cues[0].settings == Map.of_pairs([("X1", "10")])
 }
+
+table Header | written: Str {
+  bare       | "WEBVTT"
+  marked     | "\u{feff}WEBVTT"
+  described  | "WEBVTT\nKind: captions\nLanguage: en"
+  mapped     | "WEBVTT\nX-TIMESTAMP-MAP=LOCAL:00:00:00.000,MPEGTS:900000"
+}
+
+table Speech | written: Str {
+  words      | "Hello\nthere"
+  number     | "Count to\n42"
+  title      | "WEBVTT"
+  sentence   | "You see,\nWEBVTT is a format"
+}
+
+type Segment { header: Header, has_label: Bool, speech: Speech, ends_in_blank_line: Bool }
+
+test "joined segments say just what each says alone" (segments: List<Segment>) {
+  files = segments.map(segment => {
+    label = if segment.has_label { "1\n" } else { "" }
+    cue = "{label}00:01.000 --> 00:02.000\n{segment.speech.written}\n"
+    "{segment.header.written}\n\n{cue}{if segment.ends_in_blank_line { "\n" } else { "" }}"
+  })
+
+  joined = parse(files.join("")).cues
+  alone = files.flat_map(file => parse(file).cues)
+  expect joined.map(cue => cue.raw) == segments.map(segment => "{segment.speech.written}")
+  expect joined.map(cue => (cue.label, cue.turns)) == alone.map(cue => (cue.label, cue.turns))
+}
