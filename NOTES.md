@@ -27,6 +27,7 @@
 - A line of whitespace is a blank line, except directly below a timing line, where it's padding.
 - Numbers are only checked in a numbered file, and may start anywhere. A cue with none gets a warning only if another cue has one.
 - In a headed file, NOTE, STYLE, REGION and repeated WEBVTT blocks are left out with no warning. Each needs a blank line above it, and ends at the next blank line or cue. A first line with an arrow and then a time is a damaged timing line instead, unless it's a NOTE of just that line.
+- In a headed file, a line that's just WEBVTT and is directly below speech begins a joined segment's header. It's left out with a warning, down to the next blank line, number or timing line.
 - Cues that start together keep the file's order. A cue gets at most one overlap warning, which names the nearest earlier cue that's still showing.
 - Whatever is inside a known tag, as in `<font …>` or `<lang …>`, is markup and not speech, even if damage put it there. It's still in the cue's `raw` text. A mail address in angle brackets isn't a tag.
 - Styles and speakers end with their cue. Inside it, a speaker lasts until the next label or voice tag, or for a label, until a line starts with a dash or `>>`.

@@ -17,7 +17,7 @@ fn is_label(kinds: [Kind], at: Size) -> Bool {
   match kinds[at] {
     :number => true
     :text => at == 0 or kinds[at - 1] == :blank
-    :blank | :empty_row | :timing | :aside => false
+    :blank | :empty_row | :timing | :aside | :stray_header => false
   }
 }
 

@@ -27,6 +27,10 @@ pub fn mark_asides(lines: [Str], edit kinds: [Kind]) {
     if kinds[at] == :aside { may_be_aside(lines, at) }
   }
 
+  claim every at in 0..lines.size {
+    if kinds[at] == :stray_header { (old kinds)[at] == :stray_header }
+  }
+
   // No aside takes the number of a cue below it.
   claim every at in 1..lines.size {
     if kinds[at] == :timing { kinds[at - 1] != :aside or (old kinds)[at - 1] != :number }
@@ -56,6 +60,34 @@ pub fn mark_asides(lines: [Str], edit kinds: [Kind]) {
 
     if is_in_aside { kinds[at] = :aside }
   }
+}
+
+// Marks each header that's directly below speech, as it is where segments were joined with no blank
+// line between them. Only the bare signature begins one, and not on a cue's first line, since a
+// lecture may speak of it.
+pub fn mark_stray_headers(lines: [Str], edit kinds: [Kind]) {
+  require lines.size == kinds.size
+  proved require every kind in kinds { kind != :stray_header }
+
+  claim every at in 0..lines.size {
+    if kinds[at] == :stray_header {
+      (old kinds)[at] == :text and may_be_stray_header(lines, kinds, at)
+    } else {
+      kinds[at] == (old kinds)[at]
+    }
+  }
+
+  for at in 1..lines.size {
+    if kinds[at] != :text { continue }
+
+    is_first = kinds[at - 1] is :text | :number and lines[at].trim() == signature
+    if is_first or kinds[at - 1] == :stray_header { kinds[at] = :stray_header }
+  }
+}
+
+pub spec fn may_be_stray_header(lines: [Str], kinds: [Kind], at: Int) -> Bool {
+  0 < at < min(lines.size, kinds.size)
+    and (lines[at].trim() == "WEBVTT" or kinds[at - 1] == :stray_header)
 }
 
 // Whether a line is in a paragraph whose first line opens an aside, and above any timing line

@@ -15,7 +15,8 @@ pub type Kind =
   | number     // Only digits.
   | timing     // A timing line, whether or not it can be read.
   | text
-  | aside  // Part of a header, a comment, a style sheet or a region.
+  | aside         // Part of a header, a comment, a style sheet or a region.
+  | stray_header  // Part of a later segment's header that has no blank line above it.
 
 // A timing line that could be read.
 pub data Timing {
@@ -136,14 +137,17 @@ pub spec fn is_of_kind(line: Str, kind: Kind) -> Bool {
     :blank | :empty_row => is_blank(line)
     :number => is_number(line)
     :timing => may_be_timing(line)
-    :text => not is_blank(line) and not is_number(line)
+    :text | :stray_header => not is_blank(line) and not is_number(line)
     :aside => not is_blank(line)
   }
 }
 
 pub fn classify(lines: [Str]) -> List<Kind> {
   claim result.size == lines.size
-  claim every at in 0..lines.size { is_of_kind(lines[at], result[at]) and result[at] != :aside }
+  claim every at in 0..lines.size {
+    is_of_kind(lines[at], result[at]) and result[at] is not :aside | :stray_header
+  }
+
   claim every at in 0..lines.size {
     if read_timing(lines[at]) is not none { result[at] == :timing }
   }
@@ -163,7 +167,7 @@ pub fn classify(lines: [Str]) -> List<Kind> {
 }
 
 fn kind_of(line: Str) -> Kind {
-  claim is_of_kind(line, result) and result != :aside
+  claim is_of_kind(line, result) and result is not :aside | :stray_header
   claim if read_timing(line) is not none { result == :timing }
 
   if read_timing(line) is not none { return :timing }

@@ -26,6 +26,11 @@ pub type Source { pub readonly lines: [Str], kinds: List<Kind>, pub readonly is_
   claim every at in 0..@lines.size {
     if @kinds[at] == :aside { @is_headed and headed.may_be_aside(@lines, at) }
   }
+  claim every at in 0..@lines.size {
+    if @kinds[at] == :stray_header {
+      @is_headed and headed.may_be_stray_header(@lines, @kinds, at)
+    }
+  }
   claim every at in 1..@lines.size {
     if @kinds[at] == :timing and is_number(@lines[at - 1]) { @kinds[at - 1] == :number }
   }
@@ -35,7 +40,11 @@ pub fn Source.new(lines: [Str]) -> Source {
 
   var kinds = classify(lines)
   is_headed = headed.is_headed(lines)
-  if is_headed { headed.mark_asides(lines, edit kinds) }
+  if is_headed {
+    headed.mark_asides(lines, edit kinds)
+    headed.mark_stray_headers(lines, edit kinds)
+  }
+
   Source { lines, kinds, is_headed }
 }
 
@@ -61,6 +70,7 @@ pub fn Source.read_cues(self, labels: SpeakerLabels, edit log: ReadingLog) -> Li
 
   blocks = find_blocks(@kinds)
   @check_preamble(blocks.first()?.first else @lines.size, edit log)
+  @check_stray_headers(edit log)
   if not @is_headed { check_numbering(@lines, blocks, edit log) }
 
   var cues = List<Cue>()
@@ -100,6 +110,34 @@ fn Source.check_preamble(self, end: Size, edit log: ReadingLog) {
   prove log.warnings.last() is some(warning) and quotes(@lines, first, end, warning)
 }
 
+// Speech could look like such a header, so it's never left out without a warning.
+fn Source.check_stray_headers(self, edit log: ReadingLog) {
+  claim (old log.warnings).is_prefix_of(log.warnings)
+  claim every at in 0..@lines.size {
+    if @kinds[at] == :stray_header {
+      any warning in log.warnings { is_in_warning(@lines, at, warning) }
+    }
+  }
+
+  var first: Size = 0
+  for at, kind in @kinds {
+    invariant first == at or (first < at and @kinds.get(at) == :stray_header)
+    invariant every done in 0..first {
+      if @kinds[done] == :stray_header {
+        any warning in log.warnings { is_in_warning(@lines, done, warning) }
+      }
+    }
+
+    if kind != :stray_header {
+      first = at + 1
+    } else if @kinds.get(at + 1) != :stray_header {
+      log.warn(first, :header_inside_cue(@written(first, at + 1)))
+      prove log.warnings.last() is some(warning) and quotes(@lines, first, at + 1, warning)
+      first = at + 1
+    }
+  }
+}
+
 fn Source.read_cue(self, block: Block, labels: SpeakerLabels, edit log: ReadingLog) -> Cue? {
   require block.end <= @lines.size
   proved require is_one_cue(@kinds, block)
@@ -112,7 +150,7 @@ fn Source.read_cue(self, block: Block, labels: SpeakerLabels, edit log: ReadingL
   claim (old log.warnings).is_prefix_of(log.warnings)
   claim if result is some(cue) {
     every at in block.first..block.end {
-      @kinds[at] is :blank | :empty_row | :aside or is_in_cue(@lines, at, cue)
+      @kinds[at] is :blank | :empty_row | :aside | :stray_header or is_in_cue(@lines, at, cue)
     }
   } else {
     log.warnings.last() is some(warning) and quotes(@lines, block.first, block.end, warning)
@@ -175,7 +213,7 @@ fn Source.spoken_lines(self, block: Block, run_on: Str, edit log: ReadingLog) ->
   for at in block.timing + 1..block.end {
     invariant spoken.map(line => line.text.bytes) == @speech(run_on, block.timing + 1, at)
 
-    if @kinds[at] is :blank | :empty_row | :aside { continue }
+    if @kinds[at] is :blank | :empty_row | :aside | :stray_header { continue }
     if @kinds[at - 1] == :blank { log.warn(at, :text_after_blank_line) }
     spoken.push(SpokenLine { index: at, text: @lines[at] })
   }

@@ -122,6 +122,7 @@ spec fn quotes(lines: [Str], first: Int, end: Int, warning: Warning) -> Bool {
     and warning.problem is :unreadable_timing(text)
       | :ends_before_start(text)
       | :text_before_first_cue(text)
+      | :header_inside_cue(text)
     and text.bytes
       == lines[first..end].map(line => line.bytes).join("\n").trim_end_chars(whitespace)
 }

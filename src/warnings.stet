@@ -4,10 +4,11 @@
 pub data Warning { line: Int, problem: Problem }
 
 pub type Problem =
-  // These three hold the lines that were skipped.
+  // These four hold the lines that were skipped.
   | unreadable_timing(Text)
   | ends_before_start(Text)
   | text_before_first_cue(Text)
+  | header_inside_cue(Text)  // A later segment's WEBVTT header has no blank line above it.
   // This holds a timing line that may have swallowed speech or another cue. Its own cue is kept.
   | odd_timing_line(Text)
   | missing_blank_line     // No blank line is above this cue.
@@ -30,6 +31,7 @@ fn describe(problem: Problem) -> Text {
     :unreadable_timing(_) => "the timing line can't be read, so the cue was skipped"
     :ends_before_start(_) => "the cue ends before it starts, so it was skipped"
     :text_before_first_cue(_) => "text before the first cue was skipped"
+    :header_inside_cue(_) => "a header with no blank line above it was skipped"
     :odd_timing_line(_) => "the timing line ends oddly, so speech may have run into it"
     :missing_blank_line => "there's no blank line above this cue"
     :text_after_blank_line => "text after a blank line was kept in the cue above"

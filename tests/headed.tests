@@ -71,7 +71,8 @@ test "a segment's header isn't speech, though no blank line is above it" {
   track = parse(first + second)
   expect passages(track) == [(1000, 2000, "One"), (2000, 3000, "Two")]
   expect track.cues[0].speakers().is_empty()
-  expect track.warnings.map(warning => warning.line) == [5]
+  expect problems(track) == [(5, :header_inside_cue("WEBVTT\nKind: captions"))]
+  expect "{track.warnings[0]}" == "line 5: a header with no blank line above it was skipped"
 }
 
 test "an empty top row isn't damage" {
