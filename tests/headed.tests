@@ -50,6 +50,19 @@ test "a header or a comment doesn't swallow a cue when the blank line is missing
   expect problems(track) == [(2, :missing_blank_line), (6, :missing_blank_line)]
 }
 
+test "speech that only begins like a comment or a header is kept" {
+  said = each("NOTEBOOK", "NOTES are due", "Note this", "STYLE matters", "REGION 9", "WEBVTTs vary")
+  track = parse("WEBVTT\n\n00:01.000 --> 00:02.000\nOne\n\n{said}\nTwo")
+  expect passages(track) == [(1000, 2000, "One\n{said}\nTwo")]
+  expect problems(track) == [(6, :text_after_blank_line)]
+}
+
+test "a file isn't headed just because its first line speaks of WEBVTT" {
+  first = each("About WEBVTT", "WEBVTTs vary")
+  track = parse("{first}\n\n00:01.000 --> 00:02.000\nOne\n\nNOTE this")
+  expect track.format == :numbered and passages(track) == [(1000, 2000, "One\nNOTE this")]
+}
+
 test "a line of spaces ends a comment, even one that looks like a timing line" {
   comment = each("NOTE cut", "NOTE a --> b", "NOTE 00:02.000 --> 00:03.000")
   track = parse("WEBVTT\n\n00:01.000 --> 00:02.000\nOne\n\n{comment}\n \nTwo")

@@ -87,6 +87,11 @@ test "a damaged cue is skipped, and its warning holds its lines" {
   ]
 }
 
+test "cues that start together aren't out of order" {
+  track = parse("00:01.000 --> 00:03.000\nOne\n\n00:01.000 --> 00:02.000\nTwo")
+  expect problems(track) == [(4, :overlap(other_line: 1))]
+}
+
 test "a cue may have no text, or no length" {
   track = parse("00:01.000 --> 00:02.000\n\n00:02.000 --> 00:02.000\nBlink")
   expect passages(track) == [(1000, 2000, ""), (2000, 2000, "Blink")]
