@@ -71,7 +71,7 @@ These hold for every text that's given to `parse`. Turning bytes into that text 
 - **No cue comes twice.** Cues are in order of start time, and in the file's order if they start together.
 - **Numbers.** A line with only a number is a cue's `label` if it's directly above that cue's timing line. No other number is a label. Any other number below a cue's timing line stays in its `raw` text, up to the next timing line or its label, unless it's in a comment.
 - **A cue's lines.** `raw` is any speech on the timing line, and then each line down to the next timing line, once and in order, less blank lines, comments, a joined segment's header and the next label. Only a line that has `->`, or starts with a digit and has a colon, can count as a timing line. Telling which of those are damaged timing lines and which are speech is only tested, and so is telling settings from speech.
-- **No line is lost.** Each line is blank, is a cue's label or timing line, is in a cue's `raw` text, or is quoted in a warning. The one exception is a headed file's paragraph that begins with WEBVTT, NOTE, STYLE or REGION, down to the first readable timing line in it. Recognizing a headed file, and leaving those paragraphs out, is only tested. So is turning `raw` into `text()`, turns and words.
+- **No line is lost.** Each line is blank, is a cue's label or timing line, is in a cue's `raw` text, or is quoted in a warning. The one exception is a headed file's paragraph that begins with WEBVTT, NOTE, STYLE or REGION, down to the first readable timing line in it. Recognizing a headed file, and leaving those paragraphs out, is only tested. So is turning `raw` into `text()`, turns and words. The proof goes by whole lines, so noticing a cue that ran into another line is only tested too.
 - **The lookup.** `showing_at` returns each cue that's showing, once and in the track's order, and no other.
 - **Overlaps.** Each cue that overlaps an earlier one gets an overlap warning, and each such warning names two cues that do overlap. Warnings are in order of line.
 - **Timestamps.** One that was read from the text is accepted exactly when it's inside its cue and doesn't go back. Finding them, and putting the times on the words, is only tested.
