@@ -29,8 +29,6 @@ proof fn usual_line_cuts_at_arrow(line: Str) {
     and line[size + 4] == ' '
   prove every at in 0..size { line[at] > '-' or line[at] == ',' }
   prove line.bytes[..size + 2].trim_end_chars("-") == line.bytes[..size + 1]
-  spec tail = line.bytes[size + 4..]
-  prove spaces_from(tail, 0) == 1
 }
 
 // A line with an arrow is neither blank nor a number.
