@@ -4,7 +4,7 @@
 - **Whose is text that follows a blank line, with no timing line above it?** It may be the rest of a cue, or a cue whose timing line is wholly gone. The spec takes boundaries from timing lines and keeps a lone number in the spoken text, so it stays in the cue above, with a warning. So does the front of a timing line that's broken too early to be known for one, such as `00:00:0`. A damaged cue then adds to its neighbor's text, though it takes nothing away.
 - **Is a line between a blank line and a timing line a cue's name, or speech?** WebVTT says that it's a name, so in a headed file it becomes the `label`, with no warning. If the file has a stray blank line inside a cue and none below it, that takes the cue's last line. A spoken number that's directly above a timing line goes the same way, by the spec's rule.
 - **Which styles are "numbered" and "headed"?** They're taken to be SubRip (.srt) and WebVTT (.vtt).
-- **Is `Alice: hello` a speaker label?** Podcast and meeting tools write theirs that way, so it is by default. But `Theorem: …` looks the same, so a caller can turn it off. A capitalized word that runs into a label, when a line break is lost, likewise becomes part of the name. `O(n): …`, `Thanks. BOB: …` and `HERE'S THE THING: …` pass for labels too, the last even with `:capitals`. None of these gets a warning, and the words aren't in `text()`.
+- **Is `Alice: hello` a speaker label?** Podcast and meeting tools write theirs that way, so it is by default. But `Theorem: …` looks the same, so a caller can turn it off. A capitalized word that runs into a label, when a line break is lost, likewise becomes part of the name. `O(n): …`, `Thanks. BOB: …` and `HERE'S THE THING: …` pass for labels too, and only `:tags_only` keeps them all as text. None of these gets a warning, and the words aren't in `text()`.
 - **Should a cue be recovered when its timing line runs into the line above?** In `Two00:00:05,000 --> …`, both "Two" and the next cue are only in a warning, so one lost line break harms two cues. Splitting the line would save them, but the start time would be a guess if the speech ends in a digit.
 - **How much like a timing line may speech look?** `01:23:45.6` alone on a line counts as a damaged timing line, so a sound cue loses its lines from there on to a warning. But `00: 00: 10,000 -> 00: 00: 12,000` counts as speech, so that cue joins the one above, with no warning of its own if the blank line is missing too.
 - **Is a NOTE in the wrong place a comment, or speech?** In a headed file, speech that starts with the word NOTE below a stray blank line is dropped, and a comment with no blank line above it is spoken. Neither gets a warning, since valid files look the same. A warning on every comment would be the alternative.
