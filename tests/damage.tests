@@ -2,7 +2,7 @@
 
 import timedtext { Track, format_time, parse, parse_bytes }
 import /src/lines { split_lines }
-import ./helpers { passages, problems, warned_texts }
+import ./helpers { passages, problems, slips, warned_texts }
 
 type Layout { is_headed: Bool, has_numbers: Bool, has_blank_lines: Bool }
 
@@ -29,20 +29,6 @@ fn Layout.below(self) -> Text { @cue(3, "00:00:05,000 --> 00:00:06,000\nAfter") 
 
 // Reads three cues, of which the second is `middle`.
 fn Layout.parse_around(self, middle: Str) -> Track { parse(@above() + @cue(2, middle) + @below()) }
-
-// Each way to drop, add or change one character of a line.
-fn slips(line: Str) -> List<Text> {
-  var slipped = List<Text>()
-  for at in 0..line.size {
-    slipped.push(line[..at] + line[at + 1..])
-    for character in ["x", "9", " ", ":", ",", "-", ">", "é"] {
-      slipped.push(line[..at] + character + line[at..])
-      slipped.push(line[..at] + character + line[at + 1..])
-    }
-  }
-
-  slipped
-}
 
 fn expect_neighbors_untouched(track: Track) {
   found = passages(track)

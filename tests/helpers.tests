@@ -22,3 +22,17 @@ pub fn warned_texts(track: Track) -> List<Text> {
 pub fn file_with(text: Str) -> Text { "00:01.000 --> 00:09.000\n{text}" }
 
 pub fn cue_with(text: Str) -> Cue { parse(file_with(text)).cues[0] }
+
+// Each way to drop, add or change one character of a line.
+pub fn slips(line: Str) -> List<Text> {
+  var slipped = List<Text>()
+  for at in 0..line.size {
+    slipped.push(line[..at] + line[at + 1..])
+    for character in ["x", "9", " ", ":", ",", "-", ">", "é"] {
+      slipped.push(line[..at] + character + line[at..])
+      slipped.push(line[..at] + character + line[at + 1..])
+    }
+  }
+
+  slipped
+}
