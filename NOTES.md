@@ -6,7 +6,7 @@
 - **Which styles are "numbered" and "headed"?** They're taken to be SubRip (.srt) and WebVTT (.vtt).
 - **Is `Alice: hello` a speaker label?** Podcast and meeting tools write theirs that way, so it is by default. But `Theorem: …` looks the same, so a caller can turn it off. A capitalized word that runs into a label, when a line break is lost, likewise becomes part of the name. `O(n): …`, `Thanks. BOB: …` and `HERE'S THE THING: …` pass for labels too, and only `:tags_only` keeps them all as text. None of these gets a warning, and the words aren't in `text()`.
 - **Should a cue be recovered when its timing line runs into the line above?** In `Two00:00:05,000 --> …`, both "Two" and the next cue are only in a warning, so one lost line break harms two cues. Splitting the line would save them, but the start time would be a guess if the speech ends in a digit.
-- **How much like a timing line may speech look?** `01:23:45.6` alone on a line counts as a damaged timing line, so a sound cue loses its lines from there on to a warning. But `00: 00: 10,000 -> 00: 00: 12,000` counts as speech, so that cue joins the one above, with no warning of its own if the blank line is missing too.
+- **How much like a timing line may speech look?** `01:23:45.6` alone on a line counts as a damaged timing line, so a sound cue loses its lines from there on to a warning.
 - **Is a NOTE in the wrong place a comment, or speech?** In a headed file, speech that starts with the word NOTE below a stray blank line is dropped, and a comment with no blank line above it is spoken. Neither gets a warning, since valid files look the same. A warning on every comment would be the alternative.
 - **Is `00:00:01,1000` 1.1 seconds, or a writer's rounding of 2?** It's read as 1.1, with a warning only when it's the end time.
 - **Do styles nest?** In `<i>a <i>b</i> c</i>`, "c" isn't italic, though WebVTT says it is. Counting the tags would mend that, but a SubRip cue that opens `<i>` on each line and closes it once would then stay italic.
@@ -27,6 +27,7 @@
 - Minutes or seconds of 60 or more after a colon are damage. A bare `10:30` isn't a time.
 - An arrow may have any number of dashes, and needs no spaces around it.
 - A line is a damaged timing line if it has an arrow and a time at its start or after the arrow, starts with two times (unless words stand both between and after them), is a full time with no words, or is a time such as `01:02.345` with only dashes after it. So is any line with `-->` that's first in the file or below a blank line, with or without a number between. Other arrows and times are speech.
+- Those rules hold however the colons and the arrow are spelled. But a line with no time and an arrow other than `-->`, such as `Intro → Part 1`, is still a label if it's alone between a blank line and a timing line.
 - If a cue's last line and the next timing line are run together, that's a damaged timing line, so both are in its warning. If that last line is itself a readable timing line, its cue is kept and takes the other's text, with a warning.
 - A cue that ends before it starts is skipped. One with no length or no text is kept, and one with no length never shows or overlaps.
 - Words such as `align:start` after the end time are settings. Anything after them is spoken text. A setting that neither format has, or one with an odd value, may be speech too, so it's kept with a warning. Speech that leaves a setting looking usual, such as a word that runs into a region's name, gets none.

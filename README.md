@@ -58,6 +58,7 @@ match on, and src/warnings.stet lists those.
 
 ## What it decodes
 - **Times:** `01:02:03,456`, `01:02:03.456`, `02:03.456` and `01:02:03`, and timestamps such as `<00:02.500>` in the text.
+- **Timing lines:** Spaces may follow a colon of a time, and that colon may be `：`. The arrow may be `→` or `--&gt;`, or have `–` or `—` for its dashes. None of these gets a warning.
 - **Speakers:** `<v Ann>`, and `ANN:`, `Ann Lee:` or `[Ann]:` at the start of a line. `Theorem: …` looks like a speaker too, so for lectures you may want `parse(text, :capitals)`, which leaves names with lower-case letters as text unless they're in brackets, or `parse(text, :tags_only)`.
 - **Styles:** `<b>`, `<i>`, `<u>`, `<s>`, `<font color>`, `<c.yellow>`, `<ruby>`, `{\i1}` and the like, and references such as `&amp;`. Anything else, such as `<inaudible>`, stays in the text.
 
@@ -70,7 +71,7 @@ These hold for every text that's given to `parse`. Turning bytes into that text 
 - **Other timing lines.** Any other that can be read, isn't a comment and doesn't end before it starts gives a cue too, and each cue has the times that were read from its line. Which of those lines can be read, and what times they give, is only tested.
 - **No cue comes twice.** Cues are in order of start time, and in the file's order if they start together.
 - **Numbers.** A line with only a number is a cue's `label` if it's directly above that cue's timing line. No other number is a label. Any other number below a cue's timing line stays in its `raw` text, up to the next timing line or its label, unless it's in a comment.
-- **A cue's lines.** `raw` is any speech on the timing line, and then each line down to the next timing line, once and in order, less blank lines, comments, a joined segment's header and the next label. Only a line that has `->`, or starts with a digit and has a colon, can count as a timing line. Telling which of those are damaged timing lines and which are speech is only tested, and so is telling settings from speech.
+- **A cue's lines.** `raw` is any speech on the timing line, and then each line down to the next timing line, once and in order, less blank lines, comments, a joined segment's header and the next label. Only a line that has an arrow, or starts with a digit and has a colon, in any of their spellings, can count as a timing line. Telling which of those are damaged timing lines and which are speech is only tested, and so is telling settings from speech.
 - **No line is lost.** Each line is blank, is a cue's label or timing line, is in a cue's `raw` text, or is quoted in a warning. The one exception is a headed file's paragraph that begins with WEBVTT, NOTE, STYLE or REGION, down to the first readable timing line in it. Recognizing a headed file, and leaving those paragraphs out, is only tested. So is turning `raw` into `text()`, turns and words. The proof goes by whole lines, so noticing a cue that ran into another line is only tested too.
 - **The lookup.** `showing_at` returns each cue that's showing, once and in the track's order, and no other.
 - **Overlaps.** Each cue that overlaps an earlier one gets an overlap warning, and each such warning names two cues that do overlap. Warnings are in order of line.

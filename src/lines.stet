@@ -3,6 +3,7 @@
 part proofs/lines
 
 import unicode
+import ./spellings { Respelled, has_arrow, may_start_with_time }
 import ./times { Millis, decimal_marks, digits, is_usual_form, read_time, usual_value }
 
 pub const spaces = ascii_set(" \t")
@@ -60,6 +61,23 @@ spec fn without_mark(line: [u8]) -> List<u8> {
 
 pub fn read_timing(line: Str) -> Timing? {
   claim if result is not none { may_be_timing(line) }
+  claim if is_usual_timing(line) {
+    result is some(timing) and timing.start == usual_start(line) and timing.end == usual_end(line)
+  }
+
+  read_usual_spelling(line) else read_other_spelling(unicode.trim(line))
+}
+
+fn read_other_spelling(text: Str) -> Timing? {
+  if not may_start_with_time(text) { return none }
+
+  usual = Respelled(text)
+  Timing { start, end, has_stray_digits, rest } = try read_usual_spelling(usual.text)
+  Timing { start, end, has_stray_digits, rest: text[usual.origin(usual.text.size - rest.size)..] }
+}
+
+fn read_usual_spelling(line: Str) -> Timing? {
+  claim if result is not none { line.bytes.contains("->") }
   claim if is_usual_timing(line) {
     result is some(timing) and timing.start == usual_start(line) and timing.end == usual_end(line)
   }
@@ -128,7 +146,9 @@ pub spec fn is_number(line: Str) -> Bool {
 // Every timing line, even a damaged one, has an arrow or starts with digits and has a colon.
 pub spec fn may_be_timing(line: Str) -> Bool {
   text = unicode.trim(line)
-  line.bytes.contains("->") or (text.size > 0 and '0' <= text[0] <= '9' and text.bytes.has(':'))
+  line.bytes.contains("->")
+    or (any arrow in ["->", "→", "–>", "—>", "-&gt;", "–&gt;", "—&gt;"] { text.contains(arrow) })
+    or (text.size > 0 and '0' <= text[0] <= '9' and (text.has(':') or text.contains("：")))
 }
 
 // Whether a line holds what its kind says.
@@ -153,10 +173,9 @@ pub fn classify(lines: [Str]) -> List<Kind> {
   }
 
   var kinds = List<Kind>()
-  for line in lines {
-    // Where a timing line belongs, an arrow is enough to show that one was meant.
-    is_timing_due = kinds[..] is [] | [:number] | [.., :blank] | [.., :blank, :number]
-    kind = if is_timing_due and line.contains("-->") { :timing } else { kind_of(line) }
+  for at, line in lines {
+    is_meant = is_meant_as_timing(kinds, line, below: lines.get(at + 1) else "")
+    kind = if is_meant { :timing } else { kind_of(line) }
 
     // If padding counted as a blank line, the speech below it could pass for a comment or a label.
     is_padding = kind == :blank and not line.is_empty() and kinds.last() == :timing
@@ -164,6 +183,18 @@ pub fn classify(lines: [Str]) -> List<Kind> {
   }
 
   kinds
+}
+
+// Where a timing line belongs, an arrow is enough to show that one was meant.
+fn is_meant_as_timing(above: [Kind], line: Str, below: Str) -> Bool {
+  claim if result { may_be_timing(line) }
+
+  if above is not [] | [:number] | [.., :blank] | [.., :blank, :number] { return false }
+  if line.contains("-->") { return true }
+  if not (has_arrow(unicode.trim(line)) and Respelled(line).text.contains("-->")) { return false }
+
+  // WebVTT lets a cue's name have any arrow but the usual one.
+  above.last() == :number or kind_of(below) != :timing
 }
 
 fn kind_of(line: Str) -> Kind {
@@ -175,16 +206,15 @@ fn kind_of(line: Str) -> Kind {
   text = unicode.trim(line)
   if text.is_empty() { return :blank }
   if text.bytes.all(byte => byte.is_digit()) { return :number }
-  if is_damaged_timing(text) { :timing } else { :text }
+  if not (has_arrow(text) or may_start_with_time(text)) { return :text }
+
+  // Respelling joins two times that have only a colon and a space between them.
+  if is_damaged_timing(text) or is_damaged_timing(Respelled(text).text) { :timing } else { :text }
 }
 
 // A damaged timing line still has to end the cue above it, which would otherwise take its text.
 // But captions have arrows and times too, so neither is enough by itself.
 fn is_damaged_timing(text: Str) -> Bool {
-  claim if result {
-    text.bytes.contains("->") or (text.size > 0 and '0' <= text[0] <= '9' and text.bytes.has(':'))
-  }
-
   if cut_at_arrow(text) is some((before, _)) {
     return starts_like_time(before) or has_time_after_arrow(text)
   }
@@ -216,7 +246,8 @@ fn is_spoken(word: Str) -> Bool {
 
 // This finds a timing line that ran into another line, whatever arrows that line has of its own.
 pub fn has_time_after_arrow(text: Str) -> Bool {
-  text.split_text("->")[1..].any(after => starts_like_time(trim(after)))
+  has_arrow(text)
+    and Respelled(text).text.split_text("->")[1..].any(after => starts_like_time(trim(after)))
 }
 
 // True of 0:00:0…, 00:00.0… and 00:00,0…, but not of 10:30 or of a lap time such as 1:23.456.
