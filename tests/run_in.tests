@@ -1,6 +1,6 @@
 // Timing lines that ran into the line above, since the line break between them was lost.
 
-import timedtext { parse }
+import timedtext { Cue, Problem, format_time, parse }
 import ./helpers { passages, problems, warned_texts }
 
 const first_timing = "00:00:01,000 --> 00:00:04,000"
@@ -67,4 +67,88 @@ test "a comment or a header that ran into a timing line is skipped and quoted" {
 test "a comment of one line may speak of a cue" {
   track = parse("WEBVTT\n\nNOTE cut 00:01.000 --> 00:02.000\n \nNOTE and 00:03.000 --> 00:04.000")
   expect track.cues.is_empty() and problems(track).is_empty()
+}
+
+table Line | written: Str {
+  blank    | ""
+  word     | "Héllo"
+  labeled  | "ANN: <i>Hi</i>"
+  number   | "42"
+  digits   | "Room 12"
+  colon    | "Gate 3:"
+  clock    | "at 12:30:45"
+  pointer  | "p->next → a"
+  dash     | "I was--"
+  stamp    | "<99:00:00.000>late"
+}
+
+table Form | colon: Str | mark: Str | arrow: Str | skips_hours: Bool {
+  subrip   | ":"        | ","       | " --> "    | false
+  webvtt   | ":"        | "."       | " --> "    | true
+  tight    | ":"        | "."       | "--->"     | false
+  spaced   | ": "       | ","       | " -> "     | false
+  wide     | "："       | ","       | " → "      | true
+}
+
+fn Form.write(self, start: Int, end: Int) -> Text {
+  times = [start, end].map(time => format_time(time)[if @skips_hours { 3 } else { 0 }..] + "")
+  times.join(@arrow).replace(":", @colon).replace(".", @mark)
+}
+
+type Joint = kept | lost | space
+
+// The lines above a timing line, and what's left of the line break between them and it.
+type Passage { above: List<Line>, joint: Joint, form: Form, start: u16, length: u16 }
+
+test "a file whose timing lines ran into the lines above gives what it would have given" (
+  is_headed: Bool,
+  written: List<Passage>,
+) {
+  // Each line of the sound file, and the number of the line that it's on in the damaged one.
+  var sound: List<Text> = if is_headed { ["WEBVTT", ""] } else { [] }
+  var damaged = copy sound, numbers = List.filled_by(sound.size, at => at + 1)
+  var joined = Set<Int>()
+  for passage in written {
+    for line in passage.above {
+      sound.push(line.written)
+      damaged.push(line.written)
+      numbers.push(damaged.size)
+    }
+
+    // A line that can still be read is outside the rule: more hours, or speech on a timing line.
+    timing = passage.form.write(passage.start, Int(passage.start) + passage.length)
+    is_within_limit = match passage.above.last() {
+      some(:blank) => false
+      some(:number) => passage.joint == :space
+      some(_) => passage.joint != :kept
+      none => passage.joint == :lost and sound.last() is some(last) and not last.is_empty()
+    }
+
+    if is_within_limit {
+      gap = if passage.joint == :space { " " } else { "" }
+      sound[sound.size - 1].add(gap)
+      damaged[damaged.size - 1].add(gap + timing)
+      joined.add(damaged.size)
+    } else {
+      damaged.push(timing)
+    }
+
+    sound.push(timing)
+    numbers.push(damaged.size)
+  }
+
+  track = parse(damaged.join("\n"))
+  expected = parse(sound.join("\n"))
+  expect (damaged, track.cues)
+    == (damaged, expected.cues.map(cue => Cue { ..cue, line: numbers[cue.line - 1] }))
+
+  quoting = problems(track)
+    .filter(((line, problem)) => { joined.has(line) and "{problem}".contains(damaged[line - 1]) })
+
+  expect quoting.map(((line, _)) => line) == joined.keys()
+  expect problems(track).filter(found => not quoting.has(found))
+    == problems(expected).map(((line, problem)) => match problem {
+      :overlap(other) => (numbers[line - 1], Problem.overlap(other_line: numbers[other - 1]))
+      else => (numbers[line - 1], problem)
+    })
 }
