@@ -5,7 +5,6 @@
 - **Is a line between a blank line and a timing line a cue's name, or speech?** WebVTT says that it's a name, so in a headed file it becomes the `label`, with no warning. If the file has a stray blank line inside a cue and none below it, that takes the cue's last line. A spoken number that's directly above a timing line goes the same way, by the spec's rule.
 - **Which styles are "numbered" and "headed"?** They're taken to be SubRip (.srt) and WebVTT (.vtt).
 - **Is `Alice: hello` a speaker label?** Podcast and meeting tools write theirs that way, so it is by default. But `Theorem: …` looks the same, so a caller can turn it off. A capitalized word that runs into a label, when a line break is lost, likewise becomes part of the name. `O(n): …`, `Thanks. BOB: …` and `HERE'S THE THING: …` pass for labels too, and only `:tags_only` keeps them all as text. None of these gets a warning, and the words aren't in `text()`.
-- **Should a cue be recovered when its timing line runs into the line above?** In `Two00:00:05,000 --> …`, both "Two" and the next cue are only in a warning, so one lost line break harms two cues. Splitting the line would save them, but the start time would be a guess if the speech ends in a digit.
 - **How much like a timing line may speech look?** `01:23:45.6` alone on a line counts as a damaged timing line, so a sound cue loses its lines from there on to a warning.
 - **Is a NOTE in the wrong place a comment, or speech?** In a headed file, speech that starts with the word NOTE below a stray blank line is dropped, and a comment with no blank line above it is spoken. Neither gets a warning, since valid files look the same. A warning on every comment would be the alternative.
 - **Is `00:00:01,1000` 1.1 seconds, or a writer's rounding of 2?** It's read as 1.1, with a warning only when it's the end time.
@@ -16,11 +15,12 @@
 ## Rules that must always hold
 1. Every time is the exact whole number of milliseconds that the file gives, with either decimal mark.
 2. Every readable timing line gives me a cue, with or without blank lines and numbers. One damaged cue never costs me the cues around it.
-3. A line holding only a number is a label only when a timing line follows it directly. Otherwise it stays in the spoken text.
-4. No spoken text disappears without a warning.
-5. When I ask what's showing, I get every cue that has started and hasn't ended, and no other.
-6. I'm warned of each cue that starts while another is showing, and never of cues that only touch.
-7. No file crashes or hangs my program.
+3. When a timing line runs into the line above, within the limit that README.md gives, I get the cues that I'd have had without the damage, and a warning.
+4. A line holding only a number is a label only when a timing line follows it directly. Otherwise it stays in the spoken text.
+5. No spoken text disappears without a warning.
+6. When I ask what's showing, I get every cue that has started and hasn't ended, and no other.
+7. I'm warned of each cue that starts while another is showing, and never of cues that only touch.
+8. No file crashes or hangs my program.
 
 ## Other rules
 - The digits after the decimal mark are a fraction, so `,5` is 500 ms. Digits past the third are dropped, with a warning if the end time has more of them than the start, since they may be a spoken number that lost its line break.
@@ -28,7 +28,8 @@
 - An arrow may have any number of dashes, and needs no spaces around it.
 - A line is a damaged timing line if it has an arrow and a time at its start or after the arrow, starts with two times (unless words stand both between and after them), is a full time with no words, or is a time such as `01:02.345` with only dashes after it. So is any line with `-->` that's first in the file or below a blank line, with or without a number between. Other arrows and times are speech.
 - Those rules hold however the colons and the arrow are spelled. But a line with no time and an arrow other than `-->`, such as `Intro → Part 1`, is still a label if it's alone between a blank line and a timing line.
-- If a cue's last line and the next timing line are run together, that's a damaged timing line, so both are in its warning. If that last line is itself a readable timing line, its cue is kept and takes the other's text, with a warning.
+- A timing line that ran into the line above is found by its arrow in any spelling, though one other than `-->` with no start time before it is passed over. What's left in front is a line like any other, so it may give another cue with the same `line`.
+- A timing line that runs into the end of a readable one, after a space, is speech. The first cue is kept and takes the other's text, with a warning.
 - A cue that ends before it starts is skipped. One with no length or no text is kept, and one with no length never shows or overlaps.
 - Words such as `align:start` after the end time are settings. Anything after them is spoken text. A setting that neither format has, or one with an odd value, may be speech too, so it's kept with a warning. Speech that leaves a setting looking usual, such as a word that runs into a region's name, gets none.
 - Text that's alone between a blank line and a timing line is a label: a name in a headed file, and a damaged number in a numbered one. Without that blank line, it's the speech of the cue above.

@@ -64,6 +64,15 @@ match on, and src/warnings.stet lists those.
 
 NOTES.md has the finer rules.
 
+## A lost line break
+`Two00:00:05,000 --> 00:00:08,000` is read as if a line break stood before the start time, with a
+`:missing_line_break` warning that quotes it. What stands in front is speech or a label, by the usual
+rules, and line numbers stay those of the file.
+
+That has a limit. The text just before the line's last `-->` has to end in a time that has its digits
+in the same places as the end time, and the cue mustn't end before it starts. Nor is a comment or a
+header parted, or a line that can be read as it stands, such as `200:00:05,000 --> 00:00:08,000`.
+
 ## What's proved
 These hold for every text that's given to `parse`. Turning bytes into that text is only tested.
 

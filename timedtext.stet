@@ -6,6 +6,7 @@ import ./src/cues
 import ./src/encodings
 import ./src/lines
 import ./src/reader
+import ./src/run_ins
 import ./src/speakers
 import ./src/timeline
 import ./src/times
@@ -52,8 +53,23 @@ pub type Track {
 
 // Reads a file's text. This never fails: what can't be read is skipped, and is in the warnings.
 pub fn parse(text: Str, speaker_labels: SpeakerLabels = :names) -> Track {
-  spec written = lines.split_lines(text)
+  claim terminates
 
+  file_lines = lines.split_lines(text)
+  mended = run_ins.Mended(file_lines)
+  var log = warnings.ReadingLog()
+  encodings.check_characters(file_lines, edit log)
+  mended.check(file_lines, edit log)
+
+  var track = read_lines(mended.lines, speaker_labels)
+  for edit cue in track.cues { cue.line = mended.file_line(cue.line) }
+  track.warnings = log.warnings + track.warnings.map(warning => mended.renumbered(warning))
+  track.warnings.sort_by_int(warning => warning.line)
+  track
+}
+
+// Reads lines that have all their line breaks, and numbers them by their position.
+fn read_lines(written: [Str], speaker_labels: SpeakerLabels) -> Track {
   // Each sound timing line gives a cue with its times, whatever the other lines hold.
   claim every cue in result.cues { reader.is_timed_by(written, cue) }
   claim every at in 0..written.size {
@@ -119,9 +135,7 @@ pub fn parse(text: Str, speaker_labels: SpeakerLabels = :names) -> Track {
   }
 
   var log = warnings.ReadingLog()
-  file_lines = lines.split_lines(text)
-  encodings.check_characters(file_lines, edit log)
-  source = reader.Source(file_lines)
+  source = reader.Source(written)
   var cue_list = source.read_cues(speaker_labels, edit log)
   cue_list.sort_by_int(cue => cue.start)
   prove every cue in cue_list { reader.keeps_its_numbers(written, cue) } by {

@@ -4,7 +4,7 @@ import unicode
 import ./times { Millis }
 
 pub data Cue {
-  line: Int,     // Where its timing line is in the file, counting from 1.
+  line: Int,     // Where its timing line is in the file, counting from 1. Cues may share one.
   label: Text?,  // Its number or name, as written.
   start: Millis,
   end: Millis,

@@ -103,6 +103,20 @@ pub spec fn may_be_aside(lines: [Str], at: Int) -> Bool {
   }
 }
 
+// Whether a line would be part of a comment or a header, if it stood below lines of these kinds.
+pub fn would_be_aside(above: [Kind], line: Str, is_headed: Bool) -> Bool {
+  if not is_headed {
+    return first_word(line) == signature and above.find_last_where(kind => kind != :blank) is none
+  }
+
+  match above {
+    [] | [.., :blank] => opens_aside(line)
+    [.., :aside | :stray_header] | [.., :aside, :number] => true
+    [.., :text | :number] => line.trim() == signature
+    else => false
+  }
+}
+
 // A header may come again, where the segments of a stream were joined.
 pub fn opens_aside(line: Str) -> Bool {
   claim if result {

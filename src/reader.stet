@@ -50,6 +50,11 @@ pub fn Source.new(lines: [Str]) -> Source {
 
 pub fn Source.header(self) -> List<Text> { headed.read_header(@lines, @kinds) }
 
+// Whether `text` would be part of a comment or a header, if it were the line at `at`.
+pub fn Source.would_be_aside(self, at: Size, text: Str) -> Bool {
+  headed.would_be_aside(@kinds.first_items(at), text, @is_headed)
+}
+
 // Returns the cues in the file's order.
 pub fn Source.read_cues(self, labels: SpeakerLabels, edit log: ReadingLog) -> List<Cue> {
   claim every cue in result { is_timed_by(@lines, cue) and is_labeled_by(@lines, cue) }

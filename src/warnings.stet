@@ -11,6 +11,8 @@ pub type Problem =
   | header_inside_cue(Text)  // A later segment's WEBVTT header has no blank line above it.
   // This holds a timing line that may have swallowed speech or another cue. Its own cue is kept.
   | odd_timing_line(Text)
+  // This holds a line that a timing line ran into. It was read as if it had its line break.
+  | missing_line_break(Text)
   | missing_blank_line     // No blank line is above this cue.
   | text_after_blank_line  // The text stays in the cue above, but may have lost its timing line.
   | missing_number
@@ -33,6 +35,7 @@ fn describe(problem: Problem) -> Text {
     :text_before_first_cue(_) => "text before the first cue was skipped"
     :header_inside_cue(_) => "a header with no blank line above it was skipped"
     :odd_timing_line(_) => "the timing line ends oddly, so speech may have run into it"
+    :missing_line_break(_) => "a timing line ran into other text, and was read apart from it"
     :missing_blank_line => "there's no blank line above this cue"
     :text_after_blank_line => "text after a blank line was kept in the cue above"
     :missing_number => "the cue has no number"

@@ -23,6 +23,20 @@ fn main() {
     parse(timing.trim_end() + settings).warnings.size == 1
   })
 
+  timed("cues that all ran into one line", () => {
+    parse("a 00: 01.000 → 00: 09.000 ".repeat(count)).cues.size == count
+  })
+
+  timed("cues that each ran into the line above", () => {
+    parse("WEBVTT\n\n" + "a{timing}".repeat(count)).cues.size == count
+  })
+
+  for piece in ["->", "→ ", "00:09.000->00:01.000", "1: "] {
+    timed("a damaged timing line full of {piece.trim()}", () => {
+      parse("00:00:01,000" + piece.repeat(count * 5)).cues.is_empty()
+    })
+  }
+
   for piece in [
     "<",
     "\{",

@@ -44,12 +44,19 @@ fn expect_middle_kept(track: Track) {
   })
 }
 
-test "no slip of one character in a timing line touches the cues around it" {
+test "no slip of one character inside a timing line touches the cues around it" {
   layout = every_layout()
-  for timing in slips(
-    each("00:00:03,000 --> 00:00:04,000", "00:03.000 --> 00:04.000 align:start")
-  ) {
-    expect_neighbors_untouched(layout.parse_around("{timing}\nMiddle"))
+  sound = each("00:00:03,000 --> 00:00:04,000", "00:03.000 --> 00:04.000 align:start")
+  for timing in slips(sound) {
+    track = layout.parse_around("{timing}\nMiddle")
+
+    // A character in front can't be told from a line that lost its line break.
+    if timing.strip_suffix(sound) is some(front) and front is not "" | " " | "9" {
+      expect passages(track) == passages(layout.parse_around("{front}\n{sound}\nMiddle"))
+      expect warned_texts(track).has(timing)
+    } else {
+      expect_neighbors_untouched(track)
+    }
   }
 }
 
@@ -86,7 +93,7 @@ test "a line break that's lost between two cues costs neither, if a separator is
   expect passages(track) == [(1000, 2000, "Before"), (5000, 6000, "After")]
 }
 
-test "if no separator is left, what follows runs into the speech" {
+test "if no separator is left, a number runs into the speech, but a timing line is found" {
   above = "1\n00:00:01,000 --> 00:00:02,000\nOne\nTwo"
   below = "00:00:05,000 --> 00:00:06,000\nAfter"
 
@@ -95,14 +102,14 @@ test "if no separator is left, what follows runs into the speech" {
   expect problems(numbered) == [(5, :missing_number), (5, :missing_blank_line)]
 
   bare = parse(above + below)
-  expect passages(bare) == [(1000, 2000, "One")]
-  expect problems(bare).has((4, :unreadable_timing("Two{below}")))
+  expect passages(bare) == [(1000, 2000, "One\nTwo"), (5000, 6000, "After")]
+  expect problems(bare).has((4, :missing_line_break("Two00:00:05,000 --> 00:00:06,000")))
 }
 
 test "a timing line that ran into speech with an arrow is in a warning" {
   track = parse("00:01.000 --> 00:02.000\nOne\np->next00:05.000 --> 00:06.000\nAfter")
-  expect passages(track) == [(1000, 2000, "One")]
-  expect problems(track).has((3, :unreadable_timing("p->next00:05.000 --> 00:06.000\nAfter")))
+  expect passages(track) == [(1000, 2000, "One\np->next"), (5000, 6000, "After")]
+  expect problems(track).has((3, :missing_line_break("p->next00:05.000 --> 00:06.000")))
 }
 
 test "so is one that ran into another timing line" {
@@ -219,13 +226,21 @@ test "whatever a cue is replaced by, its neighbors keep their times and text" (
   expect before.start == 1000 and before.end == 2000 and before.label == undamaged.label
   expect before.text().starts_with("Before") and before.words()[0] == undamaged.words()[0]
 
-  // The cue above gains only whole lines of the junk, and across a blank line only with a warning.
+  // The cue above gains only whole lines of the junk, or the front of one that a timing line ran
+  // into, and across a blank line only with a warning.
   kept = before.raw.split('\n').list()
   expect kept[0] == "Before"
   gained = kept[1..]
   var junk_lines = split_lines(layout.cue(2, middle))
-  for line in gained {
-    at = try junk_lines.find(line)
+  for position, line in gained {
+    at = try junk_lines.find_where(whole => {
+      is_front = position == gained.size - 1
+        and whole.starts_with(line)
+        and track.warnings.any(warning => warning.problem == :missing_line_break(whole))
+
+      whole == line or is_front
+    })
+
     junk_lines.remove_range(0, at + 1)
   }
 
@@ -237,6 +252,11 @@ test "whatever a cue is replaced by, its neighbors keep their times and text" (
   alone = parse("00:00:05,000 --> 00:00:06,000\nAfter").cues[0]
   expect after.start == 5000 and after.end == 6000 and after.turns == alone.turns
   expect after.raw == "After" and (after.label == "3" or not layout.has_numbers)
+}
+
+test "the front of a line of junk that ends in a timing line stays in the cue above" {
+  track = parse("00:01.000 --> 00:02.000\nBefore\n<i0:05,000->0:06,000")
+  expect passages(track) == [(1000, 2000, "Before\n<i"), (5000, 6000, "")]
 }
 
 test "junk below a timing line leaves the cue above exactly as it was" (

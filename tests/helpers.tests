@@ -14,6 +14,7 @@ pub fn warned_texts(track: Track) -> List<Text> {
   track.warnings.filter_map(warning => match warning.problem {
     :unreadable_timing(text) | :ends_before_start(text) | :text_before_first_cue(text) => text
     :unreadable_number(text) | :odd_timing_line(text) | :header_inside_cue(text) => text
+    :missing_line_break(text) => text
     else => none
   })
 }

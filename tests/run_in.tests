@@ -22,6 +22,15 @@ test "a number that ran into its timing line is still the label" {
   expect track.warnings.map(warning => warning.line) == [5] and warned_texts(track) == [line]
 }
 
+test "two cues may be on one line, each with its own kind of arrow" {
+  line = "00:01.000 --> 00:02.000" + "00：03.000 → 00：04.000 One -> two"
+  track = parse("{line}\nThree")
+  expect passages(track) == [(1000, 2000, ""), (3000, 4000, "One -> two\nThree")]
+  expect problems(track) == [(1, :missing_line_break(line)), (1, :missing_blank_line)]
+  expect "{track.warnings[0]}"
+    == "line 1: a timing line ran into other text, and was read apart from it"
+}
+
 test "a start time isn't guessed, nor taken from a line that can be read" {
   line = each(
     "01x:00:05,000 --> 01:00:08,000",
@@ -142,8 +151,9 @@ test "a file whose timing lines ran into the lines above gives what it would hav
   expect (damaged, track.cues)
     == (damaged, expected.cues.map(cue => Cue { ..cue, line: numbers[cue.line - 1] }))
 
-  quoting = problems(track)
-    .filter(((line, problem)) => { joined.has(line) and "{problem}".contains(damaged[line - 1]) })
+  quoting = problems(track).filter(((line, problem)) => {
+    joined.has(line) and problem == :missing_line_break(damaged[line - 1])
+  })
 
   expect quoting.map(((line, _)) => line) == joined.keys()
   expect problems(track).filter(found => not quoting.has(found))
