@@ -52,6 +52,17 @@ test "other text with a colon stays as it is" {
   expect turns(text) == ["?|{text}"]
 }
 
+test "a speaker may change after a <br>" {
+  expect turns("ANN: Hi<br>BO: Yo") == ["ANN|Hi", "BO|Yo"]
+  expect cue_with("ANN: Hi<br>BO: Yo").raw == "ANN: Hi<br>BO: Yo"
+  expect cue_with("- Hi<br>- Yo").turns == cue_with("- Hi\n- Yo").turns
+  expect turns("<v Ann>Hi<br>BO: Yo") == ["Ann|Hi\nBO: Yo"]
+}
+
+test "inside a turn, a <br> and the spaces around it stay as written" {
+  expect turns("<br> a <br> b<br><br>c <br>\n<br>d") == ["?|a \n b\n\nc\nd"]
+}
+
 test "speech in front of a line break isn't part of a name" {
   expect turns("Hello{each("<br>", "&#10;")}BO: Yo") == ["?|Hello\nBO: Yo"]
 }
