@@ -176,3 +176,40 @@ test "markup and whitespace at the end of a cue change none of its words or spea
   expect padded.words().map(word => word.text) == plain.words().map(word => word.text)
   expect padded.speakers() == plain.speakers()
 }
+
+table Piece | written: Str {
+  word      | "hello "
+  label     | "ANN:"
+  bracketed | "[Bo]: "
+  dash      | "- "
+  chevrons  | "&gt;&gt; "
+  voice     | "<v Cy>"
+  voice_end | "</v>"
+  italic    | "<i>"
+  space     | " "
+  timestamp | "<00:05.000>"
+}
+
+table Break | written: Str {
+  line_end  | "\n"
+  tag       | "<br>"
+  closed    | "<BR />"
+}
+
+test "each word has the same speaker after a <br> as after a line break" (
+  rows: List<(List<Piece>, Break)>,
+  labels: SpeakerLabels,
+) {
+  var tagged = "", plain = ""
+  for (pieces, ending) in rows {
+    row = pieces.map(piece => piece.written).join("")
+    tagged.add(row + ending.written)
+    plain.add(row + "\n")
+  }
+
+  said = [tagged, plain].map(text => {
+    parse(file_with(text), labels).cues[0].turns.map(turn => (turn.speaker, turn.words()))
+  })
+
+  expect (tagged, said[0]) == (tagged, said[1])
+}
