@@ -41,6 +41,7 @@
 - Whatever is inside a known tag, as in `<font …>` or `<lang …>`, is markup and not speech, even if damage put it there. It's still in the cue's `raw` text. A mail address in angle brackets isn't a tag.
 - Styles and speakers end with their cue. Inside it, a speaker lasts until the next label or voice tag, or for a label, until a line starts with a dash or `>>`.
 - A name in a label has up to four words, each capitalized, a number or a particle such as "van". It may follow a dash or `>>`, and have remarks in parentheses after it. If any of it is in a script without capitals, it needs brackets or a voice tag.
-- Labels aren't looked for inside a voice tag, after speech and a `<br>`, or where no word follows them in the cue.
+- Labels aren't looked for inside a voice tag, or where no word follows them in the cue.
+- Where the speaker doesn't change, the spaces around a `<br>` are kept. A line break written as `&#10;` starts no line.
 - A timestamp in the text that can't be read, goes back or is outside its cue is ignored, with a warning.
 - Older encodings such as Windows-1252 aren't guessed. Their letters outside ASCII become U+FFFD, with a warning for each line.

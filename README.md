@@ -59,7 +59,7 @@ match on, and src/warnings.stet lists those.
 ## What it decodes
 - **Times:** `01:02:03,456`, `01:02:03.456`, `02:03.456` and `01:02:03`, and timestamps such as `<00:02.500>` in the text.
 - **Timing lines:** Spaces may follow a colon of a time, and that colon may be `：`. The arrow may be `→` or `--&gt;`, or have `–` or `—` for its dashes. None of these gets a warning.
-- **Speakers:** `<v Ann>`, and `ANN:`, `Ann Lee:` or `[Ann]:` at the start of a line. `Theorem: …` looks like a speaker too, so for lectures you may want `parse(text, :capitals)`, which leaves names with lower-case letters as text unless they're in brackets, or `parse(text, :tags_only)`.
+- **Speakers:** `<v Ann>`, and `ANN:`, `Ann Lee:` or `[Ann]:` at the start of a line or after a `<br>`. `Theorem: …` looks like a speaker too, so for lectures you may want `parse(text, :capitals)`, which leaves names with lower-case letters as text unless they're in brackets, or `parse(text, :tags_only)`.
 - **Styles:** `<b>`, `<i>`, `<u>`, `<s>`, `<font color>`, `<c.yellow>`, `<ruby>`, `{\i1}` and the like, and references such as `&amp;`. Anything else, such as `<inaudible>`, stays in the text.
 
 NOTES.md has the finer rules.

@@ -50,7 +50,8 @@ pub fn read_speaker_label(line: Str, labels: SpeakerLabels) -> SpeakerLabel? {
 }
 
 fn read_name(text: Str, labels: SpeakerLabels) -> Str? {
-  // What stands in front of a <br> is the line above, and would be lost as part of the name.
+  // What stands in front of a break such as &#10; is the line above, and would be lost as part of
+  // the name.
   if text.chars.any(is_line_break) { return none }
 
   if text.strip_prefix("[")?.strip_suffix("]") is some(inside) {

@@ -36,28 +36,62 @@ pub fn Speech.new(start: Millis, end: Millis, labels: SpeakerLabels) -> Speech {
 }
 
 // Whether a line has anything besides tags and whitespace.
-pub fn has_words(line: Str) -> Bool {
-  tokenize(line).any(token => token is :text(text) and not unicode.trim(text).is_empty())
+pub fn has_words(line: Str) -> Bool { tokenize(line).any(is_words) }
+
+fn is_words(token: Token) -> Bool { token is :text(text) and not unicode.trim(text).is_empty() }
+
+// Where a row stands. Rows are the parts of a line between its <br> tags.
+type Place {
+  is_inside_text: Bool,   // The line has text on both sides of the <br> in front of the row.
+  has_text_after: Bool,   // A later row of the line has text.
+  has_words_after: Bool,  // A later row of the cue has words.
 }
 
 // `is_last` says that no line below has words. Returns false if a timestamp in the line had to be
 // ignored.
 pub fn Speech.add_line(edit self, line: Str, is_last: Bool) -> Bool {
   var tokens = tokenize(line)
+  first_text = tokens.find_where(is_text) else tokens.size
+  last_text = tokens.find_last_where(is_text) else 0
+  last_words = tokens.find_last_where(is_words) else 0
+
+  var are_times_good = true, start: Size = 0
+  for end in 0..=tokens.size {
+    if end < tokens.size and tokens[end] is not :line_break { continue }
+
+    place = Place {
+      is_inside_text: first_text < start <= last_text,
+      has_text_after: end < last_text,
+      has_words_after: end < last_words or not is_last,
+    }
+
+    if not @add_row(edit tokens[start..end], place) { are_times_good = false }
+    start = end + 1
+  }
+
+  are_times_good
+}
+
+fn is_text(token: Token) -> Bool { token is :text(text) and not text.is_blank() }
+
+// A speaker may change at any row. But where one speaks on, the spaces around a <br> are kept.
+fn Speech.add_row(edit self, edit tokens: [Token], place: Place) -> Bool {
   plain = plain_text(tokens)
 
   // What's spoken is found in the plain text, since tags may stand anywhere around it.
   is_tagged = @voice.is_from_tag or tokens.any(token => token is :voice(some(_)))
-  label_size = if is_tagged { 0 } else { @read_label(plain, is_last) }
-  first = max(label_size, plain.size - plain.trim_start().size)
-  end = plain.trim_end().size
+  label_size = if is_tagged { 0 } else { @read_label(plain, is_last: not place.has_words_after) }
+  speaks_on = place.is_inside_text and @has_spoken()
+  first = if speaks_on { 0 } else { max(label_size, plain.size - plain.trim_start().size) }
+  end = if place.has_text_after { plain.size } else { plain.trim_end().size }
   keep_text(edit tokens, first, end)
-  if first < end and @has_spoken() { @add_text("\n") }
+  if speaks_on or (first < end and @has_spoken()) { @add_text("\n") }
 
   var are_times_good = true
   for token in tokens {
     match token {
       :text(text) => @add_text(text)
+      :line_break => {}  // It ends a row, so no row has one.
       :effect(effect, is_on) => set_effect(edit @style, effect, is_on)
       :color_start(color) => {
         @outer_colors.push(@style.color)
@@ -74,7 +108,7 @@ pub fn Speech.add_line(edit self, line: Str, is_last: Bool) -> Bool {
   are_times_good
 }
 
-// Begins a turn if the line shows that the speaker has changed. Returns the size of its label,
+// Begins a turn if the row shows that the speaker has changed. Returns the size of its label,
 // or 0.
 fn Speech.read_label(edit self, plain: Str, is_last: Bool) -> Size {
   claim plain.is_boundary(result)

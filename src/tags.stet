@@ -9,6 +9,7 @@ pub type Effect = bold | italic | underline | strikethrough | ruby_text
 
 pub type Token =
   | text(Text)
+  | line_break
   | effect(Effect, is_on: Bool)
   | color_start(Text?)  // With none, the tag has no color, but still has an end to match.
   | color_end
@@ -111,7 +112,7 @@ fn read_tag(inside: Str) -> List<Token>? {
     ("font" | "c", false, "") => [:color_end]
     ("v", true, _) if not annotation.is_empty() => [:voice(decode_entities(annotation))]
     ("v", _, "") => [:voice(none)]
-    ("br" | "br/", true, "" | "/") => [:text("\n")]
+    ("br" | "br/", true, "" | "/") => [:line_break]
     ("ruby", _, "") => [:effect(:ruby_text, false)]  // </ruby> may stand in for </rt>.
     ("lang", _, _) => []
     else => none

@@ -64,7 +64,7 @@ test "inside a turn, a <br> and the spaces around it stay as written" {
 }
 
 test "speech in front of a line break isn't part of a name" {
-  expect turns("Hello{each("<br>", "&#10;")}BO: Yo") == ["?|Hello\nBO: Yo"]
+  expect turns("Hello{each("&#10;", "&NewLine;")}BO: Yo") == ["?|Hello\nBO: Yo"]
 }
 
 test "a sentence that only begins like a name stays in the text" {
@@ -133,15 +133,19 @@ test "just a short name and its remarks leave the text to become a speaker" (
   front = first.written + written.join("")
   cue = cue_with(front + if has_last_gap { "&nbsp;: Yo" } else { ": Yo" })
 
-  phrases = [first] + others.map(((_, phrase)) => phrase)
+  // Only what follows the last <br> can be the label.
+  row = (others.find_last_where(((gap, _)) => gap == :break_tag) else -1) + 1
+  all_phrases = [first] + others.map(((_, phrase)) => phrase)
+  phrases = all_phrases[row..]
   name_size = phrases.find_where(phrase => not phrase.is_name) else phrases.size
   is_label = 1 <= name_size <= 4
     and phrases[name_size..].all(phrase => phrase.is_remark)
-    and not others.any(((gap, _)) => gap.is_break)
+    and not others[row..].any(((gap, _)) => gap.is_break)
 
   decoded = cue_with(front).text()
   if is_label {
-    expect cue.speakers() == [decoded] and cue.text() == "Yo"
+    name = decoded.split('\n').list().last() else ""
+    expect cue.speakers() == [name] and cue.text() == decoded.trim_suffix(name) + "Yo"
   } else {
     expect cue.speakers().is_empty() and cue.text().starts_with(decoded)
   }
