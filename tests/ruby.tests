@@ -12,3 +12,47 @@ test "a closed reading is in the spans, but not in the text or the words" {
 test "a reading that's never closed stays in the text" {
   expect cue_with("<ruby>漢<rt>かん and more").text() == "漢かん and more"
 }
+
+table Step    | written: Str {
+  syllable    | ""
+  space       | " "
+  ruby        | "<ruby>"
+  ruby_end    | "</ruby>"
+  reading     | "<rt>"
+  reading_end | "</rt>"
+  italic      | "<i>"
+  line_end    | "\n"
+  break_tag   | "<br>"
+  voice       | "<v Ann>"
+}
+
+fn without_spaces(text: Str) -> Text { text.words().list().join("") }
+
+test "just the syllables of closed readings are left out, and the spans have them all" (
+  steps: List<Step>,
+) {
+  var written = "", all = "", marked = "", spoken = ""
+  for at, step in steps {
+    written.add(step.written)
+    if step != :syllable { continue }
+
+    // A new <ruby> ends a reading, but doesn't close it.
+    before = steps[..at].last_where(tag => tag is :ruby | :ruby_end | :reading | :reading_end)
+    after = steps[at..].first_where(tag => tag is :ruby | :ruby_end | :reading_end)
+    syllable = "字{at}"
+    written.add(syllable)
+    all.add(syllable)
+    if before == :reading { marked.add(syllable) }
+    if not (before == :reading and after is :ruby_end | :reading_end) { spoken.add(syllable) }
+  }
+
+  cue = cue_with(written)
+  expect (written, without_spaces(cue.text())) == (written, spoken)
+  expect cue.words().map(word => word.text) == cue.text().words().map(word => "{word}")
+  expect cue.turns.all(turn => turn.text() == turn.text().trim())
+
+  spans = cue.turns.flat_map(turn => turn.spans)
+  expect without_spaces(spans.map(span => span.text).join("")) == all
+  readings = spans.filter(span => span.style.ruby_text)
+  expect without_spaces(readings.map(span => span.text).join("")) == marked
+}
