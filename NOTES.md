@@ -10,7 +10,6 @@
 - **Is `00:00:01,1000` 1.1 seconds, or a writer's rounding of 2?** It's read as 1.1, with a warning only when it's the end time.
 - **Do styles nest?** In `<i>a <i>b</i> c</i>`, "c" isn't italic, though WebVTT says it is. Counting the tags would mend that, but a SubRip cue that opens `<i>` on each line and closes it once would then stay italic.
 - **Should `if u<v and w>0` be text?** It's also a valid voice tag, so "and w" becomes a speaker, with no warning.
-- **Is a ruby reading spoken text?** `text()` and `words()` have it right after what it explains, so a search for a phrase with a reading inside misses it.
 
 ## Rules that must always hold
 1. Every time is the exact whole number of milliseconds that the file gives, with either decimal mark.
@@ -43,5 +42,6 @@
 - A name in a label has up to four words, each capitalized, a number or a particle such as "van". It may follow a dash or `>>`, and have remarks in parentheses after it. If any of it is in a script without capitals, it needs brackets or a voice tag.
 - Labels aren't looked for inside a voice tag, or where no word follows them in the cue.
 - Where the speaker doesn't change, the spaces around a `<br>` are kept. A line break written as `&#10;` starts no line.
+- A ruby reading may go over several lines of its cue. One that's ended by a new `<ruby>` isn't closed, so it stays in the text.
 - A timestamp in the text that can't be read, goes back or is outside its cue is ignored, with a warning.
 - Older encodings such as Windows-1252 aren't guessed. Their letters outside ASCII become U+FFFD, with a warning for each line.

@@ -48,7 +48,7 @@ demo/main.stet is a small lecture search to start from. Build it with
 | `parse_bytes(bytes)` | The same from UTF-8, or from UTF-16 with a byte order mark. Use this for a file, since a bad byte then costs one character. |
 | `track.showing_at(ms)` | The cues that have started and haven't ended. A cue that ends at 2000 isn't showing at 2000. |
 | `cue.start`, `cue.end` | Whole milliseconds. A cue also has its `label`, `settings`, `line` and `raw` text. |
-| `cue.text()`, `cue.speakers()` | The spoken text without tags or speaker labels, and who speaks it. |
+| `cue.text()`, `cue.speakers()` | The spoken text without tags, speaker labels or ruby readings, and who speaks it. |
 | `cue.turns` | Each `speaker`, with `spans` that have `text`, a `style`, a `start` and an `end`. |
 | `cue.words()` | Each word, with the times of the timestamps around it, or else the cue's. |
 | `format_time(ms)` | A time as `01:02:03.456`. |
@@ -61,6 +61,7 @@ match on, and src/warnings.stet lists those.
 - **Timing lines:** Spaces may follow a colon of a time, and that colon may be `：`. The arrow may be `→` or `--&gt;`, or have `–` or `—` for its dashes. None of these gets a warning.
 - **Speakers:** `<v Ann>`, and `ANN:`, `Ann Lee:` or `[Ann]:` at the start of a line or after a `<br>`. `Theorem: …` looks like a speaker too, so for lectures you may want `parse(text, :capitals)`, which leaves names with lower-case letters as text unless they're in brackets, or `parse(text, :tags_only)`.
 - **Styles:** `<b>`, `<i>`, `<u>`, `<s>`, `<font color>`, `<c.yellow>`, `<ruby>`, `{\i1}` and the like, and references such as `&amp;`. Anything else, such as `<inaudible>`, stays in the text.
+- **Ruby:** A reading that's closed in its cue, by `</rt>` or `</ruby>`, is left out of `text()` and `words()`. Its spans have `style.ruby_text`, and `is_spoken` is false. What follows an `<rt>` that's never closed stays in the text.
 
 NOTES.md has the finer rules.
 

@@ -18,7 +18,13 @@ pub data Turn { speaker: Text?, spans: List<Span> }
 
 // A stretch of text in one style. The text is decoded, so escape it before you put it in HTML. Its
 // times are those of the timestamps on either side of it, or the cue's where there's none.
-pub data Span { text: Text, style: Style, start: Millis, end: Millis }
+pub data Span {
+  text: Text,
+  style: Style,
+  start: Millis,
+  end: Millis,
+  is_spoken: Bool = true,  // False of a ruby reading that's closed, which only repeats its text.
+}
 
 // A word, with times as a Span has them.
 pub data Word { text: Text, start: Millis, end: Millis }
@@ -32,12 +38,22 @@ pub data Style {
   color: Text? = none,      // Letters and digits in lower case, such as "red" or "#ff8800".
 }
 
-// The spoken text, without tags or speaker labels. Each turn begins a line.
+// The spoken text, without tags, speaker labels or ruby readings. Each turn begins a line.
 pub fn Cue.text(self) -> Text {
   @turns.map(turn => turn.text()).filter(text => not text.is_empty()).join("\n")
 }
 
-pub fn Turn.text(self) -> Text { @spans.map(span => span.text).join("") }
+// A reading at either end may have had a space beside it.
+pub fn Turn.text(self) -> Text { spoken_text(@spans).trim() }
+
+fn spoken_text(spans: [Span]) -> Text {
+  var text = ""
+  for span in spans {
+    if span.is_spoken { text.add(span.text) }
+  }
+
+  text
+}
 
 // Each speaker that the cue names, once, in the order that they first speak.
 pub fn Cue.speakers(self) -> List<Text> { Set.of(@turns.filter_map(turn => turn.speaker)).keys() }
@@ -56,7 +72,7 @@ pub fn Turn.words(self) -> List<Word> {
   // A word may change its style partway through, so spans with the same times are read together.
   for stretch in @spans.chunks_by(span => (span.start, span.end)) {
     Span { start, end, .. } = stretch[0]
-    joined = stretch.map(span => span.text).join("")
+    joined = spoken_text(stretch)
     for text in unicode.words(joined) { words.push(Word { text, start, end }) }
   }
 

@@ -14,6 +14,7 @@ import ./numbering { check_numbering }
 import ./settings { read_settings }
 import ./speakers { SpeakerLabels }
 import ./speech { Speech, has_words }
+import ./tags { mark_closed_readings, tokenize }
 import ./warnings { ReadingLog, Warning }
 
 // A file's lines, and what each one is.
@@ -177,10 +178,12 @@ fn Source.read_cue(self, block: Block, labels: SpeakerLabels, edit log: ReadingL
   }
 
   spoken = @spoken_lines(block, settings.run_on, edit log)
-  last = if spoken.size > 1 { spoken.find_last_where(line => has_words(line.text)) } else { none }
+  var tokens = spoken.map(line => tokenize(line.text))
+  mark_closed_readings(edit tokens)
+  last = tokens.find_last_where(line => has_words(line))
   var speech = Speech(timing.start, timing.end, labels)
   for at, line in spoken {
-    if not speech.add_line(line.text, is_last: at >= (last else 0)) {
+    if not speech.add_line(edit tokens[at], is_last: at >= (last else 0)) {
       log.warn(line.index, :bad_word_time)
     }
   }

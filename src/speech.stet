@@ -4,7 +4,7 @@
 import unicode
 import ./cues { Span, Style, Turn }
 import ./speakers { SpeakerLabels, marks_change_of_speaker, read_speaker_label }
-import ./tags { Effect, Token, tokenize }
+import ./tags { Effect, Token }
 import ./timed_spans { TimedSpans }
 import ./times { Millis }
 
@@ -17,6 +17,7 @@ pub type Speech {
   voice: Voice = Voice { speaker: none, first_span: 0 },
   earlier_voices: List<Voice> = [],
   style: Style = Style {},
+  is_in_closed_reading: Bool = false,
   outer_colors: List<Text?> = [],  // The color to go back to when each open tag ends.
 }
   // Turns begin in order, so each span is in just one.
@@ -36,7 +37,7 @@ pub fn Speech.new(start: Millis, end: Millis, labels: SpeakerLabels) -> Speech {
 }
 
 // Whether a line has anything besides tags and whitespace.
-pub fn has_words(line: Str) -> Bool { tokenize(line).any(is_words) }
+pub fn has_words(line: [Token]) -> Bool { line.any(is_words) }
 
 fn is_words(token: Token) -> Bool { token is :text(text) and not unicode.trim(text).is_empty() }
 
@@ -49,8 +50,7 @@ type Place {
 
 // `is_last` says that no line below has words. Returns false if a timestamp in the line had to be
 // ignored.
-pub fn Speech.add_line(edit self, line: Str, is_last: Bool) -> Bool {
-  var tokens = tokenize(line)
+pub fn Speech.add_line(edit self, edit tokens: [Token], is_last: Bool) -> Bool {
   first_text = tokens.find_where(is_text) else tokens.size
   last_text = tokens.find_last_where(is_text) else 0
   last_words = tokens.find_last_where(is_words) else 0
@@ -93,6 +93,14 @@ fn Speech.add_row(edit self, edit tokens: [Token], place: Place) -> Bool {
       :text(text) => @add_text(text)
       :line_break => {}  // It ends a row, so no row has one.
       :effect(effect, is_on) => set_effect(edit @style, effect, is_on)
+      :reading_start(is_closed) => {
+        @style.ruby_text = true
+        @is_in_closed_reading = is_closed
+      }
+      :reading_end | :ruby_start => {
+        @style.ruby_text = false
+        @is_in_closed_reading = false
+      }
       :color_start(color) => {
         @outer_colors.push(@style.color)
         if color is not none { @style.color = color }
@@ -133,7 +141,8 @@ fn Speech.begin_turn(edit self, take speaker: Text?, is_from_tag: Bool) {
 fn Speech.has_spoken(self) -> Bool { @timed.spans.size > @voice.first_span }
 
 fn Speech.add_text(edit self, text: Str) {
-  if not text.is_empty() { @timed.add(text, @style, may_join: @has_spoken()) }
+  if text.is_empty() { return }
+  @timed.add(text, @style, is_spoken: not @is_in_closed_reading, may_join: @has_spoken())
 }
 
 pub fn Speech.finish(take self) -> List<Turn> {
@@ -215,6 +224,5 @@ fn set_effect(edit style: Style, effect: Effect, is_on: Bool) {
     :italic => style.italic = is_on
     :underline => style.underline = is_on
     :strikethrough => style.strikethrough = is_on
-    :ruby_text => style.ruby_text = is_on
   }
 }

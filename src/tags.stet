@@ -5,12 +5,15 @@ import html
 import ./lines { spaces }
 import ./times { Millis, read_time }
 
-pub type Effect = bold | italic | underline | strikethrough | ruby_text
+pub type Effect = bold | italic | underline | strikethrough
 
 pub type Token =
   | text(Text)
   | line_break
   | effect(Effect, is_on: Bool)
+  | ruby_start
+  | reading_start(is_closed: Bool)
+  | reading_end
   | color_start(Text?)  // With none, the tag has no color, but still has an end to match.
   | color_end
   | voice(Text?)   // With none, the speaker is no longer known.
@@ -52,6 +55,22 @@ pub fn tokenize(line: Str) -> List<Token> {
   text.add(rest)
   if not text.is_empty() { tokens.push(:text(text)) }
   tokens
+}
+
+// Finds the readings that have an end tag, on any of a cue's lines. A new <ruby> ends one too, but
+// then its end tag was lost, and it may hold speech.
+pub fn mark_closed_readings(edit lines: [List<Token>]) {
+  var is_closed = false
+  for edit tokens in reverse lines {
+    for edit token in reverse tokens {
+      match token {
+        :reading_end => is_closed = true
+        :ruby_start => is_closed = false
+        :reading_start(_) => token = :reading_start(is_closed)
+        else => {}
+      }
+    }
+  }
 }
 
 // HTML also takes some names without their semicolon, which would spoil "?a=1&copy=2".
@@ -113,7 +132,9 @@ fn read_tag(inside: Str) -> List<Token>? {
     ("v", true, _) if not annotation.is_empty() => [:voice(decode_entities(annotation))]
     ("v", _, "") => [:voice(none)]
     ("br" | "br/", true, "" | "/") => [:line_break]
-    ("ruby", _, "") => [:effect(:ruby_text, false)]  // </ruby> may stand in for </rt>.
+    ("ruby", true, "") => [:ruby_start]
+    ("rt", true, "") => [:reading_start(is_closed: false)]
+    ("rt" | "ruby", false, "") => [:reading_end]  // </ruby> may stand in for </rt>.
     ("lang", _, _) => []
     else => none
   }
@@ -128,7 +149,6 @@ table effect_named(name: Str) -> Effect? {
   "i" or "em"     => :italic
   "u"             => :underline
   "s"             => :strikethrough
-  "rt"            => :ruby_text
   else            => none
 }
 

@@ -25,12 +25,15 @@ pub fn TimedSpans.new(start: Millis, end: Millis) -> TimedSpans {
   TimedSpans { cue_start: start, cue_end: end, now: start }
 }
 
-// With `may_join`, the text goes on the last span if that has the same style and times.
-pub fn TimedSpans.add(edit self, text: Str, style: Style, may_join: Bool) {
-  if may_join and @first_open < @spans.size and @spans[@spans.size - 1].style == style {
+// With `may_join`, the text goes on the last span if that's the same in every other way.
+pub fn TimedSpans.add(edit self, text: Str, style: Style, is_spoken: Bool, may_join: Bool) {
+  if may_join
+      and @first_open < @spans.size
+      and @spans[@spans.size - 1].style == style
+      and @spans[@spans.size - 1].is_spoken == is_spoken {
     @spans[@spans.size - 1].text.add(text)
   } else {
-    @spans.push(Span { text, style, start: @now, end: @cue_end })
+    @spans.push(Span { text, style, start: @now, end: @cue_end, is_spoken })
   }
 }
 
