@@ -43,8 +43,12 @@ pub fn Cue.text(self) -> Text {
   @turns.map(turn => turn.text()).filter(text => not text.is_empty()).join("\n")
 }
 
-// A reading at either end may have had a space beside it.
-pub fn Turn.text(self) -> Text { spoken_text(@spans).trim() }
+pub fn Turn.text(self) -> Text {
+  text = spoken_text(@spans)
+
+  // A reading at either end may have had a space beside it.
+  if @spans.all(span => span.is_spoken) { text } else { text.trim() }
+}
 
 fn spoken_text(spans: [Span]) -> Text {
   var text = ""

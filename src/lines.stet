@@ -3,7 +3,7 @@
 part proofs/lines
 
 import unicode
-import ./spellings { Respelled, has_arrow, may_start_with_time }
+import ./spellings { Respelled, has_arrow, is_usually_spelled, may_start_with_time }
 import ./times { Millis, decimal_marks, digits, is_usual_form, read_time, usual_value }
 
 pub const spaces = ascii_set(" \t")
@@ -69,11 +69,12 @@ pub fn read_timing(line: Str) -> Timing? {
 }
 
 fn read_other_spelling(text: Str) -> Timing? {
-  if not may_start_with_time(text) { return none }
+  if not may_start_with_time(text) or is_usually_spelled(text) { return none }
 
   usual = Respelled(text)
   Timing { start, end, has_stray_digits, rest } = try read_usual_spelling(usual.text)
-  Timing { start, end, has_stray_digits, rest: text[usual.origin(usual.text.size - rest.size)..] }
+  rest_size = text.size - usual.origin(usual.text.size - rest.size)
+  Timing { start, end, has_stray_digits, rest: text.last_bytes(rest_size) }
 }
 
 fn read_usual_spelling(line: Str) -> Timing? {
@@ -122,6 +123,9 @@ fn cut_at_arrow(line: Str) -> (Str, Str)? {
       and start == word_at(line, 0)
       and word_at(others, 0) == word_at(line, size + 5)
   }
+
+  // Most lines have no arrow, and one byte is quicker to look for.
+  if not line.has('-') { return none }
 
   (before, after) = line.cut_text("->")
   proof if is_usual_timing(line) { usual_line_cuts_at_arrow(line) }

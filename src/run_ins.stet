@@ -35,7 +35,9 @@ pub fn Mended.new(written: [Str]) -> Mended {
 }
 
 // The number of the file's line that one of `lines` is on. Both count from 1.
-pub fn Mended.file_line(self, line: Int) -> Size { @firsts.partition_point(first => first < line) }
+pub fn Mended.file_line(self, line: Int) -> Int {
+  if @firsts.size == @lines.size { line } else { @firsts.partition_point(first => first < line) }
+}
 
 // A warning about `lines`, with the file's own line numbers.
 pub fn Mended.renumbered(self, warning: Warning) -> Warning {
@@ -95,8 +97,16 @@ fn find_start_time(text: Str, arrow: Size) -> Size? {
   before = unicode.split_suffix_where(up_to_arrow, char => char.is_space()).0
   end = unicode.trim(try text.slice(arrow + 2, text.size)).cut_in(spaces).0
   start = before.last_bytes(end.size)
-  if digit_places(start) != digit_places(end) { return none }
+  if not have_same_shape(start, end) { return none }
   if try read_time(start) <= try read_time(end) { before.size - start.size } else { none }
 }
 
-fn digit_places(time: [u8]) -> List<Bool> { time.map(byte => byte.is_digit()) }
+fn have_same_shape(start: [u8], end: [u8]) -> Bool {
+  if start.size != end.size { return false }
+
+  for at, byte in start {
+    if byte.is_digit() != end[at].is_digit() { return false }
+  }
+
+  true
+}

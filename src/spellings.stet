@@ -2,19 +2,25 @@
 // processors write "00: 00: 05,000 → 00：00：08,000".
 
 import unicode
+import ./times { digits }
 
-// How an arrow ends, if not in "->".
-const other_arrows: List<Text> = ["→", "–>", "—>", "-&gt;", "–&gt;", "—&gt;"]
+// How an arrow ends.
+const arrows: List<Text> = ["->", "→", "–>", "—>", "-&gt;", "–&gt;", "—&gt;"]
+
+// The first byte of →, – and —.
+const punctuation_lead = 0xe2
 
 pub fn has_arrow(text: Str) -> Bool {
-  text.contains("->")
-    or ((text.has('&') or not text.bytes.is_ascii())
-      and other_arrows.any(arrow => text.contains(arrow)))
+  // Every line is asked this, so most are ruled out with less work.
+  if not (text.has('-') or text.bytes.has(punctuation_lead)) { return false }
+
+  arrows.any(arrow => text.contains(arrow))
 }
 
-// Whether text starts with a digit and has a colon, as a time does in any spelling.
+// Whether text starts with digits and a colon, as a time does in any spelling.
 pub fn may_start_with_time(text: Str) -> Bool {
-  text.get(0) is '0'..='9' and (text.has(':') or text.contains("："))
+  rest = text.trim_start_chars(digits)
+  rest.size < text.size and (rest.starts_with(":") or rest.starts_with("："))
 }
 
 // Text with its colons, dashes and arrows spelled the usual way, so that the rules for timing lines
@@ -22,11 +28,12 @@ pub fn may_start_with_time(text: Str) -> Bool {
 pub type Respelled {
   written: Str,
   pub readonly text: Text,
-  origins: List<Size>,  // Where each byte of `text` comes from in `written`.
+  origins: List<Size>?,  // Where each byte of `text` comes from in `written`, if they may differ.
 }
-  claim every origin in @origins { @written.is_boundary(origin) }
 
 pub fn Respelled.new(written: Str) -> Respelled {
+  if is_usually_spelled(written) { return Respelled { written, text: written, origins: none } }
+
   var text = "", origins = List<Size>(), rest = written
   loop {
     decreases rest.size
@@ -53,5 +60,12 @@ pub fn Respelled.new(written: Str) -> Respelled {
   Respelled { written, text, origins }
 }
 
+pub fn is_usually_spelled(text: Str) -> Bool {
+  text.bytes.is_ascii() and not (text.has('&') or text.contains(": ") or text.has_controls())
+}
+
 // Where an offset in `text` is in what was written.
-pub fn Respelled.origin(self, offset: Int) -> Size { @origins.get(offset) else @written.size }
+pub fn Respelled.origin(self, offset: Size) -> Size {
+  origins = @origins else return offset
+  origins.get(offset) else @written.size
+}
