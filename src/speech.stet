@@ -72,7 +72,7 @@ pub fn Speech.add_line(edit self, edit tokens: [Token], is_last: Bool) -> Bool {
   are_times_good
 }
 
-fn is_text(token: Token) -> Bool { token is :text(text) and not text.is_blank() }
+fn is_text(token: Token) -> Bool { token is :text(text) and not text.trim().is_empty() }
 
 // A speaker may change at any row. But where one speaks on, the spaces around a <br> are kept.
 fn Speech.add_row(edit self, edit tokens: [Token], place: Place) -> Bool {

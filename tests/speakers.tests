@@ -61,6 +61,7 @@ test "a speaker may change after a <br>" {
 
 test "inside a turn, a <br> and the spaces around it stay as written" {
   expect turns("<br> a <br> b<br><br>c <br>\n<br>d") == ["?|a \n b\n\nc\nd"]
+  expect turns("a <br>&nbsp;") == ["?|a \n\u{a0}"]
 }
 
 test "speech in front of a line break isn't part of a name" {
