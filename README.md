@@ -77,6 +77,7 @@ header parted, or a line that can be read as it stands, such as `200:00:05,000 -
 ## What's proved
 These hold for every text that's given to `parse`. Turning bytes into that text is only tested.
 
+- **Lost line breaks.** Putting one back only parts a line, and loses none of it. A timing line that can be read is never parted, each line that is parted is quoted in a warning, and each cue has the number of the file's line that it's on. Which lines are parted, and where, is only tested. Below, each part counts as a line.
 - **Usual timing lines.** A line such as `01:02:03,456 --> 01:02:04,000` that doesn't end before it starts gives a cue with exactly that start and end, whatever the other lines hold. Each time may have either decimal mark and may leave out its hours, and a space and printable ASCII may follow.
 - **Other timing lines.** Any other that can be read, isn't a comment and doesn't end before it starts gives a cue too, and each cue has the times that were read from its line. Which of those lines can be read, and what times they give, is only tested.
 - **No cue comes twice.** Cues are in order of start time, and in the file's order if they start together.
@@ -88,14 +89,15 @@ These hold for every text that's given to `parse`. Turning bytes into that text 
 - **Timestamps.** One that was read from the text is accepted exactly when it's inside its cue and doesn't go back. Finding them, and putting the times on the words, is only tested.
 - **No crash or hang.** No call can panic, short of running out of memory. `parse`, `parse_bytes`, `showing_at` and `words` always end. How long they take is only tested.
 
-The claims are on `parse` and `showing_at` in timedtext.stet, and src/reader_rules.stet defines most
-of their terms. They take the claims of Stet's `std`, `unicode` and `html` as given. No rule is left
-to a check at run time.
+The claims are on `parse`, `read_lines` and `showing_at` in timedtext.stet, and in src/run_ins.stet.
+Most of their terms are defined in src/reader_rules.stet. They take the claims of Stet's `std`,
+`unicode` and `html` as given. No rule is left to a check at run time.
 
 ## What's only tested
 - That damage leaves the text of the cues around it alone. Tests drop, add or change a character at each place in a timing line, drop or add a line break at each place in a cue, cut a file short at each byte, and replace whole cues with generated junk.
+- That a file whose timing lines ran into the lines above gives the cues and warnings of the sound file, and that each spelling of a timing line, sound or damaged, is read as the usual one is.
 - That each timing line gives a cue or a warning, whichever line breaks are lost, unless it ends up in a comment of one line.
 - That each spoken word reaches one cue's `text()` and `words()`, or a warning. A test follows every word of generated files with tags and labels, as their line breaks are damaged, lines are lost and the end is cut off. It allows for a word that looks like a cue's label or a part of a speaker's name, which the open questions in NOTES.md describe.
-- The decoding of speakers, styles, word times, settings, headers and encodings. The samples are written by hand or generated, and haven't been compared with another reader's results.
+- The decoding of speakers, styles, ruby readings, word times, settings, headers and encodings. The samples are written by hand or generated, and haven't been compared with another reader's results.
 - The other warnings, and that a cue gets just one overlap warning, which names the nearest cue.
 - Speed. A file of 200,000 cues is read, with a lookup at each one, in under a second. Files built to be slow, with a million tags or with cues that all overlap, take about as long.

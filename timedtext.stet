@@ -53,6 +53,54 @@ pub type Track {
 
 // Reads a file's text. This never fails: what can't be read is skipped, and is in the warnings.
 pub fn parse(text: Str, speaker_labels: SpeakerLabels = :names) -> Track {
+  spec written = lines.split_lines(text)
+  spec whole = run_ins.Mended(written)
+  spec reading = read_lines(whole.lines, speaker_labels)
+
+  // The answer is what the mended lines give, with the file's own line numbers. So all that's
+  // claimed of `read_lines` holds of those lines.
+  claim result.format == reading.format and whole.renumbers(reading.cues, result.cues)
+  claim every warning in reading.warnings { result.warnings.has(whole.renumbered(warning)) }
+
+  // Each line that was parted is quoted in a warning.
+  claim every at in 0..written.size {
+    if whole.parts(at).size > 1 { run_ins.is_quoted(written, at, result.warnings) }
+  }
+
+  // Each sound timing line gives a cue with its times, whatever the other lines hold.
+  claim every at in 0..written.size {
+    if reader.is_sound_timing(written[at]) {
+      any cue in result.cues { cue.line == at + 1 and reader.is_timed_by(written, cue) }
+    }
+  }
+
+  // A timing line in the usual form is one of those, and its cue starts and ends when it says.
+  claim every at in 0..written.size {
+    start = lines.usual_start(written[at])
+    end = lines.usual_end(written[at])
+    if lines.is_usual_timing(written[at]) and start <= end {
+      any cue in result.cues { cue.line == at + 1 and cue.start == start and cue.end == end }
+    }
+  }
+
+  // Cues that start together keep the file's order.
+  claim every a in 0..result.cues.size {
+    every b in a + 1..result.cues.size {
+      (result.cues[a].start, result.cues[a].line) <= (result.cues[b].start, result.cues[b].line)
+    }
+  }
+
+  // Each overlap is reported on the later cue, and each such warning names two cues that do
+  // overlap.
+  claim timeline.has_each_overlap(result.cues, result.warnings)
+  claim every warning in result.warnings {
+    if warning.problem is :overlap(_) { timeline.names_an_overlap(result.cues, warning) }
+  }
+
+  claim every at in 1..result.warnings.size {
+    result.warnings[at - 1].line <= result.warnings[at].line
+  }
+
   claim terminates
 
   file_lines = lines.split_lines(text)
@@ -65,6 +113,9 @@ pub fn parse(text: Str, speaker_labels: SpeakerLabels = :names) -> Track {
   for edit cue in track.cues { cue.line = mended.file_line(cue.line) }
   track.warnings = log.warnings + track.warnings.map(warning => mended.renumbered(warning))
   track.warnings.sort_by_int(warning => warning.line)
+  proof run_ins.keeps_sound_timings(whole, written, reading.cues, track.cues)
+  proof run_ins.keeps_order(whole, reading.cues, track.cues)
+  proof run_ins.keeps_overlaps(whole, reading.cues, track.cues, reading.warnings, track.warnings)
   track
 }
 
@@ -113,14 +164,7 @@ fn read_lines(written: [Str], speaker_labels: SpeakerLabels) -> Track {
     if warning.problem is :overlap(_) { timeline.names_an_overlap(result.cues, warning) }
   }
 
-  // Each overlap is reported on the later cue.
-  claim every at in 0..result.cues.size {
-    if any earlier in 0..at { timeline.overlap(result.cues[earlier], result.cues[at]) } {
-      any warning in result.warnings {
-        warning.line == result.cues[at].line and warning.problem is :overlap(_)
-      }
-    }
-  }
+  claim timeline.has_each_overlap(result.cues, result.warnings)
 
   claim every at in 1..result.warnings.size {
     result.warnings[at - 1].line <= result.warnings[at].line

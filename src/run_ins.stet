@@ -1,23 +1,55 @@
 // Puts back the line break that's lost where a timing line ran into the line above, as in
 // "Two00:00:05,000 --> 00:00:08,000".
 
+part proofs/run_ins
+
 import unicode
+import ./cues { Cue }
 import ./lines { read_timing, spaces }
-import ./reader { Source }
+import ./reader { Source, is_sound_timing, is_timed_by }
 import ./spellings { Respelled, has_arrow }
+import ./timeline { has_each_overlap, names_an_overlap, overlap }
 import ./times { read_time }
 import ./warnings { Problem, ReadingLog, Warning }
 
 // A file's lines, once those line breaks are put back.
 pub type Mended {
   pub readonly lines: List<Str>,
-  firsts: List<Size>,  // Where each of the file's own lines begins in `lines`.
+  pub readonly firsts: List<Size>,  // Where each of the file's own lines begins in `lines`.
+}
+  claim @firsts.size <= @lines.size
+  claim every at, first in @firsts { at <= first <= at + @lines.size - @firsts.size }
+  claim every a in 0..@firsts.size {
+    every b in a + 1..@firsts.size { @firsts[a] < @firsts[b] }
+  }
+
+// The lines that one of the file's own became.
+pub spec fn Mended.parts(self, at: Int) -> [Str] { parts_of(@lines, @firsts, at) }
+
+spec fn parts_of(lines: [Str], firsts: [Size], at: Int) -> [Str] {
+  first = firsts.get(at) else return []
+  end = firsts.get(at + 1) else lines.size
+  if first <= end <= lines.size { lines[first..end] } else { [] }
+}
+
+// Mending only adds line breaks, and none to a timing line that can be read.
+spec fn are_parts_of(line: Str, parts: [Str]) -> Bool {
+  parts.flat_map(part => part.bytes) == line.bytes
+    and (read_timing(line) is none or parts == [line])
 }
 
 pub fn Mended.new(written: [Str]) -> Mended {
+  claim result.firsts.size == written.size
+  claim every at, line in written { are_parts_of(line, result.parts(at)) }
+
   var lines = List<Str>(), firsts = List<Size>()
   var unmended: Source? = none  // Few files need this, and it takes a pass over every line.
   for at, line in written {
+    invariant firsts.size == at and every first in firsts { first < lines.size }
+    invariant every done in 0..at { are_parts_of(written[done], parts_of(lines, firsts, done)) }
+
+    spec lines_above = lines
+    spec firsts_above = firsts
     firsts.push(lines.size)
     (front, timings) = cut_off_timings(line)
     if not timings.is_empty() and unmended is none { unmended = Source(written) }
@@ -25,9 +57,19 @@ pub fn Mended.new(written: [Str]) -> Mended {
     // A comment may just speak of a cue.
     if timings.is_empty() or unmended?.would_be_aside(at, front) == true {
       lines.push(line)
+      prove identical(parts_of(lines, firsts, at), [line])
+      prove are_parts_of(line, [line])
     } else {
+      spec parts = [front] + timings
+      prove are_parts_of(line, parts)
       lines.push(front)
       lines.append(timings)
+      prove identical(parts_of(lines, firsts, at), parts)
+    }
+
+    prove are_parts_of(line, parts_of(lines, firsts, at))
+    prove every done in 0..at {
+      parts_of(lines, firsts, done) == parts_of(lines_above, firsts_above, done)
     }
   }
 
@@ -36,7 +78,18 @@ pub fn Mended.new(written: [Str]) -> Mended {
 
 // The number of the file's line that one of `lines` is on. Both count from 1.
 pub fn Mended.file_line(self, line: Int) -> Int {
+  claim every at, first in @firsts {
+    if first < line <= first + @parts(at).size { result == at + 1 }
+  }
+
   if @firsts.size == @lines.size { line } else { @firsts.partition_point(first => first < line) }
+}
+
+// Whether `cues` are those that were read from `lines`, with the file's own line numbers.
+pub spec fn Mended.renumbers(self, found: [Cue], cues: [Cue]) -> Bool {
+  cues.size == found.size and every at, cue in found {
+    identical(cues[at], Cue { ..cue, line: @file_line(cue.line) })
+  }
 }
 
 // A warning about `lines`, with the file's own line numbers.
@@ -49,9 +102,13 @@ pub fn Mended.renumbered(self, warning: Warning) -> Warning {
   Warning { line: @file_line(warning.line), problem }
 }
 
-// Warns of each line that was cut.
+// Warns of each line that was parted.
 pub fn Mended.check(self, written: [Str], edit log: ReadingLog) {
   require written.size == @firsts.size
+
+  claim every at in 0..written.size {
+    if @parts(at).size > 1 { is_quoted(written, at, log.warnings) }
+  }
 
   for at, first in @firsts {
     end = @firsts.get(at + 1) else @lines.size
@@ -59,19 +116,31 @@ pub fn Mended.check(self, written: [Str], edit log: ReadingLog) {
   }
 }
 
+pub spec fn is_quoted(written: [Str], at: Int, warnings: [Warning]) -> Bool {
+  0 <= at < written.size and any warning in warnings {
+    warning.line == at + 1 and warning.problem is :missing_line_break(text) and text == written[at]
+  }
+}
+
 // Returns what stands in front, and the timing lines that ran into it. Once the last is cut off,
 // what's left is a line like any other, so it may end in another.
 fn cut_off_timings(line: Str) -> (Str, List<Str>) {
+  claim result.0.bytes + result.1.flat_map(timing => timing.bytes) == line.bytes
+  claim if read_timing(line) is not none { result.1.is_empty() }
+
   if not has_arrow(line) or read_timing(line) is not none { return (line, []) }
 
   usual = Respelled(line)
   var front = line, timings = List<Str>()
 
   // No search goes past the arrow after its own, so a line full of them is read in linear time.
-  var end: Int = usual.text.size
-  for position, arrow in reverse usual.text.bytes.find_all_bytes("->") {
+  var end: Size = usual.text.size, next = usual.text.bytes.find_last_bytes("->")
+  while next is some(arrow) {
+    decreases (next else -1) + 1
+
     // With a second arrow, what's left could be read only if the whole line could.
-    if position == 0 and read_timing(front) is not none { break }
+    next = usual.text.bytes[..arrow].find_last_bytes("->")
+    if next is none and read_timing(front) is not none { break }
 
     start = find_start_time(usual.text.first_bytes(end), arrow) else {
       // Speech has other arrows more often, so those are passed over.

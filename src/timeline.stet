@@ -136,3 +136,14 @@ pub spec fn names_an_overlap(cues: [Cue], warning: Warning) -> Bool {
     }
   }
 }
+
+// Whether each cue that overlaps an earlier one has a warning of that.
+pub spec fn has_each_overlap(cues: [Cue], warnings: [Warning]) -> Bool {
+  every at in 0..cues.size {
+    if any earlier in 0..at { overlap(cues[earlier], cues[at]) } {
+      any warning in warnings {
+        warning.line == cues[at].line and warning.problem is :overlap(_)
+      }
+    }
+  }
+}
