@@ -74,6 +74,16 @@ That has a limit. The text just before the line's last `-->` has to end in a tim
 in the same places as the end time, and the cue mustn't end before it starts. Nor is a comment or a
 header parted, or a line that can be read as it stands, such as `200:00:05,000 --> 00:00:08,000`.
 
+## Words that stay out of the text
+These are the ways that words can be missing from `text()` with no warning.
+
+- **A cue's label:** a number directly above a timing line, or in a headed file, a line that's alone between a blank line and a timing line.
+- **A speaker's name,** or what looks like one, such as `Theorem:`.
+- **Markup:** whatever is inside a known tag, as "and w" is in `u<v and w>0`.
+- **A ruby reading** that's closed.
+- **A headed file's header, comments, styles and regions,** including speech that starts with NOTE below a stray blank line.
+- **Speech that runs into a time or a setting** and leaves it looking usual, as a word does that runs into a region's name.
+
 ## What's proved
 These hold for every text that's given to `parse`. Turning bytes into that text is only tested.
 
@@ -97,7 +107,7 @@ Most of their terms are defined in src/reader_rules.stet. They take the claims o
 - That damage leaves the text of the cues around it alone. Tests drop, add or change a character at each place in a timing line, drop or add a line break at each place in a cue, cut a file short at each byte, and replace whole cues with generated junk.
 - That a file whose timing lines ran into the lines above gives the cues and warnings of the sound file, and that each spelling of a timing line, sound or damaged, is read as the usual one is.
 - That each timing line gives a cue or a warning, whichever line breaks are lost, unless it ends up in a comment of one line.
-- That each spoken word reaches one cue's `text()` and `words()`, or a warning. A test follows every word of generated files with tags and labels, as their line breaks are damaged, lines are lost and the end is cut off. It allows for a word that looks like a cue's label or a part of a speaker's name, which the open questions in NOTES.md describe.
+- That each spoken word reaches one cue's `text()` and `words()`, or a warning. A test follows every word of generated files with tags and labels, as their line breaks are damaged, lines are lost and the end is cut off. It allows for a word that looks like a cue's label or a part of a speaker's name, as listed above.
 - The decoding of speakers, styles, ruby readings, word times, settings, headers and encodings. The samples are written by hand or generated, and haven't been compared with another reader's results.
 - The other warnings, and that a cue gets just one overlap warning, which names the nearest cue.
 - Speed. A file of 200,000 cues is read, with a lookup at each one, in under a second. Files built to be slow, with a million tags or with cues that all overlap, take about as long.
