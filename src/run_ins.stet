@@ -48,8 +48,6 @@ pub fn Mended.new(written: [Str]) -> Mended {
     invariant firsts.size == at and every first in firsts { first < lines.size }
     invariant every done in 0..at { are_parts_of(written[done], parts_of(lines, firsts, done)) }
 
-    spec lines_above = lines
-    spec firsts_above = firsts
     firsts.push(lines.size)
     (front, timings) = cut_off_timings(line)
     if not timings.is_empty() and unmended is none { unmended = Source(written) }
@@ -58,18 +56,11 @@ pub fn Mended.new(written: [Str]) -> Mended {
     if timings.is_empty() or unmended?.would_be_aside(at, front) == true {
       lines.push(line)
       prove identical(parts_of(lines, firsts, at), [line])
-      prove are_parts_of(line, [line])
     } else {
       spec parts = [front] + timings
       prove are_parts_of(line, parts)
       lines.push(front)
       lines.append(timings)
-      prove identical(parts_of(lines, firsts, at), parts)
-    }
-
-    prove are_parts_of(line, parts_of(lines, firsts, at))
-    prove every done in 0..at {
-      parts_of(lines, firsts, done) == parts_of(lines_above, firsts_above, done)
     }
   }
 

@@ -25,8 +25,6 @@ pub proof fn keeps_sound_timings(mended: Mended, written: [Str], found: [Cue], c
   } by {
     spec first = mended.firsts[at]
     prove mended.parts(at).size == 1 and mended.lines[first] == written[at]
-    prove mended.file_line(first + 1) == at + 1
-    prove any position in 0..found.size { found[position].line == first + 1 }
   }
 }
 
