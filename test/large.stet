@@ -47,6 +47,8 @@ fn main() {
     "<00:02.000>a ",
     "a\n",
     "A: a\n",
+    "A: a<br>",
+    "a<rt>b</rt>",
     "-",
   ] {
     timed("a cue full of {piece.trim()}", () => is_one_cue(piece.repeat(count * 5)))
