@@ -1,7 +1,8 @@
 # Notes
 
 ## Open questions about the spec
-- **Should a minus sign in front of a start time count as a line that ran into it?** By the rule for a lost line break, `-00:00:01,000 --> 00:00:04,000` gives a cue at 1000 ms, with a warning, and the "-" is a label or the speech of the cue above. But a file that was shifted too far back means a time before 0 by it. It's read by the rule, which has no exception.
+- **Does "spacing aside" make `now here` the same line as `nowhere`?** I took it that it doesn't. The amount and kind of whitespace are ignored, but not whether there is any, since a wrong repeat loses speech with no warning.
+- **Whose are the new lines of a named turn that begins in a repeat?** After `Go`, the cue `ANN: Go` / `on` repeats "Go", and a repeat begins no passage. I gave "on" to ANN, in a new passage, so that no word goes to anyone but the speaker whom its turn names.
 
 ## Rules that must always hold
 1. Every time is the exact whole number of milliseconds that the file gives, with either decimal mark.
@@ -11,7 +12,9 @@
 5. No spoken text disappears without a warning, except in the ways that README.md lists under "Words that stay out of the text".
 6. When I ask what's showing, I get every cue that has started and hasn't ended, and no other.
 7. I'm warned of each cue that starts while another is showing, and never of cues that only touch.
-8. No file crashes or hangs my program.
+8. The transcript has every word of every cue exactly once, in order and with its own times, except for the repeats.
+9. A search gives every place where the phrase is in a passage, and no other.
+10. No file or phrase crashes or hangs my program.
 
 ## Other rules
 - Numbered means SubRip (.srt), and headed means WebVTT (.vtt).
@@ -21,6 +24,7 @@
 - A line is a damaged timing line if it has an arrow and a time at its start or after the arrow, starts with two times (unless words stand both between and after them), is a full time with no words, or is a time such as `01:02.345` with only dashes after it. So is any line with `-->` that's first in the file or below a blank line, with or without a number between. Other arrows and times are speech. A full time alone on a line, such as `01:23:45.6`, is thus damage even inside a sound cue, whose lines from there on go to the warning.
 - Those rules hold however the colons and the arrow are spelled. But a line with no time and an arrow other than `-->`, such as `Intro → Part 1`, is still a label if it's alone between a blank line and a timing line.
 - A timing line that ran into the line above is found by its arrow in any spelling, though one other than `-->` with no start time before it is passed over. What's left in front is a line like any other, so it may give another cue with the same `line`.
+- A timing line with only a minus sign in front, directly against its start time, is damaged. That sign is `-` or `−`, and may be indented. Other dashes are text that ran into the line, and so is a negative number, as in `-500:00:05,000 --> 00:00:08,000`.
 - A timing line that runs into the end of a readable one, after a space, is speech. The first cue is kept and takes the other's text, with a warning.
 - A cue that ends before it starts is skipped. One with no length or no text is kept, and one with no length never shows or overlaps.
 - Words such as `align:start` after the end time are settings. Anything after them is spoken text. A setting that neither format has, or one with an odd value, may be speech too, so it's kept with a warning. Speech that leaves a setting looking usual, such as a word that runs into a region's name, gets none.
@@ -37,7 +41,13 @@
 - `Alice:` is a speaker by default, and so are its look-alikes, such as `Theorem:`, `O(n):`, `Thanks. BOB:` and `HERE'S THE THING:`. Only `:tags_only` keeps them all as text.
 - A name in a label has up to four words, each capitalized, a number or a particle such as "van". It may follow a dash or `>>`, and have remarks in parentheses after it. If any of it is in a script without capitals, it needs brackets or a voice tag.
 - Labels aren't looked for inside a voice tag, or where no word follows them in the cue.
-- Where the speaker doesn't change, the spaces around a `<br>` are kept. A line break written as `&#10;` starts no line.
+- Where the speaker doesn't change, the spaces around a `<br>` are kept. A speaker doesn't change at a line break that's written as `&#10;`.
 - A ruby reading may go over several lines of its cue. One that's ended by a new `<ruby>` isn't closed, so it stays in the text.
 - A timestamp in the text that can't be read, goes back or is outside its cue is ignored, with a warning.
 - Older encodings such as Windows-1252 aren't guessed. Their letters outside ASCII become U+FFFD, with a warning for each line.
+- Repeats go by the lines of a cue's `text()`, so a turn, a `<br>` and `&#10;` each begin one. Case, punctuation and the spelling of accents all count. A cue with no words still stands between its neighbors, so they aren't compared, but a skipped one doesn't.
+- Two names are the same speaker only if they're written the same, so `Ann` isn't `ANN`.
+- A turn that has a name and no words still changes the speaker, unless it stands above a repeat.
+- A skipped cue is one with an `:unreadable_timing` or `:ends_before_start` warning. It parts two words whichever of them is first in the file.
+- In a search, letters, digits and marks are Unicode's categories L, Nd and M, so `²` only separates terms, as does a mark with no letter or digit before it. The signs that Japanese scripts share, such as `ー`, are terms by themselves. Case is folded in full and for no one language, so `ß` is `ss`, but `İ` isn't `i`.
+- A hit's words run from the first that it touches to the last, with any between them that have no terms.
