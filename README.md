@@ -73,6 +73,7 @@ rules, and line numbers stay those of the file.
 That has a limit. The text just before the line's last `-->` has to end in a time that has its digits
 in the same places as the end time, and the cue mustn't end before it starts. Nor is a comment or a
 header parted, or a line that can be read as it stands, such as `200:00:05,000 --> 00:00:08,000`.
+And `-00:00:05,000 --> 00:00:08,000` has a negative time, so its cue is skipped and quoted.
 
 ## Words that stay out of the text
 These are the ways that words can be missing from `text()` with no warning.

@@ -220,7 +220,7 @@ fn kind_of(line: Str) -> Kind {
 // But captions have arrows and times too, so neither is enough by itself.
 fn is_damaged_timing(text: Str) -> Bool {
   if cut_at_arrow(text) is some((before, _)) {
-    return starts_like_time(before) or has_time_after_arrow(text)
+    return starts_like_time(before) or has_time_after_arrow(text) or is_negative_timing(text)
   }
 
   if not starts_like_time(text) { return false }
@@ -241,6 +241,14 @@ fn is_damaged_timing(text: Str) -> Bool {
 
   // Without its hours it may be a lap time, so it needs the start of its arrow too.
   rest is some(others) and others.trim_start().trim_start_chars("-").is_empty()
+}
+
+// Whether a timing line could be read, but for a minus sign directly against its start time. A file
+// that was shifted too far back has those.
+pub fn is_negative_timing(line: Str) -> Bool {
+  text = unicode.trim(line)
+  unsigned = text.strip_prefix("-") else text.strip_prefix("−") else return false
+  unsigned.get(0) is '0'..='9' and read_timing(unsigned) is not none
 }
 
 // False of a piece of an arrow, and of a setting.

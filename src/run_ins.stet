@@ -5,7 +5,7 @@ part proofs/run_ins
 
 import unicode
 import ./cues { Cue }
-import ./lines { read_timing, spaces }
+import ./lines { is_negative_timing, read_timing, spaces }
 import ./reader { Source, is_sound_timing, is_timed_by }
 import ./spellings { Respelled, has_arrow }
 import ./timeline { has_each_overlap, names_an_overlap, overlap }
@@ -142,6 +142,10 @@ fn cut_off_timings(line: Str) -> (Str, List<Str>) {
 
     end = start
     left = front.first_bytes(usual.origin(start))
+
+    // A minus sign belongs to the start time, unless it has a number of its own, as in "-5".
+    if next is none and left.bytes.last() is not '0'..='9' and is_negative_timing(front) { break }
+
     timings.push(front[left.size..])
     front = left
   }

@@ -50,8 +50,9 @@ test "no slip of one character inside a timing line touches the cues around it" 
   for timing in slips(sound) {
     track = layout.parse_around("{timing}\nMiddle")
 
-    // A character in front can't be told from a line that lost its line break.
-    if timing.strip_suffix(sound) is some(front) and front is not "" | " " | "9" {
+    // A character in front can't be told from a line that lost its line break, unless it makes
+    // another start time.
+    if timing.strip_suffix(sound) is some(front) and front is not "" | " " | "9" | "-" {
       expect passages(track) == passages(layout.parse_around("{front}\n{sound}\nMiddle"))
       expect warned_texts(track).has(timing)
     } else {

@@ -48,6 +48,38 @@ test "a start time isn't guessed, nor taken from a line that can be read" {
   expect warned_texts(track) == ["{line}\nBye"]
 }
 
+test "a negative start time is damage, and no line break was lost" {
+  above = each("\n", "")
+  line = each("-", "−", " -") + each(
+    "00:00:05,000 --> 00:00:08,000",
+    "00:05.000 --> 00:08.000 align:start",
+    "00：05.000 → 00：08.000",
+    "0:05.000 --> 0:08.000",
+    "00:00:05.000 --> 00:08.000",
+    "0:09.000 --> 0:08.000",
+  )
+
+  track = parse("{first_timing}\nHello\n{above}{line}\nBye\n\n00:09.000 --> 00:10.000\nAfter")
+  expect passages(track) == [(1000, 4000, "Hello"), (9000, 10_000, "After")]
+  expect problems(track).filter(((_, problem)) => problem != :missing_blank_line)
+    == [(3 + above.size, :unreadable_timing("{line}\nBye"))]
+}
+
+test "anything more than that minus sign still ran into the timing line" {
+  front = each("- ", "--", "well-", "-5", "–")
+  line = "{front}00:00:05,000 --> 00:00:08,000"
+  track = parse("{first_timing}\nOne\n{line}\nTwo")
+  expect passages(track) == [(1000, 4000, "One\n{front}"), (5000, 8000, "Two")]
+  expect warned_texts(track) == [line]
+}
+
+test "a negative time doesn't cost the cue that ran into its line" {
+  front = "-00:01.000 --> 00:02.000{each("", " One")}"
+  line = "{front}00:03.000 --> 00:04.000"
+  track = parse("{line}\nTwo")
+  expect passages(track) == [(3000, 4000, "Two")] and warned_texts(track) == [line, front]
+}
+
 test "a comment or a header that ran into a timing line is skipped and quoted" {
   above = each(
     "",
