@@ -2,14 +2,17 @@
 
 pub module
 
+import ./src/cue_lines
 import ./src/cues
 import ./src/encodings
 import ./src/lines
+import ./src/passages
 import ./src/reader
 import ./src/run_ins
 import ./src/speakers
 import ./src/timeline
 import ./src/times
+import ./src/transcript
 import ./src/warnings
 
 // Files come from strangers, so it has to be proved that none can crash the caller's program.
@@ -18,7 +21,7 @@ must not panic
 // A time from the start of the recording, in whole milliseconds.
 pub type Millis = times.Millis
 
-// A passage, with the times when it starts and ends.
+// What shows at one time, with the times when it starts and ends.
 pub type Cue = cues.Cue
 
 // What one speaker says in a cue.
@@ -33,6 +36,13 @@ pub type Style = cues.Style
 
 // A word, with the times between which it's spoken.
 pub type Word = cues.Word
+
+// What was said in a track, as a list of passages.
+pub type Transcript = transcript.Transcript
+
+// What one speaker says without a break, and a word of that.
+pub type Passage = passages.Passage
+pub type PassageWord = cue_lines.PassageWord
 
 // Something that was skipped, guessed or odd, and the line where it was.
 pub type Warning = warnings.Warning
@@ -226,6 +236,11 @@ pub fn Track.showing_at(self, time: Int) -> List<read Cue> {
   }
 
   showing
+}
+
+// Returns what was said: the cues' words, in the track's order, as passages.
+pub fn Track.transcript(self) -> Transcript {
+  Transcript(passages.gather(cue_lines.divide(@cues), @warnings))
 }
 
 // Writes a time as 01:02:03.456.

@@ -1,4 +1,4 @@
-import timedtext { Cue, Problem, Track, parse }
+import timedtext { Cue, Problem, Track, Transcript, format_time, parse }
 
 // Each cue's start, end and lines.
 pub fn passages(track: Track) -> List<(Int, Int, Text)> {
@@ -23,6 +23,23 @@ pub fn warned_texts(track: Track) -> List<Text> {
 pub fn file_with(text: Str) -> Text { "00:01.000 --> 00:09.000\n{text}" }
 
 pub fn cue_with(text: Str) -> Cue { parse(file_with(text)).cues[0] }
+
+// A cue, with a blank line above it. Here " / " is a line break.
+pub fn cue(start: Int, end: Int, lines: Str) -> Text {
+  "\n{format_time(start)} --> {format_time(end)}\n{lines.replace(" / ", "\n")}\n"
+}
+
+// Reads a headed file of those cues.
+pub fn track_of(cues: [Text]) -> Track { parse("WEBVTT\n" + cues.join("")) }
+
+// Each passage as "speaker|text", with ? for a speaker who isn't known.
+pub fn said(transcript: Transcript) -> List<Text> {
+  transcript.passages.map(passage => "{passage.speaker() else "?"}|{passage.text}")
+}
+
+pub fn times(transcript: Transcript) -> List<(Int, Int)> {
+  transcript.passages.map(passage => (Int(passage.start), Int(passage.end)))
+}
 
 // Each way to drop, add or change one character of a line.
 pub fn slips(line: Str) -> List<Text> {

@@ -1,0 +1,99 @@
+// Gathers the words of a track's cues into passages.
+
+import ./cue_lines { CueLines, Line, PassageWord, Piece, Speaker }
+import ./times { Millis }
+import ./warnings { Warning }
+
+// A word that starts this long after a passage's end begins a new one.
+const pause: Millis = 3000
+
+// What one speaker says without a break, in any number of cues.
+pub type Passage {
+  voice: Speaker?,
+  pub readonly words: List<PassageWord>,
+  pub readonly start: Millis,  // The earliest start of its words.
+  pub readonly end: Millis,    // Their latest end.
+  pub readonly text: Text,     // Its words, with a space between any but the parts of one word.
+}
+
+// Who speaks the passage, if that's known.
+pub fn Passage.speaker(self) -> Str? { (try @voice).name.value[..] }
+
+fn Passage.new(take voice: Speaker?, take word: PassageWord) -> Passage {
+  Passage { voice, start: word.start, end: word.end, text: word.text, words: [word] }
+}
+
+fn Passage.add(edit self, piece: Piece) {
+  if not piece.is_joined { @text.push(' ') }
+  @text.add(piece.word.text)
+  @start = min(@start, piece.word.start)
+  @end = max(@end, piece.word.end)
+  @words.push(piece.word)
+}
+
+pub fn gather(cues: [CueLines], warnings: [Warning]) -> List<Passage> {
+  skipped = warnings.filter_map(warning => match warning.problem {
+    :unreadable_timing(_) | :ends_before_start(_) => warning.line
+    else => none
+  })
+
+  var passages = List<Passage>(), floor = Floor {}
+  for cue in cues {
+    // A skipped cue that shares a line with this one is in front of it.
+    section = skipped.partition_point(line => line <= cue.line)
+    for line in cue.lines {
+      floor.begin_line(line, section)
+      add_line(edit passages, line, floor)
+      floor.has_changed = false
+    }
+
+    for speaker in cue.silent_below { floor.give_to(speaker, section) }
+  }
+
+  passages
+}
+
+fn add_line(edit passages: List<Passage>, line: Line, floor: Floor) {
+  for at, piece in line.pieces {
+    if not (at == 0 and floor.has_changed)
+        and edit passages.last() is some(passage)
+        and piece.word.start - passage.end < pause {
+      passage.add(piece)
+    } else {
+      passages.push(Passage(floor.speaker, piece.word))
+    }
+  }
+}
+
+// Who is speaking. Skipped cues divide the file into sections, which count from 0.
+type Floor {
+  speaker: Speaker? = none,
+  speaker_section: Size = 0,  // Where that speaker was last named or heard.
+  word_section: Size = 0,     // Where the last word was.
+  has_changed: Bool = false,  // The next word begins a passage.
+}
+
+fn Floor.give_to(edit self, speaker: Speaker, section: Size) {
+  if @speaker?.number != speaker.number { @has_changed = true }
+  @speaker = speaker
+  @speaker_section = section
+}
+
+fn Floor.begin_line(edit self, line: Line, section: Size) {
+  for speaker in line.silent_above { @give_to(speaker, section) }
+  if line.speaker is some(speaker) {
+    @give_to(speaker, section)
+  } else if line.marks_change {
+    @speaker = none
+    @has_changed = true
+  }
+
+  // Anyone may have spoken in a cue that was skipped.
+  if section != @word_section {
+    if section != @speaker_section { @speaker = none }
+    @has_changed = true
+  }
+
+  @speaker_section = section
+  @word_section = section
+}
