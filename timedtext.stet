@@ -8,6 +8,7 @@ import ./src/encodings
 import ./src/lines
 import ./src/passages
 import ./src/reader
+import ./src/repeats as repeated
 import ./src/run_ins
 import ./src/speakers
 import ./src/timeline
@@ -39,6 +40,9 @@ pub type Word = cues.Word
 
 // What was said in a track, as a list of passages.
 pub type Transcript = transcript.Transcript
+
+// What a transcript does with the lines that a cue repeats from the one before.
+pub type Repeats = repeated.Repeats
 
 // What one speaker says without a break, and a word of that.
 pub type Passage = passages.Passage
@@ -238,9 +242,12 @@ pub fn Track.showing_at(self, time: Int) -> List<read Cue> {
   showing
 }
 
-// Returns what was said: the cues' words, in the track's order, as passages.
-pub fn Track.transcript(self) -> Transcript {
-  Transcript(passages.gather(cue_lines.divide(@cues), @warnings))
+// Returns what was said: the cues' words, in the track's order, as passages. The lines that rolling
+// captions repeat are left out, and so is real speech that looks like them, unless they're `:kept`.
+pub fn Track.transcript(self, repeats: Repeats = :dropped) -> Transcript {
+  var divided = cue_lines.divide(@cues)
+  if repeats == :dropped { repeated.drop_repeats(edit divided) }
+  Transcript(passages.gather(divided, @warnings))
 }
 
 // Writes a time as 01:02:03.456.

@@ -20,6 +20,7 @@ pub data Line {
   silent_above: List<Speaker>,  // Those who are named directly above it, in turns with no words.
   speaker: Speaker?,            // Whom its turn names.
   marks_change: Bool,           // It begins its turn, with a dash or >> that marks a new speaker.
+  text: Text,                   // It has one space for each run of whitespace between its words.
   pieces: List<Piece>,
 }
 
@@ -69,11 +70,13 @@ fn divide_turn(turn: Turn, speaker: Speaker?, cue_line: Int) -> List<Line> {
     rest = others.trim_prefix(text)
     word = PassageWord { text, start, end, line: cue_line }
     if not gap.has('\n') and edit lines.last() is some(line) {
+      if not gap.is_empty() { line.text.push(' ') }
+      line.text.add(text)
       line.pieces.push(Piece { word, is_joined: gap.is_empty() })
     } else {
       marks_change = lines.is_empty() and marks_change_of_speaker(whole)
       pieces: List<Piece> = [Piece { word, is_joined: false }]
-      lines.push(Line { silent_above: [], speaker, marks_change, pieces })
+      lines.push(Line { silent_above: [], speaker, marks_change, text, pieces })
     }
   }
 

@@ -32,6 +32,22 @@ pub fn cue(start: Int, end: Int, lines: Str) -> Text {
 // Reads a headed file of those cues.
 pub fn track_of(cues: [Text]) -> Track { parse("WEBVTT\n" + cues.join("")) }
 
+// Cues that last a second each, with no gaps, from 1000 on.
+pub fn track_by_seconds(texts: [Text]) -> Track {
+  track_of(List.filled_by(texts.size, at => cue(at * 1000 + 1000, at * 1000 + 2000, texts[at])))
+}
+
+// Automatic captions, in which each line is shown again as it moves up.
+pub fn rolling_track() -> Track {
+  track_of([
+    cue(0, 2990, "  / the<00:01.000><c> second</c>"),
+    cue(2990, 3000, "the second /  "),
+    cue(3000, 5990, "the second / law<00:04.000><c> of</c><00:05.000><c> heat</c>"),
+    cue(5990, 6000, "law of heat /  "),
+    cue(6000, 8000, "law of heat / says"),
+  ])
+}
+
 // Each passage as "speaker|text", with ? for a speaker who isn't known.
 pub fn said(transcript: Transcript) -> List<Text> {
   transcript.passages.map(passage => "{passage.speaker() else "?"}|{passage.text}")

@@ -1,13 +1,9 @@
 // Where a transcript's passages begin, and what they hold.
 
 import timedtext { PassageWord }
-import ./helpers { cue, problems, said, times, track_of }
+import ./helpers { cue, problems, said, times, track_by_seconds, track_of }
 
-// The passages of cues that last a second each, with no gaps.
-fn said_in(texts: [Text]) -> List<Text> {
-  cues = List.filled_by(texts.size, at => cue(at * 1000, at * 1000 + 1000, texts[at]))
-  said(track_of(cues).transcript())
-}
+fn said_in(texts: [Text]) -> List<Text> { said(track_by_seconds(texts).transcript()) }
 
 test "a passage goes on across cues, up to a pause of 3 seconds or another speaker" {
   transcript = track_of([
@@ -31,9 +27,9 @@ test said_in {
   ["ANN: a", "<v Bo>", "b"]                => ["ANN|a", "Bo|b"]
   ["ANN: a", "BO: / ANN: b"]               => ["ANN|a", "ANN|b"]
   ["a \t b&nbsp;<br> c<i>d</i>", "e"]      => ["?|a b cd e"]
-  ["a<00:00.100>b<00:00.200> c", "d"]      => ["?|ab c d"]
-  ["<v Bo>a<00:00.100><v Bo>b"]            => ["Bo|a b"]
-  ["a<00:00.100><rt>b c</rt><00:00.200>d"] => ["?|ad"]
+  ["a<00:01.100>b<00:01.200> c", "d"]      => ["?|ab c d"]
+  ["<v Bo>a<00:01.100><v Bo>b"]            => ["Bo|a b"]
+  ["a<00:01.100><rt>b c</rt><00:01.200>d"] => ["?|ad"]
 }
 
 test "each word keeps its times, and has its cue's line" {
