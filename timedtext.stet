@@ -38,7 +38,7 @@ pub type Style = cues.Style
 // A word, with the times between which it's spoken.
 pub type Word = cues.Word
 
-// What was said in a track, as a list of passages.
+// What was said in a track, as a list of passages. It can be searched any number of times.
 pub type Transcript = transcript.Transcript
 
 // What a transcript does with the lines that a cue repeats from the one before.
@@ -47,6 +47,9 @@ pub type Repeats = repeated.Repeats
 // What one speaker says without a break, and a word of that.
 pub type Passage = passages.Passage
 pub type PassageWord = cue_lines.PassageWord
+
+// A place where a search found its phrase.
+pub type Hit = transcript.Hit
 
 // Something that was skipped, guessed or odd, and the line where it was.
 pub type Warning = warnings.Warning

@@ -14,17 +14,24 @@ pub type Passage {
   pub readonly start: Millis,  // The earliest start of its words.
   pub readonly end: Millis,    // Their latest end.
   pub readonly text: Text,     // Its words, with a space between any but the parts of one word.
+  offsets: List<Size>,         // Where each word begins in the text.
 }
 
 // Who speaks the passage, if that's known.
 pub fn Passage.speaker(self) -> Str? { (try @voice).name.value[..] }
 
+// Which word a byte of the text is in. A space counts with the word before it.
+pub fn Passage.word_at(self, offset: Size) -> Size {
+  @offsets.partition_point(begins => begins <= offset) - 1
+}
+
 fn Passage.new(take voice: Speaker?, take word: PassageWord) -> Passage {
-  Passage { voice, start: word.start, end: word.end, text: word.text, words: [word] }
+  Passage { voice, start: word.start, end: word.end, text: word.text, words: [word], offsets: [0] }
 }
 
 fn Passage.add(edit self, piece: Piece) {
   if not piece.is_joined { @text.push(' ') }
+  @offsets.push(@text.size)
   @text.add(piece.word.text)
   @start = min(@start, piece.word.start)
   @end = max(@end, piece.word.end)
