@@ -15,3 +15,13 @@ STUDENT: Which page is entropy on?
 00:00:07.000 --> 00:00:09.000
 <v Dr. Okafor>It's on page
 42
+
+5
+00:00:09.000 --> 00:00:12.000
+42
+under the second
+
+6
+00:00:12.000 --> 00:00:15.000
+under the second
+law, <00:00:13.000>as entropy <00:00:14.000>should be.
