@@ -248,6 +248,8 @@ pub fn Track.showing_at(self, time: Int) -> List<read Cue> {
 // Returns what was said: the cues' words, in the track's order, as passages. The lines that rolling
 // captions repeat are left out, and so is real speech that looks like them, unless they're `:kept`.
 pub fn Track.transcript(self, repeats: Repeats = :dropped) -> Transcript {
+  claim terminates
+
   var divided = cue_lines.divide(@cues)
   if repeats == :dropped { repeated.drop_repeats(edit divided) }
   Transcript(passages.gather(divided, @warnings))

@@ -6,6 +6,14 @@ import ./times { Millis }
 
 pub data Extent { start: Millis, end: Millis }
 
+// Whether an extent is the earliest start and the latest end of `words[first..=last]`.
+pub spec fn is_extent(start: Int, end: Int, words: [PassageWord], first: Int, last: Int) -> Bool {
+  0 <= first <= last < words.size
+    and (every at in first..=last { start <= words[at].start and words[at].end <= end })
+    and (any at in first..=last { words[at].start == start })
+    and (any at in first..=last { words[at].end == end })
+}
+
 fn extent_of(word: PassageWord) -> Extent { Extent { start: word.start, end: word.end } }
 
 fn Extent.join(self, other: Extent) -> Extent {
@@ -20,12 +28,17 @@ pub type Extents {
   behind: List<Extent> = [],  // Of the pivot and the `at` words before it.
   ahead: List<Extent> = [],   // Of the pivot and the `at` words after it.
 }
+  claim @behind.is_empty() == @ahead.is_empty()
+  claim every at, part in @behind { is_extent(part.start, part.end, @words, @pivot - at, @pivot) }
+  claim every at, part in @ahead { is_extent(part.start, part.end, @words, @pivot, @pivot + at) }
 
 pub fn Extents.new(words: [PassageWord]) -> Extents { Extents { words } }
 
 // Measures `words[first..=last]`. Stretches that only move forward take linear time in all.
 pub fn Extents.measure(edit self, first: Size, last: Size) -> Extent {
   require first <= last < @words.size
+
+  claim is_extent(result.start, result.end, @words, first, last) and @words == old @words
 
   if @behind.is_empty() or not (first <= @pivot <= last) {
     @pivot = last

@@ -1,6 +1,7 @@
 // Gathers the words of a track's cues into passages.
 
 import ./cue_lines { CueLines, Line, PassageWord, Piece, Speaker }
+import ./extents { is_extent }
 import ./times { Millis }
 import ./warnings { Warning }
 
@@ -16,13 +17,27 @@ pub type Passage {
   pub readonly text: Text,     // Its words, with a space between any but the parts of one word.
   offsets: List<Size>,         // Where each word begins in the text.
 }
+  claim not @words.is_empty() and is_extent(@start, @end, @words, 0, @words.size - 1)
+  claim @offsets.size == @words.size and @offsets[0] == 0
+  claim every at in 0..@offsets.size { @offsets[at] <= @text.size }
+  claim every a in 0..@offsets.size {
+    every b in a..@offsets.size { @offsets[a] <= @offsets[b] }
+  }
 
 // Who speaks the passage, if that's known.
 pub fn Passage.speaker(self) -> Str? { (try @voice).name.value[..] }
 
 // Which word a byte of the text is in. A space counts with the word before it.
 pub fn Passage.word_at(self, offset: Size) -> Size {
+  claim result < @words.size and @has_byte_in(result, offset)
+
   @offsets.partition_point(begins => begins <= offset) - 1
+}
+
+pub spec fn Passage.has_byte_in(self, word: Int, offset: Int) -> Bool {
+  0 <= word < @offsets.size
+    and @offsets[word] <= offset
+    and every later in word + 1..@offsets.size { offset < @offsets[later] }
 }
 
 fn Passage.new(take voice: Speaker?, take word: PassageWord) -> Passage {

@@ -12,8 +12,13 @@ type Role =
   | separator
 
 pub fn find_terms(text: Str) -> List<Term> {
+  claim every a in 0..result.size {
+    every b in a + 1..result.size { result[a].end <= result[b].start }
+  }
+
   var terms = List<Term>(), rest = text
   loop {
+    invariant rest.size <= text.size and every term in terms { term.end <= text.size - rest.size }
     decreases rest.size
 
     here = unicode.split_prefix_where(rest, char => role_of(char) is :mark | :separator).1
