@@ -248,10 +248,18 @@ pub fn Track.showing_at(self, time: Int) -> List<read Cue> {
 // Returns what was said: the cues' words, in the track's order, as passages. The lines that rolling
 // captions repeat are left out, and so is real speech that looks like them, unless they're `:kept`.
 pub fn Track.transcript(self, repeats: Repeats = :dropped) -> Transcript {
+  spec shown = cue_lines.divide(@cues)
+  spec fresh = repeated.without_repeats(shown)
+  spec said = passages.words_of(result.passages)
+
+  // The passages have the words of those lines, once and in order. It's claimed of `divide` that a
+  // cue's lines have just its words, and of `without_repeats` that it drops only the repeats.
+  claim if repeats == :dropped { said == fresh.flat_map(cue => cue_lines.words_in(cue.lines)) }
+  claim if repeats == :kept { said == shown.flat_map(cue => cue_lines.words_in(cue.lines)) }
   claim terminates
 
   var divided = cue_lines.divide(@cues)
-  if repeats == :dropped { repeated.drop_repeats(edit divided) }
+  if repeats == :dropped { divided = repeated.without_repeats(divided) }
   Transcript(passages.gather(divided, @warnings))
 }
 

@@ -32,15 +32,38 @@ pub data CueLines {
   silent_below: List<Speaker>,  // Those who are named after the last word.
 }
 
+pub spec fn Line.words(self) -> [PassageWord] { @pieces.map(piece => piece.word) }
+
+pub spec fn words_in(lines: [Line]) -> [PassageWord] { lines.flat_map(line => line.words()) }
+
+// Words, with the line number of their cue.
+pub spec fn numbered(words: [Word], line: Int) -> [PassageWord] {
+  words.map(word => PassageWord { text: word.text, start: word.start, end: word.end, line })
+}
+
 pub fn divide(cues: [Cue]) -> List<CueLines> {
+  // Each cue's lines have just its words, in order and with their times.
+  claim result.size == cues.size
+  claim every at, cue in cues {
+    result[at].line == cue.line
+      and result[at].start == cue.start
+      and result[at].end == cue.end
+      and words_in(result[at].lines) == numbered(cue.words(), cue.line)
+  }
+
   var known = Map<Text, Speaker>(), divided = List<CueLines>()
   for cue in cues { divided.push(divide_cue(cue, edit known)) }
   divided
 }
 
 fn divide_cue(cue: Cue, edit known: Map<Text, Speaker>) -> CueLines {
+  claim result.line == cue.line and result.start == cue.start and result.end == cue.end
+  claim words_in(result.lines) == numbered(cue.words(), cue.line)
+
   var lines = List<Line>(), silent = List<Speaker>()
-  for turn in cue.turns {
+  for at, turn in cue.turns {
+    invariant words_in(lines) == numbered(cue.turns[..at].flat_map(done => done.words()), cue.line)
+
     speaker = if turn.speaker is some(name) { some(speaker_named(name, edit known)) } else { none }
     var own = divide_turn(turn, speaker, cue.line)
     if edit own.first() is some(first) {
@@ -61,11 +84,17 @@ fn speaker_named(name: Text, edit known: Map<Text, Speaker>) -> Speaker {
 }
 
 fn divide_turn(turn: Turn, speaker: Speaker?, cue_line: Int) -> List<Line> {
+  claim words_in(result) == numbered(turn.words(), cue_line)
+
   whole = turn.text()
   var lines = List<Line>(), rest = whole[..]
 
   // The words are all of the text but its whitespace, so the two are read side by side.
-  for Word { text, start, end } in take turn.words() {
+  words = turn.words()
+  spec all = words
+  for at, Word { text, start, end } in take words {
+    invariant words_in(lines) == numbered(all[..at], cue_line)
+
     (gap, others) = unicode.split_prefix_where(rest, char => char.is_space())
     rest = others.trim_prefix(text)
     word = PassageWord { text, start, end, line: cue_line }

@@ -1,6 +1,6 @@
 // Gathers the words of a track's cues into passages.
 
-import ./cue_lines { CueLines, Line, PassageWord, Piece, Speaker }
+import ./cue_lines { CueLines, Line, PassageWord, Piece, Speaker, words_in }
 import ./extents { is_extent }
 import ./times { Millis }
 import ./warnings { Warning }
@@ -19,7 +19,15 @@ pub type Passage {
 }
   claim not @words.is_empty() and is_extent(@start, @end, @words, 0, @words.size - 1)
   claim @offsets.size == @words.size and @offsets[0] == 0
-  claim every at in 0..@offsets.size { @offsets[at] <= @text.size }
+  claim every at in 0..@offsets.size { appears_at(@text, @words[at].text, @offsets[at]) }
+
+  // The text has nothing else, but for one space that may stand between two words.
+  claim @text.size == @offsets[@words.size - 1] + @words[@words.size - 1].text.size
+  claim every at in 1..@offsets.size {
+    after = @offsets[at - 1] + @words[at - 1].text.size
+    @offsets[at] == after or (@offsets[at] == after + 1 and @text[after] == ' ')
+  }
+
   claim every a in 0..@offsets.size {
     every b in a..@offsets.size { @offsets[a] <= @offsets[b] }
   }
@@ -53,17 +61,29 @@ fn Passage.add(edit self, piece: Piece) {
   @words.push(piece.word)
 }
 
+pub spec fn words_of(passages: [Passage]) -> [PassageWord] {
+  passages.flat_map(passage => passage.words)
+}
+
 pub fn gather(cues: [CueLines], warnings: [Warning]) -> List<Passage> {
+  claim words_of(result) == cues.flat_map(cue => words_in(cue.lines))
+
   skipped = warnings.filter_map(warning => match warning.problem {
     :unreadable_timing(_) | :ends_before_start(_) => warning.line
     else => none
   })
 
   var passages = List<Passage>(), floor = Floor {}
-  for cue in cues {
+  for position, cue in cues {
+    invariant words_of(passages) == cues[..position].flat_map(done => words_in(done.lines))
+
+    spec earlier = words_of(passages)
+
     // A skipped cue that shares a line with this one is in front of it.
     section = skipped.partition_point(line => line <= cue.line)
-    for line in cue.lines {
+    for at, line in cue.lines {
+      invariant words_of(passages) == earlier + words_in(cue.lines[..at])
+
       floor.begin_line(line, section)
       add_line(edit passages, line, floor)
       floor.has_changed = false
@@ -76,7 +96,11 @@ pub fn gather(cues: [CueLines], warnings: [Warning]) -> List<Passage> {
 }
 
 fn add_line(edit passages: List<Passage>, line: Line, floor: Floor) {
+  claim words_of(passages) == words_of(old passages) + line.words()
+
   for at, piece in line.pieces {
+    invariant words_of(passages) == words_of(old passages) + line.words()[..at]
+
     if not (at == 0 and floor.has_changed)
         and edit passages.last() is some(passage)
         and piece.word.start - passage.end < pause {
