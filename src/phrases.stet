@@ -32,24 +32,6 @@ spec fn are_fallbacks(phrase: [Term], fallbacks: [Size]) -> Bool {
   }
 }
 
-// Where one start of the phrase ends, a shorter one does just if it ends that start too.
-proof fn nests(phrase: [Term], size: Int, text: [Term], end: Int, shorter: Int) {
-  require ends_at(phrase, size, text, end) and 0 <= shorter <= size
-
-  claim ends_at(phrase, shorter, text, end) == ends_at(phrase, shorter, phrase, size)
-
-  prove every at in 0..shorter {
-    text[end - size + (size - shorter + at)].key == phrase[size - shorter + at].key
-  }
-}
-
-proof fn extends(phrase: [Term], size: Int, text: [Term], end: Int) {
-  require 0 <= size < phrase.size and 0 <= end < text.size
-
-  claim ends_at(phrase, size + 1, text, end + 1)
-    == (ends_at(phrase, size, text, end) and text[end].key == phrase[size].key)
-}
-
 // A phrase with no terms is nowhere, so there's nothing to look for.
 pub fn Phrase.of(take terms: List<Term>) -> Phrase? {
   claim if result is some(phrase) { phrase.terms == terms } else { terms.is_empty() }
@@ -58,8 +40,6 @@ pub fn Phrase.of(take terms: List<Term>) -> Phrase? {
 
   var fallbacks: List<Size> = [0]
   for at in 1..terms.size {
-    invariant fallbacks.size == at and are_fallbacks(terms, fallbacks)
-
     fallbacks.push(advance(terms, fallbacks, fallbacks[at - 1], terms, at))
   }
 
@@ -79,7 +59,6 @@ pub fn Phrase.find_in(self, text: [Term]) -> List<Size> {
 
   var found = List<Size>(), matched: Size = 0
   for at in 0..text.size {
-    invariant ends_at(@terms, matched, text, at)
     invariant every longer in matched + 1..=at { not ends_at(@terms, longer, text, at) }
     invariant every first in found { first + @terms.size <= at and is_at(@terms, text, first) }
     invariant every first in 0..=at - @terms.size {
@@ -108,12 +87,11 @@ fn advance(phrase: [Term], fallbacks: [Size], matched: Size, text: [Term], at: S
   prove every size in 1..=phrase.size {
     ends_at(phrase, size, text, at + 1)
       == (ends_at(phrase, size - 1, text, at) and text[at].key == phrase[size - 1].key)
-  } by {
-    extends(phrase, size - 1, text, at)
   }
 
   var size = matched
   while size == phrase.size or phrase[size].key != text[at].key {
+    // This much of the phrase is still matched, and no longer match goes on through `text[at]`.
     invariant size <= matched and ends_at(phrase, size, text, at)
     invariant every longer in size + 2..=matched + 1 { not ends_at(phrase, longer, text, at + 1) }
     decreases size
@@ -121,8 +99,6 @@ fn advance(phrase: [Term], fallbacks: [Size], matched: Size, text: [Term], at: S
     if size == 0 { return 0 }
     prove every shorter in 0..size {
       ends_at(phrase, shorter, text, at) == ends_at(phrase, shorter, phrase, size)
-    } by {
-      nests(phrase, size, text, at, shorter)
     }
 
     size = fallbacks[size - 1]

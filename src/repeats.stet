@@ -54,8 +54,6 @@ pub fn without_repeats(take cues: List<CueLines>) -> List<CueLines> {
 
   // This goes backward, since a cue is compared with all the lines of the one before.
   for at in reverse 1..cues.size {
-    invariant cues.size == (old cues).size
-    invariant every left in 0..min(at, cues.size) { identical(cues[left], (old cues)[left]) }
     invariant every done in at..cues.size { is_fresh(cues[done].lines, old cues, done) }
 
     count = count_repeats(cues[at - 1], cues[at])

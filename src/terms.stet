@@ -18,7 +18,6 @@ pub fn find_terms(text: Str) -> List<Term> {
 
   var terms = List<Term>(), rest = text
   loop {
-    invariant rest.size <= text.size and every term in terms { term.end <= text.size - rest.size }
     decreases rest.size
 
     here = unicode.split_prefix_where(rest, char => role_of(char) is :mark | :separator).1

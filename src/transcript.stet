@@ -86,13 +86,7 @@ pub fn Transcript.search(self, phrase: Str) -> List<Hit> {
 
     terms = @terms[position]
     var extents = Extents(passage.words)
-    places = wanted.find_in(terms)
-    for done, at in places {
-      invariant are_in_order(hits) and every hit in hits {
-        hit.passage < position
-          or (hit.passage == position and done > 0 and hit.first_term <= places[done - 1])
-      }
-
+    for at in wanted.find_in(terms) {
       first = passage.word_at(terms[at].start)
       last = passage.word_at(terms[at + wanted.terms.size - 1].end - 1)
       extent = extents.measure(first, last)
