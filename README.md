@@ -1,9 +1,10 @@
 # timedtext
 
 A Stet package that reads SubRip (.srt) and WebVTT (.vtt) captions and transcripts into timed cues,
-with speakers, styles and word timings. It finds cues by their timing lines, so blank lines and
-numbers can be missing or wrong. Reading never fails: a damaged cue is skipped, and its lines are in
-a warning, so look at the warnings. The package uses no files, network or clock.
+with speakers, styles and word timings, and gives a running transcript that you can search. It finds
+cues by their timing lines, so blank lines and numbers can be missing or wrong. Reading never fails:
+a damaged cue is skipped, and its lines are in a warning, so look at the warnings. The package uses
+no files, network or clock.
 
 Add it to your project with `stet add PATH_TO_THIS_FOLDER captions/timedtext`.
 
@@ -28,6 +29,11 @@ fn main() {
 
   word = track.cues[0].words()[3]
   Console.print("{word.text} at {timedtext.format_time(word.start)}")
+
+  transcript = track.transcript()
+  for hit in transcript.search("simple 42") {
+    Console.print("{hit.speaker else "?"} said it at {timedtext.format_time(hit.start)}")
+  }
 }
 ```
 ```
@@ -36,10 +42,11 @@ line 6: the cue overlaps the one at line 2
 ANN says The answer is simple: 42
 Bo says Is it?
 simple: at 00:00:02.500
+ANN said it at 00:00:02.500
 ```
 
 demo/main.stet is a small lecture search to start from. Build it with
-`stet build demo/main.stet -o tmp/demo`, and run `tmp/demo demo/lecture.vtt entropy`.
+`stet build demo/main.stet -o tmp/demo`, and run `tmp/demo demo/lecture.vtt "second law"`.
 
 ## Calls
 | Call | What it gives |
@@ -51,6 +58,9 @@ demo/main.stet is a small lecture search to start from. Build it with
 | `cue.text()`, `cue.speakers()` | The spoken text without tags, speaker labels or ruby readings, and who speaks it. |
 | `cue.turns` | Each `speaker`, with `spans` that have `text`, a `style`, a `start` and an `end`. |
 | `cue.words()` | Each word, with the times of the timestamps around it, or else the cue's. |
+| `track.transcript()` | A Transcript of what was said, as `passages`. `track.transcript(:kept)` keeps the repeats. |
+| `passage.text`, `passage.speaker()` | What was said, and by whom if that's known. A passage also has its `start`, `end` and `words`, each with its own times and its cue's `line`. |
+| `transcript.search(phrase)` | Each Hit, in order: the position of its `passage`, its `speaker`, the `words` that it touches, the position of its `first_word` in the passage, and its `start` and `end`. Hits borrow from the transcript. |
 | `format_time(ms)` | A time as `01:02:03.456`. |
 
 Text is decoded, so escape it before you put it in HTML. A Warning has a `line` and a `problem` to
@@ -64,6 +74,31 @@ match on, and src/warnings.stet lists those.
 - **Ruby:** A reading that's closed in its cue, by `</rt>` or `</ruby>`, is left out of `text()` and `words()`. Its spans have `style.ruby_text`, and `is_spoken` is false. What follows an `<rt>` that's never closed stays in the text.
 
 NOTES.md has the finer rules.
+
+## The transcript
+Its words are the cues' words, in the track's order, less repeats. A passage's text has one space
+between words, but none where only a timestamp parts them. A new passage begins:
+
+- at a turn that names another speaker.
+- at a turn that names nobody and begins with a dash or `>>`. It has no speaker. Other unnamed turns go on with the speaker before them, even across cues.
+- where a skipped cue stands in the file between two words. The speaker doesn't carry over.
+- at a word that starts 3 seconds or more after the passage's end. The speaker carries over.
+
+**Repeats.** Automatic captions roll, and show each line again. So if a cue starts at most 100 ms
+after the one before it ends, the longest run of its first lines that are also that cue's last lines
+is left out. Only lines with words count. Two are the same if their spoken text is, spacing aside,
+unless their turns name different speakers. The run may be the whole cue only if that lasts under
+100 ms or overlaps the one before.
+
+**That has a limit: real speech can look like a repeat.** If someone says "No." at the end of one
+cue, and again as the first line of the next, the second is left out with no warning. Use
+`track.transcript(:kept)` for captions that don't roll, or where every word matters.
+
+**Search.** A phrase is compared with each passage's text term by term, so a hit stays within one
+passage, and hits may overlap. A term is a run of letters and digits with their marks, but each Han,
+Hiragana, Katakana or Thai letter is a term by itself. All else only separates terms, so `well known`
+finds `Well-known,` and `know` doesn't. Case is ignored. Accents count, composed or not. Make the
+transcript once, and search it as often as you like.
 
 ## A lost line break
 `Two00:00:05,000 --> 00:00:08,000` is read as if a line break stood before the start time, with a
@@ -85,6 +120,8 @@ These are the ways that words can be missing from `text()` with no warning.
 - **A headed file's header, comments, styles and regions,** including speech that starts with NOTE below a stray blank line.
 - **Speech that runs into a time or a setting** and leaves it looking usual, as a word does that runs into a region's name.
 
+The transcript also leaves out repeats, and speech that looks like them, unless they're kept.
+
 ## What's proved
 These hold for every text that's given to `parse`. Turning bytes into that text is only tested.
 
@@ -98,11 +135,16 @@ These hold for every text that's given to `parse`. Turning bytes into that text 
 - **The lookup.** `showing_at` returns each cue that's showing, once and in the track's order, and no other.
 - **Overlaps.** Each cue that overlaps an earlier one gets an overlap warning, and each such warning names two cues that do overlap. Warnings are in order of line.
 - **Timestamps.** One that was read from the text is accepted exactly when it's inside its cue and doesn't go back. Finding them, and putting the times on the words, is only tested.
-- **No crash or hang.** No call can panic, short of running out of memory. `parse`, `parse_bytes`, `showing_at` and `words` always end. How long they take is only tested.
+- **The transcript's words.** It has each word of each cue's `words()` once, in order, with its own times and its cue's line, except for the repeats, or with them if they're kept. The lines that are left out are just the longest run that the rule for repeats allows. Where a cue's lines begin, and the text and speaker that each is compared by, are only tested.
+- **Passages.** None is empty. Each has the earliest start and latest end of its words, and its text is those words with at most one space between them. Where that space is left out, where passages begin and who speaks them are only tested.
+- **Search.** There's one hit for each place where a passage's text has the phrase's terms in a row, in order, and no other. A phrase with no terms has none. A hit has its passage's speaker, the words from where its first term begins to where its last ends, and their earliest start and latest end. Splitting text into terms, and ignoring case and composition, is only tested.
+- **No crash or hang.** No call can panic, short of running out of memory. `parse`, `parse_bytes`, `showing_at`, `words`, `transcript` and `search` always end. How long they take is only tested.
 
 The claims are on `parse`, `read_lines` and `showing_at` in timedtext.stet, and in src/run_ins.stet.
-Most of their terms are defined in src/reader_rules.stet. They take the claims of Stet's `std`,
-`unicode` and `html` as given. No rule is left to a check at run time.
+Most of their terms are defined in src/reader_rules.stet. Those of the transcript are on `transcript`
+in timedtext.stet, and in src/cue_lines.stet, src/repeats.stet, src/passages.stet and
+src/transcript.stet. They take the claims of Stet's `std`, `unicode` and `html` as given. No rule is
+left to a check at run time.
 
 ## What's only tested
 - That damage leaves the text of the cues around it alone. Tests drop, add or change a character at each place in a timing line, drop or add a line break at each place in a cue, cut a file short at each byte, and replace whole cues with generated junk.
@@ -110,5 +152,7 @@ Most of their terms are defined in src/reader_rules.stet. They take the claims o
 - That each timing line gives a cue or a warning, whichever line breaks are lost, unless it ends up in a comment of one line.
 - That each spoken word reaches one cue's `text()` and `words()`, or a warning. A test follows every word of generated files with tags and labels, as their line breaks are damaged, lines are lost and the end is cut off. It allows for a word that looks like a cue's label or a part of a speaker's name, as listed above.
 - The decoding of speakers, styles, ruby readings, word times, settings, headers and encodings. The samples are written by hand or generated, and haven't been compared with another reader's results.
+- That a negative start time is damage, and not a lost line break.
+- That whole transcripts of generated files, and searches of them, are what slow and plain versions of the rules give. No real rolling captions have been tried.
 - The other warnings, and that a cue gets just one overlap warning, which names the nearest cue.
-- Speed. A file of 200,000 cues is read, with a lookup at each one, in under a second. Files built to be slow, with a million tags or with cues that all overlap, take about as long.
+- Speed. A file of 200,000 cues is read, with a lookup at each one, in under a second. Files built to be slow, with a million tags or with cues that all overlap, take about as long. Reading 200,000 rolling cues and making their transcript takes about a second, and a search of it about 50 ms. A search takes linear time, even if a long phrase has a hit at every word. Finding repeats doesn't always: two cues of 200,000 lines each, with speakers placed to make it slow, take a few seconds.
