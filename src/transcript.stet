@@ -36,6 +36,12 @@ spec fn Hit.is_made_from(self, passage: Passage, terms: [Term], count: Int) -> B
     and @words == passage.words[@first_word..=last_word]
 }
 
+spec fn Transcript.is_hit(self, hit: Hit, sought: [Term]) -> Bool {
+  hit.passage < @passages.size
+    and is_at(sought, @terms[hit.passage], hit.first_term)
+    and hit.is_made_from(@passages[hit.passage], @terms[hit.passage], sought.size)
+}
+
 spec fn are_in_order(hits: [Hit]) -> Bool {
   every a in 0..hits.size {
     every b in a + 1..hits.size {
@@ -59,11 +65,7 @@ pub fn Transcript.search(self, phrase: Str) -> List<Hit> {
   spec sought = find_terms(phrase)
 
   // Each hit is a place where the phrase is, so a phrase with no terms has none.
-  claim every hit in result {
-    hit.passage < @passages.size
-      and is_at(sought, @terms[hit.passage], hit.first_term)
-      and hit.is_made_from(@passages[hit.passage], @terms[hit.passage], sought.size)
-  }
+  claim every hit in result { @is_hit(hit, sought) }
 
   // Each such place has a hit.
   claim every position, terms in @terms {
@@ -83,10 +85,13 @@ pub fn Transcript.search(self, phrase: Str) -> List<Hit> {
   var hits = List<Hit>()
   for position, passage in @passages {
     invariant are_in_order(hits) and every hit in hits { hit.passage < position }
+    invariant every hit in hits { @is_hit(hit, sought) }
 
     terms = @terms[position]
     var extents = Extents(passage.words)
     for at in wanted.find_in(terms) {
+      invariant every hit in hits { @is_hit(hit, sought) }
+
       first = passage.word_at(terms[at].start)
       last = passage.word_at(terms[at + wanted.terms.size - 1].end - 1)
       extent = extents.measure(first, last)
