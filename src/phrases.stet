@@ -91,8 +91,10 @@ fn advance(phrase: [Term], fallbacks: [Size], matched: Size, text: [Term], at: S
 
   var size = matched
   while size == phrase.size or phrase[size].key != text[at].key {
-    // This much of the phrase is still matched, and no longer match goes on through `text[at]`.
+    // This much of the phrase is still matched.
     invariant size <= matched and ends_at(phrase, size, text, at)
+
+    // The fallbacks pass over no longer match that `text[at]` would continue.
     invariant every longer in size + 2..=matched + 1 { not ends_at(phrase, longer, text, at + 1) }
     decreases size
 

@@ -85,13 +85,10 @@ pub fn Transcript.search(self, phrase: Str) -> List<Hit> {
   var hits = List<Hit>()
   for position, passage in @passages {
     invariant are_in_order(hits) and every hit in hits { hit.passage < position }
-    invariant every hit in hits { @is_hit(hit, sought) }
 
     terms = @terms[position]
     var extents = Extents(passage.words)
     for at in wanted.find_in(terms) {
-      invariant every hit in hits { @is_hit(hit, sought) }
-
       first = passage.word_at(terms[at].start)
       last = passage.word_at(terms[at + wanted.terms.size - 1].end - 1)
       extent = extents.measure(first, last)
