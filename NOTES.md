@@ -1,11 +1,10 @@
 # Notes
 
 ## Open questions about the spec
-- **Does "spacing aside" make `now here` the same line as `nowhere`?** I took it that it doesn't. The amount and kind of whitespace are ignored, but not whether there is any, since a wrong repeat loses speech with no warning.
-- **Whose are the new lines of a named turn that begins in a repeat?** After `Go`, the cue `ANN: Go` / `on` repeats "Go", and a repeat begins no passage. I gave "on" to ANN, in a new passage, so that no word goes to anyone but the speaker whom its turn names.
+- **Does a shifted track still warn of an overlap with a cue that the shift left out?** I took it that it doesn't. An overlap isn't damage, and by rule 7 its warning is about cues that show together. So overlap warnings are those of the new track's cues. All other warnings stay, even on a cue that's left out.
 
 ## Rules that must always hold
-1. Every time is the exact whole number of milliseconds that the file gives, with either decimal mark.
+1. Every time that's read is the exact whole number of milliseconds that the file gives, with either decimal mark.
 2. Every readable timing line gives me a cue, with or without blank lines and numbers. One damaged cue never costs me the cues around it.
 3. When a timing line runs into the line above, within the limit that README.md gives, I get the cues that I'd have had without the damage, and a warning.
 4. A line holding only a number is a label only when a timing line follows it directly. Otherwise it stays in the spoken text.
@@ -14,7 +13,8 @@
 7. I'm warned of each cue that starts while another is showing, and never of cues that only touch.
 8. The transcript has every word of every cue exactly once, in order and with its own times, except for the repeats.
 9. A search gives every place where the phrase is in a passage, and no other.
-10. No file or phrase crashes or hangs my program.
+10. No file, phrase or amount of shift crashes or hangs my program.
+11. Each time in a shifted track is exactly the old time plus the amount, or zero if that's negative.
 
 ## Other rules
 - Numbered means SubRip (.srt), and headed means WebVTT (.vtt).
@@ -34,7 +34,7 @@
 - Numbers are only checked in a numbered file, and may start anywhere. A cue with none gets a warning only if another cue has one.
 - In a headed file, NOTE, STYLE, REGION and repeated WEBVTT blocks are left out with no warning. Each needs a blank line above it, and ends at the next blank line or cue. So a NOTE is a comment below a blank line, even a stray one, and is speech elsewhere. A first line with an arrow and then a time is a damaged timing line instead, unless it's a NOTE of just that line.
 - In a headed file, a line that's just WEBVTT and is directly below speech begins a joined segment's header. It's left out with a warning, down to the next blank line, number or timing line.
-- Cues that start together keep the file's order. A cue gets at most one overlap warning, which names the nearest earlier cue that's still showing.
+- Cues that start together keep the file's order, except that those which a shift brings to zero keep the order that they had. A cue gets at most one overlap warning, which names the nearest earlier cue that's still showing.
 - Whatever is inside a known tag, as in `<font …>` or `<lang …>`, is markup and not speech, even if damage put it there. It's still in the cue's `raw` text. A mail address in angle brackets isn't a tag, but `u<v and w>0` has a voice tag.
 - Styles such as italic don't nest, so in `<i>a <i>b</i> c</i>`, "c" is plain. Colors do.
 - Styles and speakers end with their cue. Inside it, a speaker lasts until the next label or voice tag, or for a label, until a line starts with a dash or `>>`.
@@ -46,8 +46,13 @@
 - A timestamp in the text that can't be read, goes back or is outside its cue is ignored, with a warning.
 - Older encodings such as Windows-1252 aren't guessed. Their letters outside ASCII become U+FFFD, with a warning for each line.
 - Repeats go by the lines of a cue's `text()`, so a turn, a `<br>` and `&#10;` each begin one. Case, punctuation and the spelling of accents all count. A cue with no words still stands between its neighbors, so they aren't compared, but a skipped one doesn't.
+- Two lines may differ in the amount and kind of their whitespace, but not in whether there is any. So `now here` doesn't repeat `nowhere`.
+- The new lines of a named turn belong to the speaker whom it names, even if it begins in a repeat. After `Go`, the cue `ANN: Go` / `on` gives "on" to ANN, in a new passage.
 - Two names are the same speaker only if they're written the same, so `Ann` isn't `ANN`.
 - A turn that has a name and no words still changes the speaker, unless it stands above a repeat.
 - A skipped cue is one with an `:unreadable_timing` or `:ends_before_start` warning. It parts two words whichever of them is first in the file.
 - In a search, letters, digits and marks are Unicode's categories L, Nd and M, so `²` only separates terms, as does a mark with no letter or digit before it. The signs that Japanese scripts share, such as `ー`, are terms by themselves. Case is folded in full and for no one language, so `ß` is `ss`, but `İ` isn't `i`.
 - A hit's words run from the first that it touches to the last, with any between them that have no terms.
+- A shift leaves out a cue that would start before zero and end at or before zero. One with no length that lands exactly on zero is kept.
+- A shift is refused if any time would pass 9223372036854775807, the largest that a file can give.
+- A shift never joins words. The two of `sing<00:02.000>ing` stay two, even if both are then from 0 to 0.
