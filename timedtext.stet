@@ -10,6 +10,7 @@ import ./src/passages
 import ./src/reader
 import ./src/repeats as repeated
 import ./src/run_ins
+import ./src/shifts
 import ./src/speakers
 import ./src/timeline
 import ./src/times
@@ -55,6 +56,9 @@ pub type Hit = transcript.Hit
 pub type Warning = warnings.Warning
 pub type Problem = warnings.Problem
 
+// What a shift fails with if a time would pass the largest that a file can give.
+pub type TimeTooLarge = shifts.TimeTooLarge
+
 // A file is headed if it begins with WEBVTT, and is otherwise read as SubRip.
 pub type Format = numbered | headed
 
@@ -62,7 +66,7 @@ pub type Format = numbered | headed
 pub type Track {
   pub readonly format: Format,
   pub readonly header: List<Text>,  // The WEBVTT line and those directly below it.
-  pub readonly cues: List<Cue>,  // By start time, and in the file's order if that's the same.
+  pub readonly cues: List<Cue>,  // By start time, and in the file's order if it gives the same.
   pub readonly warnings: List<Warning>,  // By line.
   skips: List<Size>,
 }
@@ -261,6 +265,15 @@ pub fn Track.transcript(self, repeats: Repeats = :dropped) -> Transcript {
   var divided = cue_lines.divide(@cues)
   if repeats == :dropped { divided = repeated.without_repeats(divided) }
   Transcript(passages.gather(divided, @warnings))
+}
+
+// Returns a track whose times are later by an amount in milliseconds, or earlier if that's
+// negative. A time before zero becomes zero, and a cue that would start before zero and be over by
+// then is left out. Timestamps in a cue's `raw` text stay as they were written.
+pub fn Track.shifted(self, amount: Int) -> Track fails TimeTooLarge {
+  cue_list = shifts.shift_cues(@cues, amount)
+  skips = timeline.build_index(cue_list)
+  Track { format: @format, header: @header, cues: cue_list, warnings: @warnings, skips }
 }
 
 // Writes a time as 01:02:03.456.
