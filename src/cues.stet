@@ -24,6 +24,14 @@ pub data Span {
   start: Millis,
   end: Millis,
   is_spoken: Bool = true,  // False of a ruby reading that's closed, which only repeats its text.
+
+  // It has the times of the span before it only because a shift brought both to zero.
+  was_timed_apart: Bool = false,
+}
+
+// Whether a timestamp parts a span from the one before it, so that no word is in both.
+pub fn are_parted(before: Span, span: Span) -> Bool {
+  span.start != before.start or span.end != before.end or span.was_timed_apart
 }
 
 // A word, with times as a Span has them.
@@ -71,13 +79,18 @@ pub fn Cue.words(self) -> List<Word> {
 }
 
 pub fn Turn.words(self) -> List<Word> {
-  var words = List<Word>()
+  var words = List<Word>(), first: Size = 0
 
-  // A word may change its style partway through, so spans with the same times are read together.
-  for stretch in @spans.chunks_by(span => (span.start, span.end)) {
-    Span { start, end, .. } = stretch[0]
-    joined = spoken_text(stretch)
-    for text in unicode.words(joined) { words.push(Word { text, start, end }) }
+  // A word may change its style partway through, so spans that aren't parted are read together.
+  for at, span in @spans {
+    if at + 1 < @spans.size and not are_parted(span, @spans[at + 1]) { continue }
+
+    joined = spoken_text(@spans[first..=at])
+    for text in unicode.words(joined) {
+      words.push(Word { text, start: span.start, end: span.end })
+    }
+
+    first = at + 1
   }
 
   words

@@ -1,6 +1,6 @@
 // Moves cues to later or earlier times.
 
-import ./cues { Cue }
+import ./cues { Cue, Span, Turn, are_parted }
 import ./times { Millis }
 
 // Why a shift is refused.
@@ -28,15 +28,28 @@ fn is_cut(cue: Cue, amount: Int) -> Bool {
   amount < 0 and cue.start + amount < 0 and cue.end + amount <= 0
 }
 
-fn shift_cue(take cue: Cue, amount: Int) -> Cue fails TimeTooLarge {
-  for edit turn in cue.turns {
-    for edit span in turn.spans {
-      span.start = shift_time(span.start, amount)
-      span.end = shift_time(span.end, amount)
+fn shift_cue(cue: Cue, amount: Int) -> Cue fails TimeTooLarge {
+  var turns = List<Turn>()
+  for turn in cue.turns {
+    turns.push(Turn { speaker: turn.speaker, spans: shift_spans(turn.spans, amount) })
+  }
+
+  Cue { ..cue, start: shift_time(cue.start, amount), end: shift_time(cue.end, amount), turns }
+}
+
+fn shift_spans(spans: [Span], amount: Int) -> List<Span> fails TimeTooLarge {
+  var moved = copy spans
+  for at, span in spans {
+    moved[at].start = shift_time(span.start, amount)
+    moved[at].end = shift_time(span.end, amount)
+
+    // Spans that are brought to zero get the same times, which would join their words.
+    if at > 0 and are_parted(spans[at - 1], span) and not are_parted(moved[at - 1], moved[at]) {
+      moved[at].was_timed_apart = true
     }
   }
 
-  Cue { ..cue, start: shift_time(cue.start, amount), end: shift_time(cue.end, amount) }
+  moved
 }
 
 fn shift_time(time: Millis, amount: Int) -> Millis fails TimeTooLarge {

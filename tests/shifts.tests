@@ -121,3 +121,19 @@ test "a line isn't a repeat of a cue that was left out" {
   expect said(rolling_track().shifted(-3000).transcript()) == ["?|the second law of heat says"]
   expect said(rolling_track().shifted(-6000).transcript()) == ["?|law of heat says"]
 }
+
+test "words that only a timestamp parts stay apart when they're brought to zero" {
+  earlier = track_of([cue(1000, 5000, "<b>s</b>ing<00:02.000>ing <00:03.000>on")]).shifted(-4000)
+  expect words(earlier) == [("sing", 0, 0), ("ing", 0, 0), ("on", 0, 1000)]
+  expect words(earlier.shifted(10)) == [("sing", 10, 10), ("ing", 10, 10), ("on", 10, 1010)]
+  expect earlier.shifted(0).cues == earlier.cues
+
+  transcript = earlier.transcript()
+  expect said(transcript) == ["?|singing on"] and transcript.search("on")[0].first_word == 2
+}
+
+test "a word whose parts have the same times in the file stays whole" {
+  track = track_of([cue(1000, 5000, "<00:02.000>sing<00:02.000>ing<00:02.000> on")])
+  expect words(track) == [("singing", 2000, 2000), ("on", 2000, 5000)]
+  expect words(track.shifted(-4000)) == [("singing", 0, 0), ("on", 0, 1000)]
+}
