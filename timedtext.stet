@@ -269,11 +269,21 @@ pub fn Track.transcript(self, repeats: Repeats = :dropped) -> Transcript {
 
 // Returns a track whose times are later by an amount in milliseconds, or earlier if that's
 // negative. A time before zero becomes zero, and a cue that would start before zero and be over by
-// then is left out. Timestamps in a cue's `raw` text stay as they were written.
+// then is left out, as are its overlaps. Timestamps in a cue's `raw` text stay as they were
+// written.
 pub fn Track.shifted(self, amount: Int) -> Track fails TimeTooLarge {
   cue_list = shifts.shift_cues(@cues, amount)
   skips = timeline.build_index(cue_list)
-  Track { format: @format, header: @header, cues: cue_list, warnings: @warnings, skips }
+
+  // The cues that are left overlap just as they did, so only leaving one out can change a warning.
+  var found = @warnings
+  if cue_list.size < @cues.size {
+    found.retain(warning => warning.problem is not :overlap(_))
+    found.append(timeline.overlap_warnings(cue_list, skips))
+    found.sort_by_int(warning => warning.line)
+  }
+
+  Track { format: @format, header: @header, cues: cue_list, warnings: found, skips }
 }
 
 // Writes a time as 01:02:03.456.

@@ -137,3 +137,23 @@ test "a word whose parts have the same times in the file stays whole" {
   expect words(track) == [("singing", 2000, 2000), ("on", 2000, 5000)]
   expect words(track.shifted(-4000)) == [("singing", 0, 0), ("on", 0, 1000)]
 }
+
+test "an overlap is warned of only while both of its cues are in the track" {
+  track = track_of([cue(0, 9000, "Title"), cue(1000, 3000, "a"), cue(2000, 4000, "b")])
+  expect problems(track.shifted(-2999)) == [(6, :overlap(3)), (9, :overlap(6))]
+  expect problems(track.shifted(-3000)) == [(9, :overlap(3))]
+  expect problems(track.shifted(-4000)) == []
+  expect problems(track_of([cue(1000, 3000, "a"), cue(2000, 4000, "b")]).shifted(-3000)) == []
+}
+
+test "damage is still warned of when its cue is left out" {
+  track = track_of([cue(1000, 2000, "<00:09.000>a"), cue(3000, 5000, "b"), cue(4000, 6000, "c")])
+  expect problems(track.shifted(-2000)) == [(4, :bad_word_time), (9, :overlap(6))]
+  expect problems(track.shifted(-6000)) == [(4, :bad_word_time)]
+}
+
+test "a shift by zero keeps the order of warnings that share a line" {
+  track = track_of([cue(1000, 5000, "a"), "\nb00:02.000 --> 00:03.000 c00:06.000 --> 00:07.000\nd"])
+  expect problems(track).last_items(2) == [(6, :overlap(3)), (6, :missing_blank_line)]
+  expect track.shifted(0).warnings == track.warnings
+}
