@@ -1,5 +1,5 @@
-// Reads a very long file, and files that are built to make a reader slow. Work that grew with the
-// square of their size would take minutes, so the time limit can be loose.
+// Reads and shifts a very long file, and files that are built to make a reader slow. Work that grew
+// with the square of their size would take minutes, so the time limit can be loose.
 
 import timedtext { format_time, parse }
 
@@ -57,9 +57,26 @@ fn main() {
   timed("a long name and many spans", () => {
     is_one_cue("<v {"A".repeat(count)}>" + "<b>a</b> ".repeat(count))
   })
+
+  lecture = parse(long_file())
+  timed("a long track, shifted later", () => {
+    later = lecture.shifted(15000)
+    later.cues.size == count + 1 and later.showing_at(15000).size == 2
+  })
+
+  timed("a long track, shifted so that a cue is left out", () => {
+    earlier = lecture.shifted(-2000)
+    earlier.cues.size == count and earlier.warnings.size == count - 1
+  })
+
+  stamps = List.filled_by(count * 5, at => "<{format_time(at)}>a").join("")
+  song = parse(cue(0, count * 5 + 1, stamps))
+  timed("a cue whose many words are shifted to zero", () => {
+    song.shifted(-count * 5).cues[0].words().size == count * 5
+  })
 }
 
-fn timed(title: Str, check: fn() -> Bool) {
+fn timed<E>(title: Str, check: fn() -> Bool fails E) {
   began = Clock.monotonic()
   if not check() { panic("a file was read wrongly") }
 
@@ -73,7 +90,7 @@ fn cue(start: Int, end: Int, text: Str) -> Text {
 }
 
 // The title shows throughout, so a lookup can't stop at the first cue that has ended.
-fn is_long_file_read() -> Bool {
+fn long_file() -> Text {
   var file = "WEBVTT\n\n" + cue(0, count * 3000, "Title")
   for at in 0..count {
     start = at * 3000
@@ -82,7 +99,11 @@ fn is_long_file_read() -> Bool {
     )
   }
 
-  track = parse(file)
+  file
+}
+
+fn is_long_file_read() -> Bool {
+  track = parse(long_file())
   for at in 0..count {
     showing = track.showing_at(at * 3000 + 1000)
     if showing.map(cue => cue.text()) != ["Title", "This is passage {at}"] { return false }
