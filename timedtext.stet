@@ -72,6 +72,15 @@ pub type Track {
 }
   claim timeline.is_in_order(@cues) and timeline.is_index(@cues, @skips)
 
+  // Each overlap is reported on the later cue, and each such warning names two cues that do
+  // overlap.
+  claim timeline.has_each_overlap(@cues, @warnings)
+  claim every warning in @warnings {
+    if warning.problem is :overlap(_) { timeline.names_an_overlap(@cues, warning) }
+  }
+
+  claim every at in 1..@warnings.size { @warnings[at - 1].line <= @warnings[at].line }
+
 // Reads a file's text. This never fails: what can't be read is skipped, and is in the warnings.
 pub fn parse(text: Str, speaker_labels: SpeakerLabels = :names) -> Track {
   spec written = lines.split_lines(text)
@@ -109,17 +118,6 @@ pub fn parse(text: Str, speaker_labels: SpeakerLabels = :names) -> Track {
     every b in a + 1..result.cues.size {
       (result.cues[a].start, result.cues[a].line) <= (result.cues[b].start, result.cues[b].line)
     }
-  }
-
-  // Each overlap is reported on the later cue, and each such warning names two cues that do
-  // overlap.
-  claim timeline.has_each_overlap(result.cues, result.warnings)
-  claim every warning in result.warnings {
-    if warning.problem is :overlap(_) { timeline.names_an_overlap(result.cues, warning) }
-  }
-
-  claim every at in 1..result.warnings.size {
-    result.warnings[at - 1].line <= result.warnings[at].line
   }
 
   claim terminates
@@ -177,18 +175,6 @@ fn read_lines(written: [Str], speaker_labels: SpeakerLabels) -> Track {
     every b in a + 1..result.cues.size {
       (result.cues[a].start, result.cues[a].line) < (result.cues[b].start, result.cues[b].line)
     }
-  }
-
-  // Each overlap is reported on the later cue, and each such warning names two cues that do
-  // overlap.
-  claim every warning in result.warnings {
-    if warning.problem is :overlap(_) { timeline.names_an_overlap(result.cues, warning) }
-  }
-
-  claim timeline.has_each_overlap(result.cues, result.warnings)
-
-  claim every at in 1..result.warnings.size {
-    result.warnings[at - 1].line <= result.warnings[at].line
   }
 
   claim terminates
@@ -272,6 +258,36 @@ pub fn Track.transcript(self, repeats: Repeats = :dropped) -> Transcript {
 // then is left out, as are its overlaps. Timestamps in a cue's `raw` text stay as they were
 // written.
 pub fn Track.shifted(self, amount: Int) -> Track fails TimeTooLarge {
+  spec left = shifts.remaining(@cues, amount)
+
+  // It's refused just when a time would pass the largest.
+  claim fails == shifts.go_past(@cues, Int.max_value() - amount)
+
+  // The cues that are left keep their order, and change only in their times.
+  claim if succeeds {
+    result.cues.size == left.size
+      and every at, cue in left { shifts.is_moved(cue, result.cues[at], amount) }
+  }
+
+  // No caption gets out of step with the recording: from zero on, the same cues show at each of
+  // its moments as did before.
+  claim if succeeds {
+    every time: Millis {
+      timeline.lines_showing(result.cues, time) == timeline.lines_showing(@cues, time - amount)
+    }
+  }
+
+  claim if succeeds { result.format == @format and result.header == @header }
+
+  // Only the warnings of overlaps may change, and the claims on Track say what those are.
+  claim if succeeds {
+    every warning in @warnings + result.warnings {
+      warning.problem is :overlap(_) or (@warnings.has(warning) and result.warnings.has(warning))
+    }
+  }
+
+  claim terminates
+
   cue_list = shifts.shift_cues(@cues, amount)
   skips = timeline.build_index(cue_list)
 

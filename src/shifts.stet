@@ -12,8 +12,59 @@ TimeTooLarge is Shown {
   }
 }
 
+pub spec fn moved_time(time: Int, amount: Int) -> Int {
+  if time + amount < 0 { 0 } else { time + amount }
+}
+
+// The cues that a shift doesn't leave out.
+pub spec fn remaining(cues: [Cue], amount: Int) -> [Cue] {
+  cues.filter(cue => cue.start + amount >= 0 or cue.end + amount > 0)
+}
+
+// Whether the cues have a time that's later than `limit`.
+pub spec fn go_past(cues: [Cue], limit: Int) -> Bool {
+  any cue in cues {
+    cue.end > limit or any turn in cue.turns { spans_go_past(turn.spans, limit) }
+  }
+}
+
+spec fn spans_go_past(spans: [Span], limit: Int) -> Bool {
+  any span in spans { span.start > limit or span.end > limit }
+}
+
+// Whether a cue and its spans have moved by an amount, and are otherwise as they were.
+pub spec fn is_moved(before: Cue, after: Cue, amount: Int) -> Bool {
+  after.start == moved_time(before.start, amount)
+    and after.end == moved_time(before.end, amount)
+    and (after.line, after.label, after.raw) == (before.line, before.label, before.raw)
+    and identical(after.settings, before.settings)
+    and after.turns.size == before.turns.size
+    and every at, turn in before.turns {
+      after.turns[at].speaker == turn.speaker
+        and are_moved(turn.spans, after.turns[at].spans, amount)
+    }
+}
+
+spec fn are_moved(before: [Span], after: [Span], amount: Int) -> Bool {
+  after.size == before.size and every at, span in before {
+    after[at].start == moved_time(span.start, amount)
+      and after[at].end == moved_time(span.end, amount)
+      and after[at].text == span.text
+      and after[at].style == span.style
+      and after[at].is_spoken == span.is_spoken
+      and (at == 0 or are_parted(after[at - 1], after[at]) == are_parted(before[at - 1], span))
+  }
+}
+
 // Returns the cues that are left after a shift, at their new times.
 pub fn shift_cues(cues: [Cue], amount: Int) -> List<Cue> fails TimeTooLarge {
+  spec left = remaining(cues, amount)
+
+  claim fails == go_past(cues, Int.max_value() - amount)
+  claim if succeeds {
+    result.size == left.size and every at, cue in left { is_moved(cue, result[at], amount) }
+  }
+
   var kept = List<Cue>()
   for cue in cues {
     if not is_cut(cue, amount) { kept.push(shift_cue(cue, amount)) }
@@ -29,6 +80,9 @@ fn is_cut(cue: Cue, amount: Int) -> Bool {
 }
 
 fn shift_cue(cue: Cue, amount: Int) -> Cue fails TimeTooLarge {
+  claim fails == go_past([cue], Int.max_value() - amount)
+  claim if succeeds { is_moved(cue, result, amount) }
+
   var turns = List<Turn>()
   for turn in cue.turns {
     turns.push(Turn { speaker: turn.speaker, spans: shift_spans(turn.spans, amount) })
@@ -38,6 +92,9 @@ fn shift_cue(cue: Cue, amount: Int) -> Cue fails TimeTooLarge {
 }
 
 fn shift_spans(spans: [Span], amount: Int) -> List<Span> fails TimeTooLarge {
+  claim fails == spans_go_past(spans, Int.max_value() - amount)
+  claim if succeeds { are_moved(spans, result, amount) }
+
   var moved = copy spans
   for at, span in spans {
     moved[at].start = shift_time(span.start, amount)

@@ -87,6 +87,11 @@ pub fn find_showing(cues: [Cue], skips: [Size], time: Int) -> List<Size> {
   found.reversed()
 }
 
+// The line of each cue that's showing at a time.
+pub spec fn lines_showing(cues: [Cue], time: Int) -> [Int] {
+  cues.filter(cue => cue.start <= time < cue.end).map(cue => cue.line)
+}
+
 // Whether there's a moment when both cues are showing.
 pub spec fn overlap(a: Cue, b: Cue) -> Bool { max(a.start, b.start) < min(a.end, b.end) }
 
