@@ -269,6 +269,13 @@ pub fn Track.shifted(self, amount: Int) -> Track fails TimeTooLarge {
       and every at, cue in left { shifts.is_moved(cue, result.cues[at], amount) }
   }
 
+  // Each of them has the words that it had, and those have moved too.
+  claim if succeeds {
+    every at, cue in left {
+      shifts.are_words_moved(cue.words(), result.cues[at].words(), amount)
+    }
+  }
+
   // No caption gets out of step with the recording: from zero on, the same cues show at each of
   // its moments as did before.
   claim if succeeds {
@@ -289,6 +296,12 @@ pub fn Track.shifted(self, amount: Int) -> Track fails TimeTooLarge {
   claim terminates
 
   cue_list = shifts.shift_cues(@cues, amount)
+  prove every at, cue in left {
+    shifts.are_words_moved(cue.words(), cue_list[at].words(), amount)
+  } by {
+    shifts.words_move(cue, cue_list[at], amount)
+  }
+
   skips = timeline.build_index(cue_list)
 
   // The cues that are left overlap just as they did, so only leaving one out can change a warning.

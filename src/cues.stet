@@ -58,7 +58,15 @@ pub fn Turn.text(self) -> Text {
   if @spans.all(span => span.is_spoken) { text } else { text.trim() }
 }
 
-fn spoken_text(spans: [Span]) -> Text {
+pub spec fn spoken_bytes(spans: [Span]) -> [u8] {
+  last = spans.last() else return []
+  before = spoken_bytes(spans[..spans.size - 1])
+  if last.is_spoken { before + last.text.bytes } else { before }
+}
+
+pub fn spoken_text(spans: [Span]) -> Text {
+  claim result == spoken_bytes(spans)
+
   var text = ""
   for span in spans {
     if span.is_spoken { text.add(span.text) }
@@ -73,20 +81,64 @@ pub fn Cue.speakers(self) -> List<Text> { Set.of(@turns.filter_map(turn => turn.
 // The spoken text, split at whitespace and at timestamps. No time is estimated, so words with no
 // timestamp between them have the same times.
 pub fn Cue.words(self) -> List<Word> {
+  claim result == @turns.flat_map(turn => words_of(turn.spans, turn.spans.size))
+  claim every turn in @turns { can_split(turn.spans, turn.spans.size) }
   claim terminates
 
   @turns.flat_map(turn => turn.words())
 }
 
+// Where the stretch of spans that aren't parted begins, which has the span at `at`.
+pub spec fn stretch_start(spans: [Span], at: Int) -> Int {
+  claim 0 <= result <= max(at, 0)
+
+  if at <= 0 { return 0 }
+  if at >= spans.size or are_parted(spans[at - 1], spans[at]) { return at }
+  stretch_start(spans, at - 1)
+}
+
+// The words of the stretches that end among the first `count` spans.
+pub spec fn words_of(spans: [Span], count: Int) -> [Word] {
+  if count <= 0 or count > spans.size { return [] }
+
+  before = words_of(spans, count - 1)
+  last = spans[count - 1]
+  if count < spans.size and not are_parted(last, spans[count]) { return before }
+
+  joined = spoken_text(spans[stretch_start(spans, count - 1)..count])
+  before + unicode.words(joined).map(text => Word { text, start: last.start, end: last.end })
+}
+
+// Whether there's the memory to split those stretches into words.
+pub spec fn can_split(spans: [Span], count: Int) -> Bool {
+  if count <= 0 or count > spans.size { return true }
+  if not can_split(spans, count - 1) { return false }
+  if count < spans.size and not are_parted(spans[count - 1], spans[count]) { return true }
+
+  stretch = spans[stretch_start(spans, count - 1)..count]
+  spoken_text(stretch) returns _ and unicode.words(spoken_text(stretch)) returns _
+}
+
 pub fn Turn.words(self) -> List<Word> {
+  claim result == words_of(@spans, @spans.size) and can_split(@spans, @spans.size)
+
   var words = List<Word>(), first: Size = 0
 
   // A word may change its style partway through, so spans that aren't parted are read together.
   for at, span in @spans {
+    invariant first == stretch_start(@spans, at) and words == words_of(@spans, at)
+    invariant can_split(@spans, at)
+
     if at + 1 < @spans.size and not are_parted(span, @spans[at + 1]) { continue }
 
     joined = spoken_text(@spans[first..=at])
-    for text in unicode.words(joined) {
+    texts = unicode.words(joined)
+    spec earlier = words
+    for done, text in texts {
+      invariant words
+        == earlier
+          + texts[..done].map(each => Word { text: each, start: span.start, end: span.end })
+
       words.push(Word { text, start: span.start, end: span.end })
     }
 

@@ -1,6 +1,10 @@
 // Moves cues to later or earlier times.
 
-import ./cues { Cue, Span, Turn, are_parted }
+part proofs/shifts
+
+import ./cues {
+  Cue, Span, Turn, Word, are_parted, can_split, spoken_bytes, stretch_start, words_of,
+}
 import ./times { Millis }
 
 // Why a shift is refused.
@@ -53,6 +57,15 @@ spec fn are_moved(before: [Span], after: [Span], amount: Int) -> Bool {
       and after[at].style == span.style
       and after[at].is_spoken == span.is_spoken
       and (at == 0 or are_parted(after[at - 1], after[at]) == are_parted(before[at - 1], span))
+  }
+}
+
+// Whether the words are the same ones, moved by an amount.
+pub spec fn are_words_moved(before: [Word], after: [Word], amount: Int) -> Bool {
+  after.size == before.size and every at, word in before {
+    after[at].text == word.text
+      and after[at].start == moved_time(word.start, amount)
+      and after[at].end == moved_time(word.end, amount)
   }
 }
 
