@@ -179,6 +179,7 @@ fn read_lines(written: [Str], speaker_labels: SpeakerLabels) -> Track {
 
   claim terminates
 
+  // So the claim on usual timing lines follows from those on sound ones.
   prove every line in written {
     if lines.is_usual_timing(line) and lines.usual_start(line) <= lines.usual_end(line) {
       reader.is_sound_timing(line)

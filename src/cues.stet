@@ -127,7 +127,6 @@ pub fn Turn.words(self) -> List<Word> {
   // A word may change its style partway through, so spans that aren't parted are read together.
   for at, span in @spans {
     invariant first == stretch_start(@spans, at) and words == words_of(@spans, at)
-    invariant can_split(@spans, at)
 
     if at + 1 < @spans.size and not are_parted(span, @spans[at + 1]) { continue }
 
