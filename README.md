@@ -61,6 +61,7 @@ demo/main.stet is a small lecture search to start from. Build it with
 | `track.transcript()` | A Transcript of what was said, as `passages`. `track.transcript(:kept)` keeps the repeats. |
 | `passage.text`, `passage.speaker()` | What was said, and by whom if that's known. A passage also has its `start`, `end` and `words`, each with its own times and its cue's `line`. |
 | `transcript.search(phrase)` | Each Hit, in order: the position of its `passage`, its `speaker`, the `words` that it touches, the position of its `first_word` in the passage, and its `start` and `end`. Hits borrow from the transcript. |
+| `track.shifted(ms)` | A new Track whose times are that much later, or earlier if it's negative. It fails with TimeTooLarge if a time would pass the largest that a file can give. |
 | `format_time(ms)` | A time as `01:02:03.456`. |
 
 Text is decoded, so escape it before you put it in HTML. A Warning has a `line` and a `problem` to
@@ -100,6 +101,47 @@ Hiragana, Katakana or Thai letter is a term by itself. All else only separates t
 finds `Well-known,` and `know` doesn't. Case is ignored. Accents count, composed or not. Make the
 transcript once, and search it as often as you like.
 
+## Shifting a track
+When a recording gets a new intro, or its start is trimmed, shift its track by as many milliseconds.
+You get a new track to use like any other, and the old one stays as it is.
+
+```stet
+import captions/timedtext
+
+fn main() {
+  track = timedtext.parse("""
+    00:01.000 --> 00:04.000
+    ANN: the <00:02.500>second
+
+    00:04.000 --> 00:06.000
+    law
+    """)
+
+  for amount in [15_000, -3000, -4000, Int.max_value()] {
+    moved = track.shifted(amount) catch e {
+      Console.print("{e}")
+      continue
+    }
+
+    for passage in moved.transcript().passages {
+      Console.print("{passage.start} to {passage.end}: {passage.text}")
+    }
+  }
+}
+```
+```
+16000 to 21000: the second law
+0 to 3000: the second law
+0 to 2000: law
+the shift would take a time past the largest that a file can give
+```
+
+- Every cue, span and word moves. A time that would fall before zero becomes zero, so shifting back won't restore it.
+- A cue that would start before zero and end at or before zero is left out, with no warning. One that's still showing at zero keeps all of its text.
+- The other cues keep their order and all but their times. Timestamps in `raw` stay as they were written.
+- The format, the header and the warnings of damage stay, with the file's line numbers. Overlap warnings are those of the cues that are left.
+- The largest time is 9223372036854775807.
+
 ## A lost line break
 `Two00:00:05,000 --> 00:00:08,000` is read as if a line break stood before the start time, with a
 `:missing_line_break` warning that quotes it. What stands in front is speech or a label, by the usual
@@ -120,7 +162,8 @@ These are the ways that words can be missing from `text()` with no warning.
 - **A headed file's header, comments, styles and regions,** including speech that starts with NOTE below a stray blank line.
 - **Speech that runs into a time or a setting** and leaves it looking usual, as a word does that runs into a region's name.
 
-The transcript also leaves out repeats, and speech that looks like them, unless they're kept.
+The transcript also leaves out repeats, and speech that looks like them, unless they're kept. A shift
+leaves out the cues that it puts before zero.
 
 ## What's proved
 These hold for every text that's given to `parse`. Turning bytes into that text is only tested.
@@ -138,13 +181,14 @@ These hold for every text that's given to `parse`. Turning bytes into that text 
 - **The transcript's words.** It has each word of each cue's `words()` once, in order, with its own times and its cue's line, except for the repeats, or with them if they're kept. The lines that are left out are just the longest run that the rule for repeats allows. Where a cue's lines begin, and the text and speaker that each is compared by, are only tested.
 - **Passages.** None is empty. Each has the earliest start and latest end of its words, and its text is those words with at most one space between them. Where that space is left out, where passages begin and who speaks them are only tested.
 - **Search.** There's one hit for each place where a passage's text has the phrase's terms in a row, in order, and no other. A phrase with no terms has none. A hit has its passage's speaker, the words from where its first term begins to where its last ends, and their earliest start and latest end. Splitting text into terms, and ignoring case and composition, is only tested.
-- **No crash or hang.** No call can panic, short of running out of memory. `parse`, `parse_bytes`, `showing_at`, `words`, `transcript` and `search` always end. How long they take is only tested.
+- **Shifting.** The new track has just the cues that the rule doesn't leave out, in the same order. The start and end of each, and of its spans and words, is the old time plus the amount, or zero if that's negative. Each has the same words, spans' text and styles, speakers, label, settings, line and `raw` text. From zero on, the same cues show at each moment of the recording as before. The format and header are the same, and no warning but an overlap's is lost or added. A shift fails just when the end of a cue or a time of a span would pass the largest. What's proved above of the lookup, overlaps, the transcript, passages and search holds of a shifted track too.
+- **No crash or hang.** No call can panic, short of running out of memory. `parse`, `parse_bytes`, `showing_at`, `words`, `transcript`, `search` and `shifted` always end. How long they take is only tested.
 
-The claims are on `parse`, `read_lines` and `showing_at` in timedtext.stet, and in src/run_ins.stet.
-Most of their terms are defined in src/reader_rules.stet. Those of the transcript are on `transcript`
-in timedtext.stet, and in src/cue_lines.stet, src/repeats.stet, src/passages.stet and
-src/transcript.stet. They take the claims of Stet's `std`, `unicode` and `html` as given. No rule is
-left to a check at run time.
+The claims are on Track, `parse`, `read_lines`, `showing_at` and `shifted` in timedtext.stet, and in
+src/run_ins.stet. Most of their terms are defined in src/reader_rules.stet and src/shifts.stet.
+Those of the transcript are on `transcript` in timedtext.stet, and in src/cue_lines.stet,
+src/repeats.stet, src/passages.stet and src/transcript.stet. They take the claims of Stet's `std`,
+`unicode` and `html` as given. No rule is left to a check at run time.
 
 ## What's only tested
 - That damage leaves the text of the cues around it alone. Tests drop, add or change a character at each place in a timing line, drop or add a line break at each place in a cue, cut a file short at each byte, and replace whole cues with generated junk.
@@ -155,4 +199,4 @@ left to a check at run time.
 - That a negative start time is damage, and not a lost line break.
 - That whole transcripts of generated files, and searches of them, are what slow and plain versions of the rules give. No real rolling captions have been tried.
 - The other warnings, and that a cue gets just one overlap warning, which names the nearest cue.
-- Speed. A file of 200,000 cues is read, with a lookup at each one, in under a second. Files built to be slow, with a million tags or with cues that all overlap, take about as long. Reading 200,000 rolling cues and making their transcript takes about a second, and a search of it about 50 ms. A search takes linear time, even if a long phrase has a hit at every word. Finding repeats doesn't always: two cues of 200,000 lines each, with speakers placed to make it slow, take a few seconds.
+- Speed. A file of 200,000 cues is read, with a lookup at each one, in under a second. Shifting it takes about 0.1 s. Files built to be slow, with a million tags or with cues that all overlap, take about as long. Reading 200,000 rolling cues and making their transcript takes about a second, and a search of it about 50 ms. A search takes linear time, even if a long phrase has a hit at every word. Finding repeats doesn't always: two cues of 200,000 lines each, with speakers placed to make it slow, take a few seconds.
