@@ -166,29 +166,43 @@ The transcript also leaves out repeats, and speech that looks like them, unless 
 leaves out the cues that it puts before zero.
 
 ## What's proved
-These hold for every text that's given to `parse`. Turning bytes into that text is only tested.
+These hold for every text that's given to `parse`. Three steps that they rest on are only tested:
 
-- **Lost line breaks.** Putting one back only parts a line, and loses none of it. A timing line that can be read is never parted, each line that is parted is quoted in a warning, and each cue has the number of the file's line that it's on. Which lines are parted, and where, is only tested. Below, each part counts as a line.
-- **Usual timing lines.** A line such as `01:02:03,456 --> 01:02:04,000` that doesn't end before it starts gives a cue with exactly that start and end, whatever the other lines hold. Each time may have either decimal mark and may leave out its hours, and a space and printable ASCII may follow.
-- **Other timing lines.** Any other that can be read, isn't a comment and doesn't end before it starts gives a cue too, and each cue has the times that were read from its line. Which of those lines can be read, and what times they give, is only tested.
-- **No cue comes twice.** Cues are in order of start time, and in the file's order if they start together.
-- **Numbers.** A line with only a number is a cue's `label` if it's directly above that cue's timing line. No other number is a label. Any other number below a cue's timing line stays in its `raw` text, up to the next timing line or its label, unless it's in a comment.
-- **A cue's lines.** `raw` is any speech on the timing line, and then each line down to the next timing line, once and in order, less blank lines, comments, a joined segment's header and the next label. Only a line that has an arrow, or starts with a digit and has a colon, in any of their spellings, can count as a timing line. Telling which of those are damaged timing lines and which are speech is only tested, and so is telling settings from speech.
-- **No line is lost.** Each line is blank, is a cue's label or timing line, is in a cue's `raw` text, or is quoted in a warning. The one exception is a headed file's paragraph that begins with WEBVTT, NOTE, STYLE or REGION, down to the first readable timing line in it. Recognizing a headed file, and leaving those paragraphs out, is only tested. So is turning `raw` into `text()`, turns and words. The proof goes by whole lines, so noticing a cue that ran into another line is only tested too.
+- **Turning bytes into that text.**
+- **Telling what a line is:** whether the file is headed, which lines are comments or headers, which are damaged timing lines and not speech, and where a timing line's settings end.
+- **Turning a cue's `raw` text into `text()`, speakers, styles and timed words.** So it's proved that a line reaches `raw`, and that a cue's words reach the transcript, but not that each word of `raw` is among those words.
+
+**Reading a file**
+- **Lost line breaks.** Putting one back loses none of the line, and a warning quotes that line. A timing line that can be read is never parted. Cues keep the file's line numbers. Which lines are parted, and where, is only tested. In the rules below, each part counts as a line.
+- **Usual timing lines.** A line such as `01:02:03,456 --> 01:02:04,000` that doesn't end before it starts gives a cue with exactly those times, whatever the other lines hold. Each time may have either decimal mark, and has two digits of hours or none. A space and printable ASCII may follow.
+- **Other timing lines.** Each one that can be read gives a cue with the times that were read, unless it's a comment or ends before it starts. Which ones can be read, and that their times are read rightly, is only tested.
+- **Order.** No cue comes twice. Cues are in order of start time, and in the file's order if they start together. Warnings are in order of line.
+- **Numbers.** A line with only a number is a cue's `label` just when it's directly above that cue's timing line. A number inside a cue that no timing line follows directly stays in `raw`, unless it's in a comment.
+- **A cue's lines.** `raw` is any speech on the timing line, and then each line down to the next timing line, once and in order. It leaves out only blank lines, comments, headers and the next label. A line can't be taken for a timing line unless it has an arrow, or starts with a digit and has a colon.
+- **No line is lost.** Each line that isn't blank is a cue's label or timing line, is in a cue's `raw` text, or is quoted in a warning. The one exception is a headed file's paragraph that begins with WEBVTT, NOTE, STYLE or REGION, down to the first readable timing line in it. Noticing a cue that ran into another line is only tested.
+- **Timestamps.** The check on a timestamp in the text accepts it just when it's inside its cue and doesn't go back. Finding timestamps, and giving their times to words, is only tested.
+
+**Using a track, shifted or not**
 - **The lookup.** `showing_at` returns each cue that's showing, once and in the track's order, and no other.
-- **Overlaps.** Each cue that overlaps an earlier one gets an overlap warning, and each such warning names two cues that do overlap. Warnings are in order of line.
-- **Timestamps.** One that was read from the text is accepted exactly when it's inside its cue and doesn't go back. Finding them, and putting the times on the words, is only tested.
-- **The transcript's words.** It has each word of each cue's `words()` once, in order, with its own times and its cue's line, except for the repeats, or with them if they're kept. The lines that are left out are just the longest run that the rule for repeats allows. Where a cue's lines begin, and the text and speaker that each is compared by, are only tested.
-- **Passages.** None is empty. Each has the earliest start and latest end of its words, and its text is those words with at most one space between them. Where that space is left out, where passages begin and who speaks them are only tested.
-- **Search.** There's one hit for each place where a passage's text has the phrase's terms in a row, in order, and no other. A phrase with no terms has none. A hit has its passage's speaker, the words from where its first term begins to where its last ends, and their earliest start and latest end. Splitting text into terms, and ignoring case and composition, is only tested.
-- **Shifting.** The new track has just the cues that the rule doesn't leave out, in the same order. The start and end of each, and of its spans and words, is the old time plus the amount, or zero if that's negative. Each has the same words, spans' text and styles, speakers, label, settings, line and `raw` text. From zero on, the same cues show at each moment of the recording as before. The format and header are the same, and no warning but an overlap's is lost or added. A shift fails just when the end of a cue or a time of a span would pass the largest. What's proved above of the lookup, overlaps, the transcript, passages and search holds of a shifted track too.
-- **No crash or hang.** No call can panic, short of running out of memory. `parse`, `parse_bytes`, `showing_at`, `words`, `transcript`, `search` and `shifted` always end. How long they take is only tested.
+- **Overlaps.** Each cue that overlaps an earlier one gets an overlap warning, and each such warning names two cues that do overlap.
+- **The transcript's words.** It has each of the cues' `words()` once, in order, with its own times and its cue's line. Only repeats are left out, and none if they're kept. A cue's repeats are the longest run that the rule allows. Dividing a cue into the lines that are compared, each with its text and speaker, is only tested.
+- **Passages.** None is empty. Each has the earliest start and latest end of its words, and its text is those words with at most one space between them. Who speaks a passage, where it begins and where that space is left out are only tested.
+- **Search.** There's one hit for each place where a passage has the phrase's terms in a row, in order, and no other. A phrase with no terms has none. A hit has its passage's speaker, the words that it touches, and their earliest start and latest end. Splitting text into terms, and ignoring case and how accents are composed, is only tested.
 
-The claims are on Track, `parse`, `read_lines`, `showing_at` and `shifted` in timedtext.stet, and in
-src/run_ins.stet. Most of their terms are defined in src/reader_rules.stet and src/shifts.stet.
-Those of the transcript are on `transcript` in timedtext.stet, and in src/cue_lines.stet,
-src/repeats.stet, src/passages.stet and src/transcript.stet. They take the claims of Stet's `std`,
-`unicode` and `html` as given. No rule is left to a check at run time.
+**Shifting**
+- **Which cues are left.** A cue is left out just when it would start before zero and end at or before zero. The rest keep their order.
+- **Times.** Each start and end of a cue, span or word is the old time plus the amount, or zero if that's negative. So from zero on, the same cues show at each moment of the recording as before.
+- **What stays.** A cue keeps its words, styles, speakers, label, settings, line and `raw` text. The track keeps its format and header, and only warnings of overlaps can change.
+- **Refusal.** A shift fails just when a time would pass the largest.
+
+**No crash or hang**
+- No call can panic, short of running out of memory. But `format_time` takes only times from zero on, and your own code panics if it passes a negative one, as `cue.start - 5000` may be.
+- `parse`, `parse_bytes`, `showing_at`, `words`, `transcript`, `search` and `shifted` always end. How long they take is only tested.
+
+The main claims are in timedtext.stet. The others are in src/: run_ins.stet and timed_spans.stet for
+reading, and cue_lines.stet, repeats.stet, passages.stet and transcript.stet for the transcript. Most
+of their terms are defined in src/reader_rules.stet and src/shifts.stet. They take the claims of
+Stet's `std`, `unicode` and `html` as given. No rule is left to a check at run time.
 
 ## What's only tested
 - That damage leaves the text of the cues around it alone. Tests drop, add or change a character at each place in a timing line, drop or add a line break at each place in a cue, cut a file short at each byte, and replace whole cues with generated junk.
