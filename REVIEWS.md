@@ -67,3 +67,83 @@ gets a warning unless it says so.
   `0O:00:05,000 - 0O:00:08,000` / `Two` join One's cue and take its times.
 - A cue whose number runs into its timing line, as in `200:00:05,000 --> 00:00:08,000`, is skipped,
   with a warning.
+
+## 2027-01-08, a second look, at 926c234
+Three bugs were found, all in reading a speaker's label. The bug above is still there. Inputs are
+written as above.
+
+### What was tried
+- 40,000 cues built from known words, speakers, styles, colors, readings and timestamps, with tags
+  inside the labels. Each word came back with its own speaker, style and times.
+- 20,000 files of rolling captions, two to four lines high, made from a known script. Each
+  transcript was the script, with the right speakers.
+- 2,808 lost line breaks, with odd speech in front of each spelling of a timing line. Each gave the
+  sound file's cues, except outside README.md's limit.
+- About 80 files by hand: other ways to write a speaker, comments that speak of times, mixed
+  encodings, and searches in other scripts.
+- 24 large files, such as 200,000 cues on one line, 400,000 accents on one letter, and 50 MB of
+  random bytes. Reading, looking up, searching and shifting took about a second at most, and 9 s for
+  a million cues.
+- The demo, and README.md's two programs in a new project that added the package.
+
+### Bugs
+None of these gets a warning.
+
+**1. A speaker whose remark has a colon is quoted as the speaker before.**
+
+- Input: `ANN: Who?`; `BO (at 10:30): Me.`; `I took them.`
+- Right answer: ANN's "Who?", and then "Me. I took them." by `BO (at 10:30)`. By NOTES.md a name may
+  "have remarks in parentheses after it", and `BO (at ten): Me.` does give those two passages.
+- What it did: one passage, ANN's "Who? BO (at 10:30): Me. I took them."
+- It's the same for `Bo Lee (00:01:23): Me.`, as transcripts often have it, and for `[Bo: host]: Me.`
+
+**2. A ruby reading becomes part of a speaker's name.**
+
+- Input: `[<ruby>田中<rt>たなか</rt></ruby>]: はい`; `[田中]: そうです`
+- Right answer: one passage, by 田中. A closed reading only says how to read its text, and README.md
+  has it left out of the words. Japanese captions often give one just the first time a name is shown.
+- What it did: two passages, the first by "田中たなか", who isn't in the file, and the second by 田中.
+- A reading can also hide the label. `ANN: Who?`; `<ruby>Ito<rt>イトウ</rt></ruby>: Me.` is ANN's
+  "Who? Ito: Me.", though `Ito:` is a label.
+
+**3. A label is missed if a voice tag comes later in its line.**
+
+- Input: the one cue `ANN: Who?` / `BO: Me. <v Cy>And me.`
+- Right answer: turns by ANN, BO and Cy, as there are if `<v Cy>` begins a third line. By NOTES.md a
+  speaker lasts "until the next label or voice tag", and this label isn't inside a voice tag.
+- What it did: two turns, ANN's "Who? BO: Me." and Cy's "And me."
+- A label after a voice tag has ended is missed too. `<v Bo>Me.` / `</v>CY: And me.` is one passage,
+  Bo's "Me. CY: And me."
+
+### For the owner to decide
+As above, each was seen, and none gets a warning unless it says so.
+
+**Words that go to the wrong speaker.** After `ANN: Who?`, each of these cues is ANN's.
+- A colon with no plain space after it: `BO:Me.`, `BO:&nbsp;Me.`, `[田中]:はい` and `[田中]：はい`.
+  Neither README.md nor NOTES.md asks for that space, and Japanese and Chinese don't write one.
+- Other dashes: `‐ Me.` (U+2010), `― Me.` (U+2015, the dash for dialogue) and `－はい`.
+- Other particles, or one that comes first: `Jan van den Berg: Me.`, `Ana dos Santos: Me.` and
+  `van Dijk: Me.` NOTES.md reads as if they were names.
+- A sound beside the name, or a change in the middle of a line: `(laughs) BO: Me.`,
+  `BO [whispers]: Me.` and `Tell me. >> BO: Me.`
+- An override that isn't known, as in `{\c&H00FFFF&}BO: Me.` or `{\an8\fs20}BO: Me.` All of it stays
+  in the text.
+
+**Words that are lost, come twice or were never said**
+- One lost byte in a UTF-16 file costs every cue after it, though SPEC.md says that a damaged cue
+  never does. Four cues become one, of nonsense, with one warning of a bad character. A UTF-8 file
+  that's joined to a UTF-16 one is lost the same way, and may get no warning.
+- Captions that underline each word in turn, or grow by a word, aren't seen to repeat.
+  `<u>Heat</u> flows down`; `Heat <u>flows</u> down`; `Heat flows <u>down</u>` has the sentence three
+  times. `Heat`; `Heat flows`; `Heat flows down` is "Heat Heat flows Heat flows down".
+- A comment that WebVTT allows can become speech. `NOTE` / `00:01:00 → 00:02:00 needs review` gives a
+  cue, and the speaker before is quoted as saying "needs review". Its warnings are only of a missing
+  blank line and of order. With `-` for the arrow it's a skipped cue, which ends that speaker's turn.
+- A ratio can become a timing line. `The ratio goes 1:2:3 → 2:4:6` / `as you see.` loses the ratios,
+  and puts "as you see." at 01:02:03, with a warning of a lost line break.
+- Equal timestamps don't part words. `a<00:01.500>b<00:01.500>c<00:01.500>d` has "a", "bc" and "d".
+
+**Search**
+- It misses `Wärme&shy;lehre` for "Wärmelehre", `ＤＮＡ` for "DNA", `CO₂` for "CO2", and a word inside
+  Khmer text, which has no spaces.
+- It finds `C++` for "C#", and `x²` for "x³".
