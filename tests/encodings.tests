@@ -3,9 +3,9 @@ import ./helpers { passages, problems }
 
 const file = "\u{feff}1\r\n00:00:01,000 --> 00:00:02,000\r\nCafé 🎵"
 
-fn utf16(is_big_endian: Bool) -> List<u8> {
+fn utf16(text: Str, is_big_endian: Bool) -> List<u8> {
   var bytes = List<u8>()
-  for unit in file.to_utf16() {
+  for unit in text.to_utf16() {
     if is_big_endian { bytes.put_be16(unit) } else { bytes.put_le16(unit) }
   }
 
@@ -13,7 +13,7 @@ fn utf16(is_big_endian: Bool) -> List<u8> {
 }
 
 test "UTF-8 and both kinds of UTF-16 are read" {
-  track = parse_bytes(each(copy file.bytes, utf16(true), utf16(false)))
+  track = parse_bytes(each(copy file.bytes, utf16(file, true), utf16(file, false)))
   expect passages(track) == [(1000, 2000, "Café 🎵")]
   expect track.cues[0].label == "1" and track.warnings.is_empty()
 }
@@ -27,7 +27,34 @@ test "a bad byte costs only its own character" {
 }
 
 test "UTF-16 that's cut short is reported" {
-  track = parse_bytes(utf16(false) + [0x41])
+  track = parse_bytes(utf16(file, false) + [0x41])
   expect passages(track) == [(1000, 2000, "Café 🎵\u{fffd}")]
   expect problems(track) == [(3, :unreadable_character)]
+}
+
+fn four_cues(first: Str, line_end: Str) -> Text {
+  var written = "\u{feff}"
+  for at, text in [first, "Two", "Three", "Four"] {
+    written.add("{at + 1}\n00:00:0{at + 1},000 --> 00:00:0{at + 2},000\n{text}\n\n")
+  }
+
+  written.replace("\n", line_end)
+}
+
+test "the cues after a lost or extra byte in UTF-16 are read" {
+  written = four_cues("One", each("\n", "\r\n"))
+  var bytes = utf16(written, is_big_endian: each(true, false))
+  letter = written.cut('n').0.to_utf16().size * 2
+  if each(true, false) { _ = bytes.remove(letter + each(0, 1)) } else { bytes.insert(letter, 0x41) }
+
+  track = parse_bytes(bytes)
+  expect passages(track)[1..] == [(2000, 3000, "Two"), (3000, 4000, "Three"), (4000, 5000, "Four")]
+  expect problems(track) == [(3, :unreadable_character)]
+}
+
+test "sound UTF-16 is read as written, though half of each of two letters may spell a line break" {
+  first = each("One", "ਅ一ਅ 上a上")
+  track = parse_bytes(utf16(four_cues(first, each("\n", "\r\n")), each(true, false)))
+  expect track.cues.map(cue => cue.text()) == [first, "Two", "Three", "Four"]
+  expect track.warnings.is_empty()
 }
