@@ -1,16 +1,7 @@
 import timedtext { parse_bytes }
-import ./helpers { passages, problems }
+import ./helpers { passages, problems, utf16 }
 
 const file = "\u{feff}1\r\n00:00:01,000 --> 00:00:02,000\r\nCafé 🎵"
-
-fn utf16(text: Str, is_big_endian: Bool) -> List<u8> {
-  var bytes = List<u8>()
-  for unit in text.to_utf16() {
-    if is_big_endian { bytes.put_be16(unit) } else { bytes.put_le16(unit) }
-  }
-
-  bytes
-}
 
 test "UTF-8 and both kinds of UTF-16 are read" {
   track = parse_bytes(each(copy file.bytes, utf16(file, true), utf16(file, false)))

@@ -70,3 +70,12 @@ pub fn slips(line: Str) -> List<Text> {
 
   slipped
 }
+
+pub fn utf16(text: Str, is_big_endian: Bool) -> List<u8> {
+  var bytes = List<u8>()
+  for unit in text.to_utf16() {
+    if is_big_endian { bytes.put_be16(unit) } else { bytes.put_le16(unit) }
+  }
+
+  bytes
+}
