@@ -15,6 +15,7 @@
 9. A search gives every place where the phrase is in a passage, and no other.
 10. No file, phrase or amount of shift crashes or hangs my program.
 11. Each time in a shifted track is exactly the old time plus the amount, or zero if that's negative.
+12. One lost or extra byte in UTF-16 never costs me the cues around it, within the limit that README.md gives.
 
 ## Other rules
 - Numbered means SubRip (.srt), and headed means WebVTT (.vtt).
@@ -45,6 +46,7 @@
 - A ruby reading may go over several lines of its cue. One that's ended by a new `<ruby>` isn't closed, so it stays in the text.
 - A timestamp in the text that can't be read, goes back or is outside its cue is ignored, with a warning.
 - Older encodings such as Windows-1252 aren't guessed. Their letters outside ASCII become U+FFFD, with a warning for each line.
+- Where several places suit a lost or extra byte equally, the first is taken, so text with no ASCII may be garbled in front of the damage too. Its U+FFFD never stands alone below a cue's label, but takes the place of that line break. Line numbers from there on may be one off, as they may if the byte was in a line break.
 - Repeats go by the lines of a cue's `text()`, so a turn, a `<br>` and `&#10;` each begin one. Case, punctuation and the spelling of accents all count. A cue with no words still stands between its neighbors, so they aren't compared, but a skipped one doesn't.
 - Two lines may differ in the amount and kind of their whitespace, but not in whether there is any. So `now here` doesn't repeat `nowhere`.
 - The new lines of a named turn belong to the speaker whom it names, even if it begins in a repeat. After `Go`, the cue `ANN: Go` / `on` gives "on" to ANN, in a new passage.

@@ -52,7 +52,7 @@ demo/main.stet is a small lecture search to start from. Build it with
 | Call | What it gives |
 |-|-|
 | `parse(text)` | A Track: its `format`, `header`, `cues` in order of start time, and `warnings` in order of line. |
-| `parse_bytes(bytes)` | The same from UTF-8, or from UTF-16 with a byte order mark. Use this for a file, since a bad byte then costs one character. |
+| `parse_bytes(bytes)` | The same from UTF-8, or from UTF-16 with a byte order mark. Use this for a file, since a bad byte then costs one character, or at most its cue. A file has one encoding, so don't join files that differ in it. |
 | `track.showing_at(ms)` | The cues that have started and haven't ended. A cue that ends at 2000 isn't showing at 2000. |
 | `cue.start`, `cue.end` | Whole milliseconds. A cue also has its `label`, `settings`, `line` and `raw` text. |
 | `cue.text()`, `cue.speakers()` | The spoken text without tags, speaker labels or ruby readings, and who speaks it. |
@@ -152,6 +152,20 @@ in the same places as the end time, and the cue mustn't end before it starts. No
 header parted, or a line that can be read as it stands, such as `200:00:05,000 --> 00:00:08,000`.
 And `-00:00:05,000 --> 00:00:08,000` has a negative time, so its cue is skipped and quoted.
 
+## A lost or extra byte
+In UTF-16, one lost or extra byte puts every later character out of step, and leaves the file with
+an odd number of bytes. Such a file is put back in step at the place that gives it the most line
+breaks, and among those, the most ASCII characters. U+FFFD stands there, with an
+`:unreadable_character` warning. The cue that it's in may be garbled or skipped, and the others are
+read as usual. A file with an even number of bytes is always read as it stands.
+
+That has a limit.
+- It mends one byte in a file, after the byte order mark. A second one, or an end that's cut off inside a character, can cost many cues, and may get no warning.
+- If no place gains a line break, as in the last line, the file is taken to be cut short.
+- Text can mislead it where a Gurmukhi, Gujarati, Malayalam or Sinhala character is directly beside one whose code ends in 00, as in `ਅ一`. Out of step, those can spell a line break.
+- A byte in a blank line may cost one of the two cues beside it.
+- The cue above may gain text: the front of the damaged cue, if no blank line parts them or an extra byte falls inside a character, or the rest of a damaged comment. And a file whose WEBVTT line is damaged is read as numbered.
+
 ## Words that stay out of the text
 These are the ways that words can be missing from `text()` with no warning.
 
@@ -206,6 +220,7 @@ Stet's `std`, `unicode` and `html` as given. No rule is left to a check at run t
 
 ## What's only tested
 - That damage leaves the text of the cues around it alone. Tests drop, add or change a character at each place in a timing line, drop or add a line break at each place in a cue, cut a file short at each byte, and replace whole cues with generated junk.
+- That a lost or extra byte in UTF-16 costs no other cue, within its limit. Tests lose or add one at each place in generated files, in several scripts.
 - That a file whose timing lines ran into the lines above gives the cues and warnings of the sound file, and that each spelling of a timing line, sound or damaged, is read as the usual one is.
 - That each timing line gives a cue or a warning, whichever line breaks are lost, unless it ends up in a comment of one line.
 - That each spoken word reaches one cue's `text()` and `words()`, or a warning. A test follows every word of generated files with tags and labels, as their line breaks are damaged, lines are lost and the end is cut off. It allows for a word that looks like a cue's label or a part of a speaker's name, as listed above.

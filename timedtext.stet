@@ -207,7 +207,7 @@ fn read_lines(written: [Str], speaker_labels: SpeakerLabels) -> Track {
 }
 
 // Like `parse`, for a file's bytes. They may be UTF-8, or UTF-16 with a byte order mark. An invalid
-// byte becomes U+FFFD, with a warning.
+// byte becomes U+FFFD, with a warning, and so does one byte that UTF-16 has lost or gained.
 pub fn parse_bytes(bytes: [u8], speaker_labels: SpeakerLabels = :names) -> Track {
   claim terminates
 

@@ -1,7 +1,7 @@
 // Reads and shifts a very long file, and files that are built to make a reader slow. Work that grew
 // with the square of their size would take minutes, so the time limit can be loose.
 
-import timedtext { format_time, parse }
+import timedtext { format_time, parse, parse_bytes }
 
 const count = 200_000
 const time_limit = 30s
@@ -57,6 +57,13 @@ fn main() {
   timed("a long name and many spans", () => {
     is_one_cue("<v {"A".repeat(count)}>" + "<b>a</b> ".repeat(count))
   })
+
+  var wide = List<u8>()
+  for unit in "\u{feff}{long_file()}".to_utf16() { wide.put_le16(unit) }
+  timed("a long file in UTF-16", () => parse_bytes(wide).cues.size == count + 1)
+
+  _ = wide.remove(wide.size / 2)
+  timed("that file with a byte lost", () => parse_bytes(wide).cues.size >= count)
 
   lecture = parse(long_file())
   timed("a long track, shifted later", () => {
