@@ -2,6 +2,17 @@
 
 import ./helpers { said, track_by_seconds }
 
+// The passages when `line` follows ANN's question. It's the same in her cue and in the next.
+fn after_ann(line: Str) -> List<Text> {
+  apart = said(track_by_seconds(["ANN: Who?", line]).transcript())
+  for line_break in ["\n", "<br>"] {
+    together = said(track_by_seconds(["ANN: Who?{line_break}{line}"]).transcript())
+    expect (line, together) == (line, apart)
+  }
+
+  apart
+}
+
 test "characters that can't be seen don't hide a label, a dash or >>" {
   track =
     track_by_seconds(["ANN: Who?", "&lrm;BO: Me.", "&nbsp;- Not me.", "\u{202b}>> CY: Nor me."])
@@ -11,4 +22,51 @@ test "characters that can't be seen don't hide a label, a dash or >>" {
   expect track.warnings.is_empty()
   expect said(track_by_seconds(["ANN: Who?", "&lrm;- Me."]).transcript())
     == ["ANN|Who?", "?|\u{200e}- Me."]
+}
+
+const unseen: List<Int> = [
+  0x20, 0xa0, 0x2007, 0x202f, 0x61c, 0x200e, 0x200f, 0x202a, 0x202b, 0x202c, 0x202d, 0x202e, 0x2066,
+  0x2067, 0x2068, 0x2069,
+]
+
+type Form = plain | reference | in_italics
+type Unseen { pick: u8, form: Form }
+
+fn Unseen.char(self) -> Char {
+  Char.of(u32(unseen[Int(@pick) % unseen.size])) else panic("each is a character")
+}
+
+fn Unseen.written(self) -> Text {
+  match @form {
+    :plain => "{@char()}"
+    :reference => "&#{Int(@char())};"
+    :in_italics => "<i>{@char()}</i>"
+  }
+}
+
+fn write(chars: [Unseen]) -> Text { chars.map(char => char.written()).join("") }
+
+test "what can't be seen in front of a label goes with it" (
+  front: List<Unseen>,
+  middle: List<Unseen>,
+) {
+  for mark in ["", "-", "—", ">>"] {
+    for (label, name) in [("BO", "BO"), ("Bo Lee (off)", "Bo Lee (off)"), ("[בו]", "בו")] {
+      line = "{write(front)}{mark}{write(middle)}{label}: Me."
+      expect (line, after_ann(line)) == (line, ["ANN|Who?", "{name}|Me."])
+      expect track_by_seconds([line]).cues[0].text() == "Me."
+    }
+  }
+}
+
+test "in front of anything else it stays in the text, and changes no speaker" (
+  front: List<Unseen>,
+) {
+  for rest in ["- Me.", "–Me.", "— Me.", ">> Me.", "Me.", "-5 degrees", "--so", "bo: Me."] {
+    line = write(front) + rest
+    speakers = [line, rest].map(text => after_ann(text).map(passage => "{passage.cut('|').0}"))
+    expect (line, speakers[0]) == (line, speakers[1])
+    expect track_by_seconds([line]).cues[0].text()
+      == (front.map(char => "{char.char()}").join("") + rest).trim_start()
+  }
 }
