@@ -16,6 +16,7 @@
 10. No file, phrase or amount of shift crashes or hangs my program.
 11. Each time in a shifted track is exactly the old time plus the amount, or zero if that's negative.
 12. One lost or extra byte in UTF-16 never costs me the cues around it, within the limit that README.md gives.
+13. Direction marks before a label never change who speaks.
 
 ## Other rules
 - Numbered means SubRip (.srt), and headed means WebVTT (.vtt).
@@ -41,6 +42,7 @@
 - Styles and speakers end with their cue. Inside it, a speaker lasts until the next label or voice tag, or for a label, until a line starts with a dash or `>>`.
 - `Alice:` is a speaker by default, and so are its look-alikes, such as `Theorem:`, `O(n):`, `Thanks. BOB:` and `HERE'S THE THING:`. Only `:tags_only` keeps them all as text.
 - A name in a label has up to four words, each capitalized, a number or a particle such as "van". It may follow a dash or `>>`, and have remarks in parentheses after it. If any of it is in a script without capitals, it needs brackets or a voice tag.
+- The direction marks are U+061C, U+200E, U+200F, U+202A to U+202E and U+2066 to U+2069, and the no-break spaces are U+00A0, U+2007 and U+202F. They're also passed over between a dash or `>>` and a label. Anywhere else, a direction mark is a character like any other, even in a name.
 - Labels aren't looked for inside a voice tag, or where no word follows them in the cue.
 - Where the speaker doesn't change, the spaces around a `<br>` are kept. A speaker doesn't change at a line break that's written as `&#10;`.
 - A ruby reading may go over several lines of its cue. One that's ended by a new `<ruby>` isn't closed, so it stays in the text.

@@ -60,7 +60,7 @@ pub fn Turn.text(self) -> Text {
   if @spans.all(span => span.is_spoken) { text } else { text.trim() }
 }
 
-fn spoken_text(spans: [Span]) -> Text {
+pub fn spoken_text(spans: [Span]) -> Text {
   claim result == spoken_bytes(spans)
 
   var text = ""

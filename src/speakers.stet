@@ -9,7 +9,7 @@ pub type SpeakerLabels =
   | capitals  // "ALICE: Hello" and "[Alice]: Hello", which leaves "Theorem: …" as text.
   | tags_only
 
-// `size` covers the name, its colon and the spaces around them.
+// `size` covers the name, all that's in front of it, its colon and the spaces after that.
 pub data SpeakerLabel { name: Str, size: Size }
 
 // A phrase with more words than this is more likely a title or a sentence than a name.
@@ -28,11 +28,21 @@ pub fn marks_change_of_speaker(line: Str) -> Bool {
 fn after_change_mark(line: Str) -> Str? {
   from line
 
+  seen = unicode.split_prefix_where(line, char => is_indent(char) or is_direction_mark(char)).1
   for mark in change_marks {
-    if line.trim_start().strip_prefix(mark) is some(rest) { return rest }
+    if seen.strip_prefix(mark) is some(rest) { return rest }
   }
 
   none
+}
+
+// ASCII whitespace, or a no-break space.
+fn is_indent(char: Char) -> Bool {
+  char is ' ' | '\t' | '\n' | '\u{c}' | '\r' | '\u{a0}' | '\u{2007}' | '\u{202f}'
+}
+
+fn is_direction_mark(char: Char) -> Bool {
+  char is '\u{61c}' | '\u{200e}' | '\u{200f}' | '\u{202a}'..='\u{202e}' | '\u{2066}'..='\u{2069}'
 }
 
 pub fn read_speaker_label(line: Str, labels: SpeakerLabels) -> SpeakerLabel? {
@@ -45,7 +55,8 @@ pub fn read_speaker_label(line: Str, labels: SpeakerLabels) -> SpeakerLabel? {
   // With no space after it, the colon is part of something like a time or a web address.
   if after.get(0) is some(next) and not spaces.has(next) { return none }
 
-  name = try read_name(unicode.trim(before), labels)
+  seen = unicode.split_prefix_where(before, char => char.is_space() or is_direction_mark(char)).1
+  name = try read_name(unicode.trim(seen), labels)
   SpeakerLabel { name, size: try Size.of(line.size - after.trim_start().size) }
 }
 

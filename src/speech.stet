@@ -2,7 +2,7 @@
 // of its cue.
 
 import unicode
-import ./cues { Span, Style, Turn }
+import ./cues { Span, Style, Turn, spoken_text }
 import ./speakers { SpeakerLabels, marks_change_of_speaker, read_speaker_label }
 import ./tags { Effect, Token }
 import ./timed_spans { TimedSpans }
@@ -165,9 +165,14 @@ pub fn Speech.finish(take self) -> List<Turn> {
 fn trimmed(take spans: List<Span>) -> List<Span> {
   last = spans.find_last_where(span => not span.text.is_blank()) else return []
   spans.truncate(last + 1)
-  if spans.find_where(span => not span.text.is_blank()) is some(first) {
-    spans.remove_range(0, first)
-  }
+
+  // No-break spaces in front of a dash or >> stay, even if a tag gives them a span of their own.
+  is_marked = spans[0].text.is_blank() and marks_change_of_speaker(spoken_text(spans))
+  first = spans.find_where(span => {
+    if is_marked { not span.text.trim().is_empty() } else { not span.text.is_blank() }
+  })
+
+  if first is some(at) { spans.remove_range(0, at) }
 
   if edit spans.first() is some(span) { span.text = span.text.trim_start() }
   if edit spans.last() is some(span) { span.text = span.text.trim_end() }

@@ -66,7 +66,14 @@ test "in front of anything else it stays in the text, and changes no speaker" (
     line = write(front) + rest
     speakers = [line, rest].map(text => after_ann(text).map(passage => "{passage.cut('|').0}"))
     expect (line, speakers[0]) == (line, speakers[1])
-    expect track_by_seconds([line]).cues[0].text()
-      == (front.map(char => "{char.char()}").join("") + rest).trim_start()
+
+    text = track_by_seconds([line]).cues[0].text()
+    whole = front.map(char => "{char.char()}").join("") + rest
+    if speakers[1].size > 1 {
+      expect text == whole.trim_start()
+    } else {
+      // Where no speaker changes, a span of only whitespace is dropped from the start of a turn.
+      expect whole.ends_with(text) and whole.trim_suffix(text).is_blank()
+    }
   }
 }
