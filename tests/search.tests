@@ -63,6 +63,16 @@ test "a term may have several words, and a word several terms" {
   expect found(transcript, "tro") == [] and found(transcript, "かん") == []
 }
 
+test "a soft hyphen doesn't part a term, and stays in the word" {
+  transcript = track_of([cue(1000, 2000, "Die Wärme&shy;lehre ist well-known")]).transcript()
+  for phrase in ["Wärmelehre", "Wärme\u{ad}lehre", "\u{ad}Wär\u{ad}melehre\u{ad}"] {
+    expect found(transcript, phrase) == [("Wärme\u{ad}lehre", 1000, 2000)]
+  }
+
+  expect found(transcript, "lehre") == []
+  expect found(transcript, "well known") == [("well-known", 1000, 2000)]
+}
+
 test "a hit runs from its earliest start to its latest end" {
   track = track_of([cue(1000, 9000, "big <00:08.000>red"), cue(2000, 3000, "bus")])
   expect found(track.transcript(), "red bus") == [("red|bus", 2000, 9000)]
