@@ -28,3 +28,18 @@ test "each character gives the same terms whether it's composed or not" {
     if decomposed != text { expect (text, keys(decomposed)) == (text, keys(text)) }
   }
 }
+
+const samples: List<Text> = ["a", "É", "e", "\u{301}", "4", "字", "か", "\u{3099}", " ", "-"]
+
+test "soft hyphens change no term, and are at neither end of one" (pieces: List<(u8, Bool)>) {
+  var plain = "", hyphenated = ""
+  for (pick, is_hyphen) in pieces {
+    sample = samples[Int(pick) % samples.size]
+    if not is_hyphen { plain.add(sample) }
+    hyphenated.add(if is_hyphen { "\u{ad}" } else { sample })
+  }
+
+  expect (hyphenated, keys(hyphenated)) == (hyphenated, keys(plain))
+  expect written(hyphenated).map(term => term.replace("\u{ad}", "")) == written(plain)
+  expect not written(hyphenated).any(term => term.starts_with("\u{ad}") or term.ends_with("\u{ad}"))
+}
