@@ -97,9 +97,10 @@ cue, and again as the first line of the next, the second is left out with no war
 
 **Search.** A phrase is compared with each passage's text term by term, so a hit stays within one
 passage, and hits may overlap. A term is a run of letters and digits with their marks, but each Han,
-Hiragana, Katakana or Thai letter is a term by itself. All else only separates terms, so `well known`
-finds `Well-known,` and `know` doesn't. Case is ignored. Accents count, composed or not. Make the
-transcript once, and search it as often as you like.
+Hiragana, Katakana or Thai letter is a term by itself. A soft hyphen neither parts a term nor counts
+in it, though the words keep it. All else only separates terms, so `well known` finds `Well-known,`
+and `know` doesn't. Case is ignored. Accents count, composed or not. Make the transcript once, and
+search it as often as you like.
 
 ## Shifting a track
 When a recording gets a new intro, or its start is trimmed, shift its track by as many milliseconds.
@@ -201,7 +202,7 @@ These hold for every text that's given to `parse`. Three steps that they rest on
 - **Overlaps.** Each cue that overlaps an earlier one gets an overlap warning, and each such warning names two cues that do overlap.
 - **The transcript's words.** It has each of the cues' `words()` once, in order, with its own times and its cue's line. Only repeats are left out, and none if they're kept. A cue's repeats are the longest run that the rule allows. Dividing a cue into the lines that are compared, each with its text and speaker, is only tested.
 - **Passages.** None is empty. Each has the earliest start and latest end of its words, and its text is those words with at most one space between them. Who speaks a passage, where it begins and where that space is left out are only tested.
-- **Search.** There's one hit for each place where a passage has the phrase's terms in a row, in order, and no other. A phrase with no terms has none. A hit has its passage's speaker, the words that it touches, and their earliest start and latest end. Splitting text into terms, and ignoring case and how accents are composed, is only tested.
+- **Search.** There's one hit for each place where a passage has the phrase's terms in a row, in order, and no other. A phrase with no terms has none. A hit has its passage's speaker, the words that it touches, and their earliest start and latest end. Splitting text into terms, and ignoring case, soft hyphens and how accents are composed, is only tested.
 
 **Shifting**
 - **Which cues are left.** A cue is left out just when it would start before zero and end at or before zero. The rest keep their order.

@@ -23,9 +23,14 @@ pub fn find_terms(text: Str) -> List<Term> {
     here = unicode.split_prefix_where(rest, char => role_of(char) is :mark | :separator).1
     rest = here
     first = role_of(rest.next_char() else break)
-    rest = unicode.split_prefix_where(rest, char => goes_on(first, role_of(char))).1
-    key = key_of(here.first_bytes(here.size - rest.size))
-    terms.push(Term { key, start: text.size - here.size, end: text.size - rest.size })
+    (tail, after) = unicode.split_prefix_where(rest, char => goes_on(first, role_of(char)))
+    rest = after
+
+    // Soft hyphens at its end may be another word, which the term doesn't touch.
+    hyphens = unicode.split_suffix_where(tail, char => char == '\u{ad}').1
+    start = text.size - here.size
+    end = text.size - rest.size - hyphens.size
+    terms.push(Term { key: key_of(here.first_bytes(end - start)), start, end })
   }
 
   terms
@@ -37,6 +42,7 @@ fn role_of(char: Char) -> Role {
   match char {
     'a'..='z' | 'A'..='Z' | '0'..='9' => :run
     '\0'..='\u{7f}' => :separator
+    '\u{ad}' => :mark  // A soft hyphen.
 
     // Unicode gives these letters no script, since the Japanese ones share them.
     '〆' | '〱'..='〵' | '〼' | 'ー' | 'ｰ' => :alone
@@ -54,9 +60,9 @@ fn role_of(char: Char) -> Role {
   }
 }
 
-// This is Unicode's canonical caseless match.
+// This is Unicode's canonical caseless match, of the term without its soft hyphens.
 fn key_of(term: Str) -> Text {
   if term.bytes.is_ascii() { return term.lower_ascii() }
 
-  unicode.nfd(unicode.fold_full(unicode.nfd(term)))
+  unicode.nfd(unicode.fold_full(unicode.nfd(term.replace("\u{ad}", ""))))
 }
