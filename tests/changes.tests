@@ -77,3 +77,23 @@ test "in front of anything else it stays in the text, and changes no speaker" (
     }
   }
 }
+
+test "a colon in a remark or in brackets doesn't end a label" {
+  track = track_by_seconds([
+    "ANN: Who?",
+    "BO (at 10:30): Me.",
+    "I took them.",
+    "Cy Lee (00:01:23): No: I did.",
+    "[Di: host]: Stop.",
+    "[00:01:23]: Go.",
+    "ED (note: off) left",
+  ])
+
+  expect track.warnings.is_empty()
+  expect said(track.transcript()) == [
+    "ANN|Who?",
+    "BO (at 10:30)|Me. I took them.",
+    "Cy Lee (00:01:23)|No: I did.",
+    "Di: host|Stop. [00:01:23]: Go. ED (note: off) left",
+  ]
+}
