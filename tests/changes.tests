@@ -97,3 +97,35 @@ test "a colon in a remark or in brackets doesn't end a label" {
     "Di: host|Stop. [00:01:23]: Go. ED (note: off) left",
   ]
 }
+
+table Filler | written: Str | has_letter: Bool {
+  word       | "at"         | true
+  han        | "田"         | true
+  number     | "10"         | false
+  colon      | ":"          | false
+  clause     | ": "         | false
+  nested     | "(:)"        | false
+  comma      | ", "         | false
+}
+
+test "whatever closed parentheses or brackets hold, the label ends at the colon after them" (
+  fillers: List<Filler>,
+) {
+  inside = fillers.map(filler => filler.written).join("")
+  is_name =
+    not inside.is_blank() and (fillers.any(filler => filler.has_letter) or not inside.has(':'))
+
+  for speech in ["Me.", "No: I (said: [so]): yes"] {
+    for name in ["BO ({inside})", "Bo Lee (off) ({inside})"] {
+      expect after_ann("{name}: {speech}") == ["ANN|Who?", "{name}|{speech}"]
+    }
+
+    line = "[{inside}]: {speech}"
+    expect after_ann(line)
+      == if is_name { ["ANN|Who?", "{inside.trim()}|{speech}"] } else { ["ANN|Who? {line}"] }
+  }
+
+  for line in ["BO ({inside}: Me.", "[{inside}: Me.", "BO ({inside}) left", "[{inside}] left"] {
+    expect after_ann(line) == ["ANN|Who? {line}"]
+  }
+}
