@@ -42,6 +42,7 @@
 - Styles and speakers end with their cue. Inside it, a speaker lasts until the next label or voice tag, or for a label, until a line starts with a dash or `>>`.
 - `Alice:` is a speaker by default, and so are its look-alikes, such as `Theorem:`, `O(n):`, `Thanks. BOB:` and `HERE'S THE THING:`. Only `:tags_only` keeps them all as text.
 - A name in a label has up to four words, each capitalized, a number or a particle such as "van". It may follow a dash or `>>`, and have remarks in parentheses after it. If any of it is in a script without capitals, it needs brackets or a voice tag.
+- A colon inside a label's closed parentheses or brackets doesn't end it. Brackets with a colon and no letter, as in `[00:01:23]:`, are text, but `[10:30 AM]:` is a name.
 - The direction marks are U+061C, U+200E, U+200F, U+202A to U+202E and U+2066 to U+2069, and the no-break spaces are U+00A0, U+2007 and U+202F. They're also passed over between a dash or `>>` and a label. Anywhere else, a direction mark is a character like any other, even in a name.
 - Labels aren't looked for inside a voice tag, or where no word follows them in the cue.
 - Where the speaker doesn't change, the spaces around a `<br>` are kept. A speaker doesn't change at a line break that's written as `&#10;`.

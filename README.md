@@ -70,7 +70,7 @@ match on, and src/warnings.stet lists those.
 ## What it decodes
 - **Times:** `01:02:03,456`, `01:02:03.456`, `02:03.456` and `01:02:03`, and timestamps such as `<00:02.500>` in the text.
 - **Timing lines:** Spaces may follow a colon of a time, and that colon may be `：`. The arrow may be `→` or `--&gt;`, or have `–` or `—` for its dashes. None of these gets a warning.
-- **Speakers:** `<v Ann>`, and `ANN:`, `Ann Lee:` or `[Ann]:` at the start of a line or after a `<br>`. `Theorem: …` looks like a speaker too, so for lectures you may want `parse(text, :capitals)`, which leaves names with lower-case letters as text unless they're in brackets, or `parse(text, :tags_only)`. No-break spaces and direction marks in front of a label, a dash or `>>` are passed over. Those before a label go with it, and the others stay in the text.
+- **Speakers:** `<v Ann>`, and `ANN:`, `Ann Lee:`, `ANN (at 10:30):` or `[Ann]:` at the start of a line or after a `<br>`. `Theorem: …` looks like a speaker too, so for lectures you may want `parse(text, :capitals)`, which leaves names with lower-case letters as text unless they're in brackets, or `parse(text, :tags_only)`. No-break spaces and direction marks in front of a label, a dash or `>>` are passed over. Those before a label go with it, and the others stay in the text.
 - **Styles:** `<b>`, `<i>`, `<u>`, `<s>`, `<font color>`, `<c.yellow>`, `<ruby>`, `{\i1}` and the like, and references such as `&amp;`. Anything else, such as `<inaudible>`, stays in the text.
 - **Ruby:** A reading that's closed in its cue, by `</rt>` or `</ruby>`, is left out of `text()` and `words()`. Its spans have `style.ruby_text`, and `is_spoken` is false. What follows an `<rt>` that's never closed stays in the text.
 

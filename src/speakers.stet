@@ -48,16 +48,33 @@ fn is_direction_mark(char: Char) -> Bool {
 pub fn read_speaker_label(line: Str, labels: SpeakerLabels) -> SpeakerLabel? {
   claim if result is some(label) { line.is_boundary(label.size) }
 
-  if labels == :tags_only { return none }
+  if labels == :tags_only or not line.has(':') { return none }
 
-  (before, some(after)) = (after_change_mark(line) else line).cut(':') else return none
+  rest = after_change_mark(line) else line
+  seen = unicode.split_prefix_where(rest, char => char.is_space() or is_direction_mark(char)).1
+  (before, after) = try cut_at_outer_colon(seen)
 
   // With no space after it, the colon is part of something like a time or a web address.
   if after.get(0) is some(next) and not spaces.has(next) { return none }
 
-  seen = unicode.split_prefix_where(before, char => char.is_space() or is_direction_mark(char)).1
-  name = try read_name(unicode.trim(seen), labels)
+  name = try read_name(unicode.trim(before), labels)
   SpeakerLabel { name, size: try Size.of(line.size - after.trim_start().size) }
+}
+
+// Cuts text at its first colon that's in no parentheses, nor in the brackets that it begins with.
+fn cut_at_outer_colon(text: Str) -> (Str, Str)? {
+  first = if text.starts_with("[") { try text.find(']') } else { 0 }
+  var depth = 0
+  for at in first..text.size {
+    match text[at] {
+      '(' => depth += 1
+      ')' if depth > 0 => depth -= 1
+      ':' if depth == 0 => return (text[..at], text[at + 1..])
+      else => {}
+    }
+  }
+
+  none
 }
 
 fn read_name(text: Str, labels: SpeakerLabels) -> Str? {
@@ -67,7 +84,8 @@ fn read_name(text: Str, labels: SpeakerLabels) -> Str? {
 
   if text.strip_prefix("[")?.strip_suffix("]") is some(inside) {
     name = unicode.trim(inside)
-    return if name.is_empty() or name.has(']') { none } else { name }
+    is_time = name.has(':') and not name.chars.any(char => unicode.is_letter(char))
+    return if name.is_empty() or is_time or name.has(']') { none } else { name }
   }
 
   // A remark may follow the name, as in "MAN (on radio)".
