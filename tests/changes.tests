@@ -129,3 +129,16 @@ test "whatever closed parentheses or brackets hold, the label ends at the colon 
     expect after_ann(line) == ["ANN|Who? {line}"]
   }
 }
+
+test "a new speaker may begin with a number after >> or a long dash" {
+  track = track_by_seconds([
+    "ANN: How cold?",
+    "-5 degrees?",
+    ">>20, I think.",
+    "BO: When? / —1945.",
+  ])
+
+  expect said(track.transcript())
+    == ["ANN|How cold? -5 degrees?", "?|>>20, I think.", "BO|When?", "?|—1945."]
+  expect track.cues[3].turns.size == 2 and track.warnings.is_empty()
+}
