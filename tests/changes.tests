@@ -142,3 +142,14 @@ test "a new speaker may begin with a number after >> or a long dash" {
     == ["ANN|How cold? -5 degrees?", "?|>>20, I think.", "BO|When?", "?|—1945."]
   expect track.cues[3].turns.size == 2 and track.warnings.is_empty()
 }
+
+test "a mark changes the speaker whatever follows it, unless it may be a minus sign or a pause" {
+  mark = each(">>", "&gt;&gt;", ">>>", "—", "&mdash;", "-", "–")
+  for next in List.filled_by(95, at => "{Char(u8(at + 32))}") + ["—", "–", "é", "字", "٥"] {
+    goes_on = mark is "-" | "–" and next[0] is '0'..='9' | '-'
+    for line in ["{mark}{next}", "{mark}{next}5 more"] {
+      speakers = after_ann(line).map(passage => passage.cut('|').0).join(" ")
+      expect (line, speakers) == (line, if goes_on { "ANN" } else { "ANN ?" })
+    }
+  }
+}
