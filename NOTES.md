@@ -2,6 +2,7 @@
 
 ## Open questions about the spec
 - **Does a shifted track still warn of an overlap with a cue that the shift left out?** I took it that it doesn't. An overlap isn't damage, and by rule 7 its warning is about cues that show together. So overlap warnings are those of the new track's cues. All other warnings stay, even on a cue that's left out.
+- **Does `>>` or `—` take a line away from a speaker who was just named for it?** They "always" mark a change of speaker, which I took to mean whatever follows them. So a line in an open voice tag is still that voice's, and `ANN:` alone on a line still speaks the `>> Hi` below it.
 
 ## Rules that must always hold
 1. Every time that's read is the exact whole number of milliseconds that the file gives, with either decimal mark.
@@ -39,7 +40,7 @@
 - Cues that start together keep the file's order, except that those which a shift brings to zero keep the order that they had. A cue gets at most one overlap warning, which names the nearest earlier cue that's still showing.
 - Whatever is inside a known tag, as in `<font …>` or `<lang …>`, is markup and not speech, even if damage put it there. It's still in the cue's `raw` text. A mail address in angle brackets isn't a tag, but `u<v and w>0` has a voice tag.
 - Styles such as italic don't nest, so in `<i>a <i>b</i> c</i>`, "c" is plain. Colors do.
-- Styles and speakers end with their cue. Inside it, a speaker lasts until the next label or voice tag, or for a label, until a line starts with a dash or `>>`.
+- Styles and speakers end with their cue. Inside it, a speaker lasts until the next label or voice tag, or for a label, until a later line of speech starts with a dash or `>>` that marks a change.
 - `Alice:` is a speaker by default, and so are its look-alikes, such as `Theorem:`, `O(n):`, `Thanks. BOB:` and `HERE'S THE THING:`. Only `:tags_only` keeps them all as text.
 - A name in a label has up to four words, each capitalized, a number or a particle such as "van". It may follow a dash or `>>`, and have remarks in parentheses after it. If any of it is in a script without capitals, it needs brackets or a voice tag.
 - A colon inside a label's closed parentheses or brackets doesn't end it. Brackets with a colon and no letter, as in `[00:01:23]:`, are text, but `[10:30 AM]:` is a name.

@@ -71,8 +71,15 @@ match on, and src/warnings.stet lists those.
 - **Times:** `01:02:03,456`, `01:02:03.456`, `02:03.456` and `01:02:03`, and timestamps such as `<00:02.500>` in the text.
 - **Timing lines:** Spaces may follow a colon of a time, and that colon may be `：`. The arrow may be `→` or `--&gt;`, or have `–` or `—` for its dashes. None of these gets a warning.
 - **Speakers:** `<v Ann>`, and `ANN:`, `Ann Lee:`, `ANN (at 10:30):` or `[Ann]:` at the start of a line or after a `<br>`. `Theorem: …` looks like a speaker too, so for lectures you may want `parse(text, :capitals)`, which leaves names with lower-case letters as text unless they're in brackets, or `parse(text, :tags_only)`. No-break spaces and direction marks in front of a label, a dash or `>>` are passed over. Those before a label go with it, and the others stay in the text.
+- **Changes of speaker:** `>>`, `—`, `–` or `-` at the start of a line, but not `--` or `–-`, nor `-` or `–` directly before a digit.
 - **Styles:** `<b>`, `<i>`, `<u>`, `<s>`, `<font color>`, `<c.yellow>`, `<ruby>`, `{\i1}` and the like, and references such as `&amp;`. Anything else, such as `<inaudible>`, stays in the text.
 - **Ruby:** A reading that's closed in its cue, by `</rt>` or `</ruby>`, is left out of `text()` and `words()`. Its spans have `style.ruby_text`, and `is_spoken` is false. What follows an `<rt>` that's never closed stays in the text.
+
+**Telling who speaks has limits.** A label needs a plain colon, with a space, a tab or the line's end
+after it, so `BO:Me.` and `[田中]：はい` have none. It isn't read on a line where a voice tag begins or
+is still open, and a dash or `>>` doesn't end that tag's turn. A change of speaker that isn't
+recognized, such as `-20, I think.` or `bo smith: Me.`, leaves the words with the speaker before,
+with no warning.
 
 NOTES.md has the finer rules.
 
@@ -81,7 +88,7 @@ Its words are the cues' words, in the track's order, less repeats. A passage's t
 between words, but none where only a timestamp parts them. A new passage begins:
 
 - at a turn that names another speaker.
-- at a turn that names nobody and begins with a dash or `>>`. It has no speaker. Other unnamed turns go on with the speaker before them, even across cues.
+- at a turn that names nobody and begins with a dash or `>>` that marks a change. It has no speaker. Other unnamed turns go on with the speaker before them, even across cues.
 - where a skipped cue stands in the file between two words. The speaker doesn't carry over.
 - at a word that starts 3 seconds or more after the passage's end. The speaker carries over.
 

@@ -22,15 +22,19 @@ const particles: List<Text> = ["al", "bin", "da", "de", "del", "der", "di", "la"
 const change_marks: List<Text> = [">>>", ">>", "-", "–", "—"]
 
 pub fn marks_change_of_speaker(line: Str) -> Bool {
-  after_change_mark(line) is some(rest) and not (rest.get(0) is '0'..='9' | '-')
+  (mark, rest) = cut_change_mark(line) else return false
+
+  // A short dash may be a minus sign, or half of a pause.
+  not (mark is "-" | "–" and rest.get(0) is '0'..='9' | '-')
 }
 
-fn after_change_mark(line: Str) -> Str? {
+// The mark that a line begins with, and what follows that.
+fn cut_change_mark(line: Str) -> (Str, Str)? {
   from line
 
   seen = unicode.split_prefix_where(line, char => is_indent(char) or is_direction_mark(char)).1
   for mark in change_marks {
-    if seen.strip_prefix(mark) is some(rest) { return rest }
+    if seen.strip_prefix(mark) is some(rest) { return (seen.first_bytes(mark.size), rest) }
   }
 
   none
@@ -50,7 +54,7 @@ pub fn read_speaker_label(line: Str, labels: SpeakerLabels) -> SpeakerLabel? {
 
   if labels == :tags_only or not line.has(':') { return none }
 
-  rest = after_change_mark(line) else line
+  rest = cut_change_mark(line)?.1 else line
   seen = unicode.split_prefix_where(rest, char => char.is_space() or is_direction_mark(char)).1
   (before, after) = try cut_at_outer_colon(seen)
 
