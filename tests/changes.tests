@@ -153,3 +153,15 @@ test "a mark changes the speaker whatever follows it, unless it may be a minus s
     }
   }
 }
+
+test "a closed reading is no part of a name, and doesn't hide a label" {
+  texts: List<Text> = [
+    "[<ruby>田中<rt>たなか</rt></ruby>]: はい",
+    "[田中]: そうです",
+    "<ruby>Ito<rt>イトウ</rt></ruby>: Me.",
+  ]
+
+  track = track_by_seconds(texts)
+  expect said(track.transcript()) == ["田中|はい そうです", "Ito|Me."]
+  expect track.cues.map(cue => cue.raw) == texts and track.warnings.is_empty()
+}
