@@ -165,3 +165,55 @@ test "a closed reading is no part of a name, and doesn't hide a label" {
   expect said(track.transcript()) == ["田中|はい そうです", "Ito|Me."]
   expect track.cues.map(cue => cue.raw) == texts and track.warnings.is_empty()
 }
+
+table Reading | written: Str {
+  kana        | "たなか"
+  capitals    | "CY"
+  label       | "CY: "
+  opening     | "(["
+  closing     | "])"
+  dash        | "- "
+  digit       | "5"
+  space       | " "
+  italic      | "<i>x</i>"
+  line_end    | "x\nx"
+  break_tag   | "<br>"
+  break_code  | "&#10;"
+}
+
+table Spoken | front: Str         | rest: Str {
+  named      | "Ito Ken:"         | " Me."
+  bracketed  | "[田中]:"          | " はい"
+  remarked   | ">> BO (at 1:30):" | " Me."
+  above      | "BO:"              | "\nMe."
+  dashed     | "- M"              | "e."
+  minus      | "-5"               | " degrees"
+  lead_in    | "Example:"         | ""
+  unspaced   | "BO:"              | "Me."
+}
+
+test "closed readings at the start of a line change neither who speaks nor what's said" (
+  spoken: Spoken,
+  readings: List<(u8, List<Reading>)>,
+) {
+  var pieces = spoken.front.chars.map(char => "{char}") + [""]
+  for (pick, parts) in readings {
+    // Where the line has no label, it's still two lines if a reading breaks it.
+    has_label = spoken is :named | :bracketed | :remarked | :above
+    fitting = parts.filter(part => has_label or part is not :line_end | :break_tag)
+    at = Int(pick) % pieces.size
+    pieces[at].insert(0, "<rt>{fitting.map(part => part.written).join("")}</rt>")
+  }
+
+  line = pieces.join("") + spoken.rest
+  expect (line, after_ann(line)) == (line, after_ann(spoken.front + spoken.rest))
+}
+
+test "a label may follow the end of a reading from the line above, but isn't read inside one" {
+  expect after_ann("漢<rt>かん\nじ</rt>BO: Me.") == ["ANN|Who? 漢", "BO|Me."]
+  expect after_ann("漢<rt>かん\nBO: じ</rt>です") == ["ANN|Who? 漢です"]
+}
+
+test "a reading that's never closed is still part of a name" {
+  expect after_ann("[<ruby>田中<rt>たなか]: はい") == ["ANN|Who?", "田中たなか|はい"]
+}
