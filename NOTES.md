@@ -17,7 +17,7 @@
 10. No file, phrase or amount of shift crashes or hangs my program.
 11. Each time in a shifted track is exactly the old time plus the amount, or zero if that's negative.
 12. One lost or extra byte in UTF-16 never costs me the cues around it, within the limit that README.md gives.
-13. Direction marks before a label never change who speaks.
+13. Direction marks before a label, and closed readings in a name, never change who speaks.
 
 ## Other rules
 - Numbered means SubRip (.srt), and headed means WebVTT (.vtt).
@@ -48,6 +48,7 @@
 - Labels aren't looked for inside a voice tag, or where no word follows them in the cue.
 - Where the speaker doesn't change, the spaces around a `<br>` are kept. A speaker doesn't change at a line break that's written as `&#10;`.
 - A ruby reading may go over several lines of its cue. One that's ended by a new `<ruby>` isn't closed, so it stays in the text.
+- Labels, dashes and `>>` are looked for in a line without its closed readings. A label may go over a line break that's inside one, and then counts as being on the line of its colon.
 - A timestamp in the text that can't be read, goes back or is outside its cue is ignored, with a warning.
 - Older encodings such as Windows-1252 aren't guessed. Their letters outside ASCII become U+FFFD, with a warning for each line.
 - Where several places suit a lost or extra byte equally, the first is taken, so text with no ASCII may be garbled in front of the damage too. Its U+FFFD never stands alone below a cue's label, but takes the place of that line break. Line numbers from there on may be one off, as they may if the byte was in a line break.

@@ -73,7 +73,7 @@ match on, and src/warnings.stet lists those.
 - **Speakers:** `<v Ann>`, and `ANN:`, `Ann Lee:`, `ANN (at 10:30):` or `[Ann]:` at the start of a line or after a `<br>`. `Theorem: …` looks like a speaker too, so for lectures you may want `parse(text, :capitals)`, which leaves names with lower-case letters as text unless they're in brackets, or `parse(text, :tags_only)`. No-break spaces and direction marks in front of a label, a dash or `>>` are passed over. Those before a label go with it, and the others stay in the text.
 - **Changes of speaker:** `>>`, `—`, `–` or `-` at the start of a line, but not `--` or `–-`, nor `-` or `–` directly before a digit.
 - **Styles:** `<b>`, `<i>`, `<u>`, `<s>`, `<font color>`, `<c.yellow>`, `<ruby>`, `{\i1}` and the like, and references such as `&amp;`. Anything else, such as `<inaudible>`, stays in the text.
-- **Ruby:** A reading that's closed in its cue, by `</rt>` or `</ruby>`, is left out of `text()` and `words()`. Its spans have `style.ruby_text`, and `is_spoken` is false. What follows an `<rt>` that's never closed stays in the text.
+- **Ruby:** A reading that's closed in its cue, by `</rt>` or `</ruby>`, is left out of `text()`, `words()` and speakers' names. Its spans have `style.ruby_text`, and `is_spoken` is false, but one inside a label goes with that label. What follows an `<rt>` that's never closed stays in the text.
 
 **Telling who speaks has limits.** A label needs a plain colon, with a space, a tab or the line's end
 after it, so `BO:Me.` and `[田中]：はい` have none. It isn't read on a line where a voice tag begins or
@@ -232,6 +232,7 @@ Stet's `std`, `unicode` and `html` as given. No rule is left to a check at run t
 - That a file whose timing lines ran into the lines above gives the cues and warnings of the sound file, and that each spelling of a timing line, sound or damaged, is read as the usual one is.
 - That each timing line gives a cue or a warning, whichever line breaks are lost, unless it ends up in a comment of one line.
 - That each spoken word reaches one cue's `text()` and `words()`, or a warning. A test follows every word of generated files with tags and labels, as their line breaks are damaged, lines are lost and the end is cut off. It allows for a word that looks like a cue's label or a part of a speaker's name, as listed above.
+- That direction marks before a label, and closed readings in a name, never change who speaks. Tests put them into generated lines, and compare the passages with those of the plain lines.
 - The decoding of speakers, styles, ruby readings, word times, settings, headers and encodings. The samples are written by hand or generated, and haven't been compared with another reader's results.
 - That a negative start time is damage, and not a lost line break.
 - That whole transcripts of generated files, and searches of them, are what slow and plain versions of the rules give. No real rolling captions have been tried.

@@ -11,6 +11,7 @@ import ./lines {
   Kind, classify, is_blank, is_number, is_of_kind, may_be_timing, read_timing, has_time_after_arrow,
 }
 import ./numbering { check_numbering }
+import ./readings { join_broken_labels }
 import ./settings { read_settings }
 import ./speakers { SpeakerLabels }
 import ./speech { Speech, has_words }
@@ -180,6 +181,7 @@ fn Source.read_cue(self, block: Block, labels: SpeakerLabels, edit log: ReadingL
   spoken = @spoken_lines(block, settings.run_on, edit log)
   var tokens = spoken.map(line => tokenize(line.text))
   mark_closed_readings(edit tokens)
+  join_broken_labels(edit tokens, labels)
   last = tokens.find_last_where(line => has_words(line))
   var speech = Speech(timing.start, timing.end, labels)
   for at, line in spoken {

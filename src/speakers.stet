@@ -9,7 +9,7 @@ pub type SpeakerLabels =
   | capitals  // "ALICE: Hello" and "[Alice]: Hello", which leaves "Theorem: …" as text.
   | tags_only
 
-// `size` covers the name, all that's in front of it, its colon and the spaces after that.
+// `size` covers the name, all that's in front of it, and its colon.
 pub data SpeakerLabel { name: Str, size: Size }
 
 // A phrase with more words than this is more likely a title or a sentence than a name.
@@ -62,7 +62,7 @@ pub fn read_speaker_label(line: Str, labels: SpeakerLabels) -> SpeakerLabel? {
   if after.get(0) is some(next) and not spaces.has(next) { return none }
 
   name = try read_name(unicode.trim(before), labels)
-  SpeakerLabel { name, size: try Size.of(line.size - after.trim_start().size) }
+  SpeakerLabel { name, size: try Size.of(line.size - after.size) }
 }
 
 // Cuts text at its first colon that's in no parentheses, nor in the brackets that it begins with.

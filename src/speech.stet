@@ -3,6 +3,7 @@
 
 import unicode
 import ./cues { Span, Style, Turn, spoken_text }
+import ./readings { drop_spoken, spoken_part }
 import ./speakers { SpeakerLabels, marks_change_of_speaker, read_speaker_label }
 import ./tags { Effect, Token }
 import ./timed_spans { TimedSpans }
@@ -76,13 +77,13 @@ fn is_text(token: Token) -> Bool { token is :text(text) and not text.trim().is_e
 
 // A speaker may change at any row. But where one speaks on, the spaces around a <br> are kept.
 fn Speech.add_row(edit self, edit tokens: [Token], place: Place) -> Bool {
-  plain = plain_text(tokens)
-
-  // What's spoken is found in the plain text, since tags may stand anywhere around it.
   is_tagged = @voice.is_from_tag or tokens.any(token => token is :voice(some(_)))
-  label_size = if is_tagged { 0 } else { @read_label(plain, is_last: not place.has_words_after) }
+  if not is_tagged { @read_label(edit tokens, is_last: not place.has_words_after) }
+
+  // What's kept is found in the plain text, since tags may stand anywhere around it.
+  plain = plain_text(tokens)
   speaks_on = place.is_inside_text and @has_spoken()
-  first = if speaks_on { 0 } else { max(label_size, plain.size - plain.trim_start().size) }
+  first = if speaks_on { 0 } else { plain.size - plain.trim_start().size }
   end = if place.has_text_after { plain.size } else { plain.trim_end().size }
   keep_text(edit tokens, first, end)
   if speaks_on or (first < end and @has_spoken()) { @add_text("\n") }
@@ -116,20 +117,18 @@ fn Speech.add_row(edit self, edit tokens: [Token], place: Place) -> Bool {
   are_times_good
 }
 
-// Begins a turn if the row shows that the speaker has changed. Returns the size of its label,
-// or 0.
-fn Speech.read_label(edit self, plain: Str, is_last: Bool) -> Size {
-  claim plain.is_boundary(result)
+// Begins a turn if the row shows that the speaker has changed, and takes any label out of it.
+fn Speech.read_label(edit self, edit tokens: [Token], is_last: Bool) {
+  spoken = spoken_part(tokens, @is_in_closed_reading)
 
   // A name with nothing after it in the cue is a lead-in, such as "Example:".
-  if read_speaker_label(plain, @labels) is some(label)
-      and not (is_last and unicode.trim(plain[label.size..]).is_empty()) {
+  if read_speaker_label(spoken, @labels) is some(label)
+      and not (is_last and unicode.trim(spoken[label.size..]).is_empty()) {
     @begin_turn(label.name, is_from_tag: false)
-    return label.size
+    drop_spoken(edit tokens, @is_in_closed_reading, label.size)
+  } else if marks_change_of_speaker(spoken) and @has_spoken() {
+    @begin_turn(none, is_from_tag: false)
   }
-
-  if marks_change_of_speaker(plain) and @has_spoken() { @begin_turn(none, is_from_tag: false) }
-  0
 }
 
 fn Speech.begin_turn(edit self, take speaker: Text?, is_from_tag: Bool) {

@@ -49,10 +49,21 @@ fn main() {
     "A: a\n",
     "A: a<br>",
     "a<rt>b</rt>",
+    "A<rt>b\nc</rt>",
+    "A<rt>b<br>c</rt>: a\n",
+    "(:",
+    "&lrm;",
     "-",
   ] {
-    timed("a cue full of {piece.trim()}", () => is_one_cue(piece.repeat(count * 5)))
+    timed(
+      "a cue full of {piece.trim().replace("\n", " / ")}",
+      () => is_one_cue(piece.repeat(count * 5)),
+    )
   }
+
+  timed("a name whose reading has many lines", () => {
+    parse("{timing}A<rt>{"b\n".repeat(count * 5)}</rt>: a").cues[0].speakers() == ["A"]
+  })
 
   timed("a long name and many spans", () => {
     is_one_cue("<v {"A".repeat(count)}>" + "<b>a</b> ".repeat(count))
