@@ -1,7 +1,6 @@
 # Notes
 
 ## Open questions about the spec
-- **Does a shifted track still warn of an overlap with a cue that the shift left out?** I took it that it doesn't. An overlap isn't damage, and by rule 7 its warning is about cues that show together. So overlap warnings are those of the new track's cues. All other warnings stay, even on a cue that's left out.
 - **Does `>>` or `—` take a line away from a speaker who was just named for it?** They "always" mark a change of speaker, which I took to mean whatever follows them. So a line in an open voice tag is still that voice's, and `ANN:` alone on a line still speaks the `>> Hi` below it.
 
 ## Rules that must always hold
@@ -18,6 +17,7 @@
 11. Each time in a shifted track is exactly the old time plus the amount, or zero if that's negative.
 12. One lost or extra byte in UTF-16 never costs me the cues around it, within the limit that README.md gives.
 13. Direction marks before a label, and closed readings in a name, never change who speaks.
+14. A shift either keeps a cue that has words, or quotes it in a warning.
 
 ## Other rules
 - Numbered means SubRip (.srt), and headed means WebVTT (.vtt).
@@ -61,5 +61,7 @@
 - In a search, letters, digits and marks are Unicode's categories L, Nd and M, so `²` only separates terms, as does a mark with no letter or digit before it. The signs that Japanese scripts share, such as `ー`, are terms by themselves. Case is folded in full and for no one language, so `ß` is `ss`, but `İ` isn't `i`.
 - A hit's words run from the first that it touches to the last, with any between them that have no terms.
 - A shift leaves out a cue that would start before zero and end at or before zero. One with no length that lands exactly on zero is kept.
+- A cue has words if its `words()` has any. So a shift gives no warning for one that has only tags, a speaker's name or a closed reading. Where cues share a line, their warnings are in the order that they were left out.
+- A shifted track's overlap warnings are those of its own cues. All other warnings stay, even on a cue that's left out.
 - A shift is refused if any time would pass 9223372036854775807, the largest that a file can give.
 - A shift never joins words. The two of `sing<00:02.000>ing` stay two, even if both are then from 0 to 0.
