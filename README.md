@@ -145,7 +145,8 @@ the shift would take a time past the largest that a file can give
 ```
 
 - Every cue, span and word moves. A time that would fall before zero becomes zero, so shifting back won't restore it.
-- A cue that would start before zero and end at or before zero is left out, with no warning. One that's still showing at zero keeps all of its text.
+- A cue that would start before zero and end at or before zero is left out. One that's still showing at zero keeps all of its text.
+- Each cue with words that's left out gives a `:left_out_by_shift` warning at its line, which holds its `raw` text. That comes after any others on the line, lasts through later shifts, and begins no passage.
 - The other cues keep their order and all but their times. Timestamps in `raw` stay as they were written.
 - The format, the header and the warnings of damage stay, with the file's line numbers. Overlap warnings are those of the cues that are left.
 - The largest time is 9223372036854775807.
@@ -184,8 +185,7 @@ These are the ways that words can be missing from `text()` with no warning.
 - **A headed file's header, comments, styles and regions,** including speech that starts with NOTE below a stray blank line.
 - **Speech that runs into a time or a setting** and leaves it looking usual, as a word does that runs into a region's name.
 
-The transcript also leaves out repeats, and speech that looks like them, unless they're kept. A shift
-leaves out the cues that it puts before zero.
+The transcript also leaves out repeats, and speech that looks like them, unless they're kept.
 
 ## What's proved
 These hold for every text that's given to `parse`. Three steps that they rest on are only tested:
@@ -214,7 +214,7 @@ These hold for every text that's given to `parse`. Three steps that they rest on
 **Shifting**
 - **Which cues are left.** A cue is left out just when it would start before zero and end at or before zero. The rest keep their order.
 - **Times.** Each start and end of a cue, span or word is the old time plus the amount, or zero if that's negative. So from zero on, the same cues show at each moment of the recording as before.
-- **What stays.** A cue keeps its words, styles, speakers, label, settings, line and `raw` text. The track keeps its format and header, and only warnings of overlaps can change.
+- **What stays.** A cue keeps its words, styles, speakers, label, settings, line and `raw` text. The track keeps its format and header, and every warning but those of overlaps.
 - **Refusal.** A shift fails just when a time would pass the largest.
 
 **No crash or hang**

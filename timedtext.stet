@@ -256,8 +256,8 @@ pub fn Track.transcript(self, repeats: Repeats = :dropped) -> Transcript {
 
 // Returns a track whose times are later by an amount in milliseconds, or earlier if that's
 // negative. A time before zero becomes zero, and a cue that would start before zero and be over by
-// then is left out, as are its overlaps. Timestamps in a cue's `raw` text stay as they were
-// written.
+// then is left out, as are its overlaps. If it has words, a warning quotes it. Timestamps in a
+// cue's `raw` text stay as they were written.
 pub fn Track.shifted(self, amount: Int) -> Track fails TimeTooLarge {
   spec left = shifts.remaining(@cues, amount)
 
@@ -287,10 +287,17 @@ pub fn Track.shifted(self, amount: Int) -> Track fails TimeTooLarge {
 
   claim if succeeds { result.format == @format and result.header == @header }
 
-  // Only the warnings of overlaps may change, and the claims on Track say what those are.
+  // No warning is lost, except of an overlap. The claims on Track say what those are.
   claim if succeeds {
-    every warning in @warnings + result.warnings {
-      warning.problem is :overlap(_) or (@warnings.has(warning) and result.warnings.has(warning))
+    every warning in @warnings {
+      warning.problem is :overlap(_) or result.warnings.has(warning)
+    }
+  }
+
+  // The only other new ones are of cues that are left out.
+  claim if succeeds {
+    every warning in result.warnings {
+      warning.problem is :overlap(_) | :left_out_by_shift(_) or @warnings.has(warning)
     }
   }
 
@@ -308,8 +315,11 @@ pub fn Track.shifted(self, amount: Int) -> Track fails TimeTooLarge {
   // The cues that are left overlap just as they did, so only leaving one out can change a warning.
   var found = @warnings
   if cue_list.size < @cues.size {
-    found.retain(warning => warning.problem is not :overlap(_))
+    // The sort is stable, so the warnings of this shift and earlier ones come last on their lines.
+    found.retain(warning => warning.problem is not :overlap(_) | :left_out_by_shift(_))
     found.append(timeline.overlap_warnings(cue_list, skips))
+    found.append(@warnings.filter(warning => warning.problem is :left_out_by_shift(_)))
+    found.append(shifts.left_out_warnings(@cues, amount))
     found.sort_by_int(warning => warning.line)
   }
 

@@ -6,6 +6,7 @@ import ./cues {
   Cue, Span, Turn, Word, are_parted, can_split, spoken_bytes, stretch_start, words_of,
 }
 import ./times { Millis }
+import ./warnings { Warning }
 
 // Why a shift is refused.
 pub data TimeTooLarge {}
@@ -84,6 +85,18 @@ pub fn shift_cues(cues: [Cue], amount: Int) -> List<Cue> fails TimeTooLarge {
   }
 
   kept
+}
+
+// Quotes each cue with words that a shift leaves out.
+pub fn left_out_warnings(cues: [Cue], amount: Int) -> List<Warning> {
+  var found = List<Warning>()
+  for cue in cues {
+    if is_cut(cue, amount) and not cue.words().is_empty() {
+      found.push(Warning { line: cue.line, problem: :left_out_by_shift(cue.raw) })
+    }
+  }
+
+  found
 }
 
 // Whether a cue would start before zero, and be over by then. Only a negative amount is added,

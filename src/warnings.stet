@@ -9,6 +9,8 @@ pub type Problem =
   | ends_before_start(Text)
   | text_before_first_cue(Text)
   | header_inside_cue(Text)  // A later segment's WEBVTT header has no blank line above it.
+  // This holds the raw text of a cue with words, which a shift put before zero.
+  | left_out_by_shift(Text)
   // This holds a timing line that may have swallowed speech or another cue. Its own cue is kept.
   | odd_timing_line(Text)
   // This holds a line that a timing line ran into. It was read as if it had its line break.
@@ -34,6 +36,7 @@ fn describe(problem: Problem) -> Text {
     :ends_before_start(_) => "the cue ends before it starts, so it was skipped"
     :text_before_first_cue(_) => "text before the first cue was skipped"
     :header_inside_cue(_) => "a header with no blank line above it was skipped"
+    :left_out_by_shift(_) => "a shift put the cue before zero, so it was left out"
     :odd_timing_line(_) => "the timing line ends oddly, so speech may have run into it"
     :missing_line_break(_) => "a timing line ran into other text, and was read apart from it"
     :missing_blank_line => "there's no blank line above this cue"

@@ -84,7 +84,12 @@ fn main() {
 
   timed("a long track, shifted so that a cue is left out", () => {
     earlier = lecture.shifted(-2000)
-    earlier.cues.size == count and earlier.warnings.size == count - 1
+    earlier.cues.size == count and earlier.warnings.size == count
+  })
+
+  timed("a long track, shifted so that every cue is left out", () => {
+    emptied = lecture.shifted(-count * 3000)
+    emptied.cues.is_empty() and emptied.warnings.size == count + 1
   })
 
   stamps = List.filled_by(count * 5, at => "<{format_time(at)}>a").join("")

@@ -73,7 +73,7 @@ test "each of several shifts gives the track that the rules do" (
   shifts: List<(Seconds, Nudge)>,
 ) {
   var track = drafted(drafts)
-  damage = problems(track).filter(((_, problem)) => problem is not :overlap(_))
+  var lasting = problems(track).filter(((_, problem)) => problem is not :overlap(_))
   for (seconds, nudge) in shifts.first_items(4) {
     amount = seconds * 1000 + nudge
     moved = track.shifted(amount)
@@ -89,7 +89,14 @@ test "each of several shifts gives the track that the rules do" (
       expect moved.showing_at(time).map(cue => cue.line) == plain.map(cue => cue.line)
     }
 
-    expect problems(moved).filter(((_, problem)) => problem is not :overlap(_)) == damage
+    for cue in track.cues {
+      if not kept.has(cue) and not cue.text().is_blank() {
+        place = lasting.count(((line, _)) => line <= cue.line)
+        lasting.insert(place, (cue.line, :left_out_by_shift(cue.raw)))
+      }
+    }
+
+    expect problems(moved).filter(((_, problem)) => problem is not :overlap(_)) == lasting
     expect overlaps(moved) == plain_overlaps(moved.cues)
     expect moved.warnings.map(warning => warning.line).is_sorted()
     track = moved

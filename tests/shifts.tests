@@ -1,6 +1,6 @@
 // Shifting a track to later or earlier times.
 
-import timedtext { TimeTooLarge, Track, parse }
+import timedtext { Problem, TimeTooLarge, Track, parse }
 import ./helpers { cue, passages, problems, rolling_track, said, times, track_of }
 
 const largest = 9223372036854775807
@@ -141,19 +141,59 @@ test "a word whose parts have the same times in the file stays whole" {
 test "an overlap is warned of only while both of its cues are in the track" {
   track = track_of([cue(0, 9000, "Title"), cue(1000, 3000, "a"), cue(2000, 4000, "b")])
   expect problems(track.shifted(-2999)) == [(6, :overlap(3)), (9, :overlap(6))]
-  expect problems(track.shifted(-3000)) == [(9, :overlap(3))]
-  expect problems(track.shifted(-4000)) == []
-  expect problems(track_of([cue(1000, 3000, "a"), cue(2000, 4000, "b")]).shifted(-3000)) == []
+  expect problems(track.shifted(-3000)) == [(6, :left_out_by_shift("a")), (9, :overlap(3))]
+  expect problems(track.shifted(-4000))
+    == [(6, :left_out_by_shift("a")), (9, :left_out_by_shift("b"))]
+  expect problems(track_of([cue(1000, 3000, "a"), cue(2000, 4000, "b")]).shifted(-3000))
+    == [(3, :left_out_by_shift("a"))]
 }
 
 test "damage is still warned of when its cue is left out" {
   track = track_of([cue(1000, 2000, "<00:09.000>a"), cue(3000, 5000, "b"), cue(4000, 6000, "c")])
-  expect problems(track.shifted(-2000)) == [(4, :bad_word_time), (9, :overlap(6))]
-  expect problems(track.shifted(-6000)) == [(4, :bad_word_time)]
+  first: List<(Int, Problem)> = [(3, :left_out_by_shift("<00:09.000>a")), (4, :bad_word_time)]
+  expect problems(track.shifted(-2000)) == first + [(9, :overlap(6))]
+  expect problems(track.shifted(-6000))
+    == first + [(6, :left_out_by_shift("b")), (9, :left_out_by_shift("c"))]
 }
 
 test "a shift by zero keeps the order of warnings that share a line" {
   track = track_of([cue(1000, 5000, "a"), "\nb00:02.000 --> 00:03.000 c00:06.000 --> 00:07.000\nd"])
   expect problems(track).last_items(2) == [(6, :overlap(3)), (6, :missing_blank_line)]
   expect track.shifted(0).warnings == track.warnings
+}
+
+test "a cue that's left out is quoted in a warning, which lasts through later shifts" {
+  track = track_of([cue(1000, 4000, "ANN: the second"), cue(4000, 6000, "law")])
+  expect track.shifted(-3999).cues.size == 2 and track.shifted(-3999).warnings.is_empty()
+
+  earlier = track.shifted(-4000)
+  expect passages(earlier) == [(0, 2000, "law")]
+  expect problems(earlier) == [(3, :left_out_by_shift("ANN: the second"))]
+  expect "{earlier.warnings[0]}" == "line 3: a shift put the cue before zero, so it was left out"
+  expect earlier.shifted(500).warnings == earlier.warnings
+
+  emptied = earlier.shifted(-2000)
+  expect emptied.cues.is_empty()
+  expect problems(emptied) == problems(earlier) + [(6, :left_out_by_shift("law"))]
+}
+
+test "that warning begins no passage, and a cue with no words gets none" {
+  earlier = track_of([
+    cue(0, 9000, "ANN: one"),
+    cue(1000, 2000, "two"),
+    cue(2000, 2400, each("<i></i>", "<v Bo>", "&nbsp;", "<rt>かん</rt>")),
+    cue(3000, 4000, "three"),
+  ]).shifted(-2500)
+
+  expect said(earlier.transcript()) == ["ANN|one three"]
+  expect problems(earlier) == [(6, :left_out_by_shift("two")), (12, :overlap(3))]
+}
+
+test "it comes after the others on its line, even when a later shift renews an overlap there" {
+  shared = "\nx00:01.000 --> 00:02.000 b00:03.000 --> 00:08.000\nc\n"
+  once = track_of([cue(0, 9000, "a"), shared, cue(4000, 5000, "d")]).shifted(-2000)
+  for track in [once, once.shifted(-3000)] {
+    own = problems(track).filter(((line, _)) => line == 6)
+    expect own.last_items(2) == [(6, :overlap(3)), (6, :left_out_by_shift("b"))]
+  }
 }
