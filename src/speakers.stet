@@ -56,24 +56,27 @@ pub fn read_speaker_label(line: Str, labels: SpeakerLabels) -> SpeakerLabel? {
 
   rest = cut_change_mark(line)?.1 else line
   seen = unicode.split_prefix_where(rest, char => char.is_space() or is_direction_mark(char)).1
-  (before, after) = try cut_at_outer_colon(seen)
+  start = line.size - seen.size
+  colon = start + try find_outer_colon(line.bytes[start..])
 
   // With no space after it, the colon is part of something like a time or a web address.
-  if after.get(0) is some(next) and not spaces.has(next) { return none }
+  if line.get(colon + 1) is some(next) and not spaces.has(next) { return none }
 
-  name = try read_name(unicode.trim(before), labels)
-  SpeakerLabel { name, size: try Size.of(line.size - after.size) }
+  name = try read_name(unicode.trim(seen.first_bytes(colon - start)), labels)
+  SpeakerLabel { name, size: colon + 1 }
 }
 
-// Cuts text at its first colon that's in no parentheses, nor in the brackets that it begins with.
-fn cut_at_outer_colon(text: Str) -> (Str, Str)? {
+// Finds the text's first colon that's in no parentheses, nor in the brackets that it begins with.
+fn find_outer_colon(text: [u8]) -> Size? {
+  claim if result is some(at) { at < text.size and text[at] == ':' }
+
   first = if text.starts_with("[") { try text.find(']') } else { 0 }
   var depth = 0
   for at in first..text.size {
     match text[at] {
       '(' => depth += 1
       ')' if depth > 0 => depth -= 1
-      ':' if depth == 0 => return (text[..at], text[at + 1..])
+      ':' if depth == 0 => return at
       else => {}
     }
   }
