@@ -215,6 +215,7 @@ These hold for every text that's given to `parse`. Three steps that they rest on
 - **Which cues are left.** A cue is left out just when it would start before zero and end at or before zero. The rest keep their order.
 - **Times.** Each start and end of a cue, span or word is the old time plus the amount, or zero if that's negative. So from zero on, the same cues show at each moment of the recording as before.
 - **What stays.** A cue keeps its words, styles, speakers, label, settings, line and `raw` text. The track keeps its format and header, and every warning but those of overlaps.
+- **No words are lost.** A cue with words is kept, or its `raw` text is quoted in a warning at its line. Overlaps aside, every new warning is one of those, for a cue that was left out. That there's just one for each such cue, and that it comes last on its line, is only tested.
 - **Refusal.** A shift fails just when a time would pass the largest.
 
 **No crash or hang**

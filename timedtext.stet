@@ -294,10 +294,21 @@ pub fn Track.shifted(self, amount: Int) -> Track fails TimeTooLarge {
     }
   }
 
-  // The only other new ones are of cues that are left out.
+  // The only other new ones quote cues with words that are left out.
   claim if succeeds {
     every warning in result.warnings {
-      warning.problem is :overlap(_) | :left_out_by_shift(_) or @warnings.has(warning)
+      warning.problem is :overlap(_) or @warnings.has(warning) or any cue in @cues {
+        shifts.loses_words(cue, amount) and shifts.quotes(warning, cue)
+      }
+    }
+  }
+
+  // No words disappear: a cue that has any is kept, or is quoted in a warning at its line.
+  claim if succeeds {
+    every cue in @cues {
+      cue.words().is_empty()
+        or (any kept in result.cues { shifts.is_moved(cue, kept, amount) })
+        or any warning in result.warnings { shifts.quotes(warning, cue) }
     }
   }
 

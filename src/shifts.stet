@@ -26,6 +26,18 @@ pub spec fn remaining(cues: [Cue], amount: Int) -> [Cue] {
   cues.filter(cue => cue.start + amount >= 0 or cue.end + amount > 0)
 }
 
+// Whether a shift leaves out a cue, and that cue has words.
+pub spec fn loses_words(cue: Cue, amount: Int) -> Bool {
+  cue.start + amount < 0
+    and cue.end + amount <= 0
+    and any turn in cue.turns { not words_of(turn.spans, turn.spans.size).is_empty() }
+}
+
+// Whether a warning says that a shift left out the cue.
+pub spec fn quotes(warning: Warning, cue: Cue) -> Bool {
+  warning.line == cue.line and warning.problem is :left_out_by_shift(raw) and raw == cue.raw
+}
+
 // Whether the cues have a time that's later than `limit`.
 pub spec fn go_past(cues: [Cue], limit: Int) -> Bool {
   any cue in cues {
@@ -89,9 +101,19 @@ pub fn shift_cues(cues: [Cue], amount: Int) -> List<Cue> fails TimeTooLarge {
 
 // Quotes each cue with words that a shift leaves out.
 pub fn left_out_warnings(cues: [Cue], amount: Int) -> List<Warning> {
+  claim every cue in cues {
+    if loses_words(cue, amount) {
+      any warning in result { quotes(warning, cue) }
+    }
+  }
+
+  claim every warning in result {
+    any cue in cues { loses_words(cue, amount) and quotes(warning, cue) }
+  }
+
   var found = List<Warning>()
   for cue in cues {
-    if is_cut(cue, amount) and not cue.words().is_empty() {
+    if is_cut(cue, amount) and cue.turns.any(turn => not turn.words().is_empty()) {
       found.push(Warning { line: cue.line, problem: :left_out_by_shift(cue.raw) })
     }
   }
