@@ -1,6 +1,5 @@
 // Loses or adds a byte at each place in generated UTF-16 files, and looks at the other cues.
 
-import arrays
 import timedtext { Track, format_time, parse, parse_bytes }
 import ./helpers { passages, utf16, warned_texts }
 
@@ -102,9 +101,13 @@ test "a sound file is read as its text is, whatever its bytes spell out of step"
 }
 
 test "a file that's cut short in a character keeps all that's before it" (draft: Draft, pick: u16) {
-  // That one would look like a line that's out of step.
-  sayings = arrays.map(draft.sayings, saying => if saying == :line_break { :latin } else { saying })
-  bytes = Draft { ..draft, sayings }.parts().flat_map(part => part)
+  // That saying can pass for a line that's out of step, which is one of README.md's limits.
+  var plain = copy draft
+  for edit saying in plain.sayings {
+    if saying == :line_break { saying = :latin }
+  }
+
+  bytes = plain.parts().flat_map(part => part)
   size = 2 + Int(pick) % (bytes.size / 2 - 1) * 2
   marked = bytes[..size] + utf16("\u{fffd}", draft.is_big_endian)
   expect parse_bytes(bytes[..size + 1]).cues == parse_bytes(marked).cues
