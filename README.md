@@ -169,7 +169,7 @@ breaks, and among those, the most ASCII characters. U+FFFD stands there, with an
 read as usual. A file with an even number of bytes is always read as it stands.
 
 That has a limit.
-- It mends one byte in a file, after the byte order mark. A second one, or an end that's cut off inside a character, can cost many cues, and may get no warning.
+- It mends one byte in a file, after the byte order mark. If the file has a second one, or is also cut off inside a character, many cues may be lost, and there may be no warning.
 - If no place gains a line break, as in the last line, the file is taken to be cut short.
 - Text can mislead it where a Gurmukhi, Gujarati, Malayalam or Sinhala character is directly beside one whose code ends in 00, as in `ਅ一`. Out of step, those can spell a line break.
 - A byte in a blank line may cost one of the two cues beside it.
