@@ -1,8 +1,5 @@
 # Notes
 
-## Open questions about the spec
-- **Does `>>` or `—` take a line away from a speaker who was just named for it?** They "always" mark a change of speaker, which I took to mean whatever follows them. So a line in an open voice tag is still that voice's, and `ANN:` alone on a line still speaks the `>> Hi` below it.
-
 ## Rules that must always hold
 1. Every time that's read is the exact whole number of milliseconds that the file gives, with either decimal mark.
 2. Every readable timing line gives me a cue, with or without blank lines and numbers. One damaged cue never costs me the cues around it.
@@ -45,6 +42,7 @@
 - A name in a label has up to four words, each capitalized, a number or a particle such as "van". It may follow a dash or `>>`, and have remarks in parentheses after it. If any of it is in a script without capitals, it needs brackets or a voice tag.
 - A colon inside a label's closed parentheses or brackets doesn't end it. Brackets with a colon and no letter, as in `[00:01:23]:`, are text, but `[10:30 AM]:` is a name.
 - The direction marks are U+061C, U+200E, U+200F, U+202A to U+202E and U+2066 to U+2069, and the no-break spaces are U+00A0, U+2007 and U+202F. They're also passed over between a dash or `>>` and a label. Anywhere else, a direction mark is a character like any other, even in a name.
+- A line in an open voice tag is that voice's, and a name alone on a line speaks the line below it, even if that line starts with `>>` or `—`.
 - Labels aren't looked for inside a voice tag, or where no word follows them in the cue.
 - Where the speaker doesn't change, the spaces around a `<br>` are kept. A speaker doesn't change at a line break that's written as `&#10;`.
 - A ruby reading may go over several lines of its cue. One that's ended by a new `<ruby>` isn't closed, so it stays in the text.
