@@ -1,12 +1,12 @@
 // Which lines change the speaker, and to whom.
 
-import ./helpers { said, track_by_seconds }
+import ./helpers { said, said_in, track_by_seconds }
 
 // The passages when `line` follows ANN's question. It's the same in her cue and in the next.
 fn after_ann(line: Str) -> List<Text> {
-  apart = said(track_by_seconds(["ANN: Who?", line]).transcript())
+  apart = said_in(["ANN: Who?", line])
   for line_break in ["\n", "<br>"] {
-    together = said(track_by_seconds(["ANN: Who?{line_break}{line}"]).transcript())
+    together = said_in(["ANN: Who?{line_break}{line}"])
     expect (line, together) == (line, apart)
   }
 
@@ -20,8 +20,7 @@ test "characters that can't be seen don't hide a label, a dash or >>" {
   expect said(track.transcript()) == ["ANN|Who?", "BO|Me.", "?|- Not me.", "CY|Nor me."]
   expect track.cues.map(cue => cue.text()) == ["Who?", "Me.", "\u{a0}- Not me.", "Nor me."]
   expect track.warnings.is_empty()
-  expect said(track_by_seconds(["ANN: Who?", "&lrm;- Me."]).transcript())
-    == ["ANN|Who?", "?|\u{200e}- Me."]
+  expect said_in(["ANN: Who?", "&lrm;- Me."]) == ["ANN|Who?", "?|\u{200e}- Me."]
 }
 
 const unseen: List<Int> = [

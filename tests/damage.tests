@@ -2,7 +2,7 @@
 
 import timedtext { Track, format_time, parse, parse_bytes }
 import /src/lines { split_lines }
-import ./helpers { passages, problems, slips, warned_texts }
+import ./helpers { problems, raw_cues, slips, warned_texts }
 
 type Layout { is_headed: Bool, has_numbers: Bool, has_blank_lines: Bool }
 
@@ -31,7 +31,7 @@ fn Layout.below(self) -> Text { @cue(3, "00:00:05,000 --> 00:00:06,000\nAfter") 
 fn Layout.parse_around(self, middle: Str) -> Track { parse(@above() + @cue(2, middle) + @below()) }
 
 fn expect_neighbors_untouched(track: Track) {
-  found = passages(track)
+  found = raw_cues(track)
   expect found.has((1000, 2000, "Before")) and found.has((5000, 6000, "After"))
   expect_middle_kept(track)
 }
@@ -53,7 +53,7 @@ test "no slip of one character inside a timing line touches the cues around it" 
     // A character in front can't be told from a line that lost its line break, unless it makes
     // another start time.
     if timing.strip_suffix(sound) is some(front) and front is not "" | " " | "9" | "-" {
-      expect passages(track) == passages(layout.parse_around("{front}\n{sound}\nMiddle"))
+      expect raw_cues(track) == raw_cues(layout.parse_around("{front}\n{sound}\nMiddle"))
       expect warned_texts(track).has(timing)
     } else {
       expect_neighbors_untouched(track)
@@ -91,7 +91,7 @@ test "a line break that's lost between two cues costs neither, if a separator is
   }
 
   track = parse(layout.above().trim_suffix("\n") + layout.below())
-  expect passages(track) == [(1000, 2000, "Before"), (5000, 6000, "After")]
+  expect raw_cues(track) == [(1000, 2000, "Before"), (5000, 6000, "After")]
 }
 
 test "if no separator is left, a number runs into the speech, but a timing line is found" {
@@ -99,17 +99,17 @@ test "if no separator is left, a number runs into the speech, but a timing line 
   below = "00:00:05,000 --> 00:00:06,000\nAfter"
 
   numbered = parse("{above}2\n{below}")
-  expect passages(numbered) == [(1000, 2000, "One\nTwo2"), (5000, 6000, "After")]
+  expect raw_cues(numbered) == [(1000, 2000, "One\nTwo2"), (5000, 6000, "After")]
   expect problems(numbered) == [(5, :missing_number), (5, :missing_blank_line)]
 
   bare = parse(above + below)
-  expect passages(bare) == [(1000, 2000, "One\nTwo"), (5000, 6000, "After")]
+  expect raw_cues(bare) == [(1000, 2000, "One\nTwo"), (5000, 6000, "After")]
   expect problems(bare).has((4, :missing_line_break("Two00:00:05,000 --> 00:00:06,000")))
 }
 
 test "a timing line that ran into speech with an arrow is in a warning" {
   track = parse("00:01.000 --> 00:02.000\nOne\np->next00:05.000 --> 00:06.000\nAfter")
-  expect passages(track) == [(1000, 2000, "One\np->next"), (5000, 6000, "After")]
+  expect raw_cues(track) == [(1000, 2000, "One\np->next"), (5000, 6000, "After")]
   expect problems(track).has((3, :missing_line_break("p->next00:05.000 --> 00:06.000")))
 }
 
@@ -143,7 +143,7 @@ test "a line break that's added to a cue takes nothing from the cues around it" 
 
     // Text that's left alone between a blank line and a timing line can't be told from a label.
     if at >= last_line - 1 and not layout.has_blank_lines and not layout.has_numbers {
-      found = passages(track)
+      found = raw_cues(track)
       expect found[0] == (1000, 2000, "Before") and found[2] == (5000, 6000, "After")
       expect track.cues[2].label == "Middle"
       continue
@@ -159,7 +159,7 @@ test "a line break that's added to a cue takes nothing from the cues around it" 
     added = try above.raw.strip_prefix("Before")
     expect above.start == 1000 and above.end == 2000 and "\n{cue[..at]}".starts_with(added)
     expect added.is_empty() or not track.warnings.is_empty()
-    expect passages(track).has((5000, 6000, "After"))
+    expect raw_cues(track).has((5000, 6000, "After"))
     expect_middle_kept(track)
   }
 }
@@ -257,7 +257,7 @@ test "whatever a cue is replaced by, its neighbors keep their times and text" (
 
 test "the front of a line of junk that ends in a timing line stays in the cue above" {
   track = parse("00:01.000 --> 00:02.000\nBefore\n<i0:05,000->0:06,000")
-  expect passages(track) == [(1000, 2000, "Before\n<i"), (5000, 6000, "")]
+  expect raw_cues(track) == [(1000, 2000, "Before\n<i"), (5000, 6000, "")]
 }
 
 test "junk below a timing line leaves the cue above exactly as it was" (
@@ -278,33 +278,31 @@ table Saying | written: Str {
   note       | "NOTE this"
 }
 
-type Passage { layout: Layout, gap: u16, length: u32, uses_comma: Bool, sayings: List<Saying> }
+type CueDraft { layout: Layout, gap: u16, length: u32, uses_comma: Bool, sayings: List<Saying> }
 
 test "what's written is read back, whichever separators are missing" (
   is_headed: Bool,
-  written: List<Passage>,
+  written: List<CueDraft>,
 ) {
   var file = if is_headed { "WEBVTT\n\n" } else { "" }
   var expected = List<(Int, Int, Text)>()
   var start = 0
-  for at, passage in written {
-    start += passage.gap
-    end = start + passage.length
+  for at, draft in written {
+    start += draft.gap
+    end = start + draft.length
     timing = "{format_time(start)} --> {format_time(end)}"
-    var said = passage.sayings.map(saying => "{saying.written}")
-    lines = [if passage.uses_comma { timing.replace(".", ",") } else { timing }] + said
-    file.add(passage.layout.cue(at + 1, lines.join("\n")))
+    var said = draft.sayings.map(saying => "{saying.written}")
+    lines = [if draft.uses_comma { timing.replace(".", ",") } else { timing }] + said
+    file.add(draft.layout.cue(at + 1, lines.join("\n")))
 
     // By the spec's rule, a number that's directly above the next timing line is that cue's label.
     is_next_bare = written.get(at + 1) is some(next) and not next.layout.has_numbers
-    if is_next_bare and not passage.layout.has_blank_lines and said.last() == "42" {
-      _ = said.pop()
-    }
+    if is_next_bare and not draft.layout.has_blank_lines and said.last() == "42" { _ = said.pop() }
 
     expected.push((start, end, said.join("\n")))
   }
 
-  expect passages(parse(file)) == expected
+  expect raw_cues(parse(file)) == expected
 }
 
 table LineEnd | written: Str {
@@ -322,12 +320,12 @@ test "whichever line breaks are lost, each timing line gives a cue or is in a wa
 ) {
   var lines: List<Text> = if is_headed { ["WEBVTT", ""] } else { [] }
   var timings = List<Text>()
-  for at, passage in written {
+  for at, draft in written {
     timing = "{format_time(at * 1000)} --> {format_time(at * 1000 + 900)}"
-    if passage.has_number { lines.push("{at + 1}") }
+    if draft.has_number { lines.push("{at + 1}") }
     lines.push(timing)
-    lines.append(passage.sayings.map(saying => "{saying.written}"))
-    if passage.has_blank_line { lines.push("") }
+    lines.append(draft.sayings.map(saying => "{saying.written}"))
+    if draft.has_blank_line { lines.push("") }
     timings.push(timing)
   }
 
@@ -336,7 +334,7 @@ test "whichever line breaks are lost, each timing line gives a cue or is in a wa
 
   track = parse(file)
   warned = warned_texts(track).join("\n")
-  found = passages(track).map(((start, end, _)) => "{format_time(start)} --> {format_time(end)}")
+  found = raw_cues(track).map(((start, end, _)) => "{format_time(start)} --> {format_time(end)}")
 
   // A comment of just one line may speak of a cue, so a whole cue in one can't be told from that.
   comments = file.split_text("\n\n").map(paragraph => paragraph.trim()).filter(paragraph => {

@@ -1,11 +1,11 @@
 import timedtext { parse_bytes }
-import ./helpers { passages, problems, utf16 }
+import ./helpers { problems, raw_cues, utf16 }
 
 const file = "\u{feff}1\r\n00:00:01,000 --> 00:00:02,000\r\nCafé 🎵"
 
 test "UTF-8 and both kinds of UTF-16 are read" {
   track = parse_bytes(each(copy file.bytes, utf16(file, true), utf16(file, false)))
-  expect passages(track) == [(1000, 2000, "Café 🎵")]
+  expect raw_cues(track) == [(1000, 2000, "Café 🎵")]
   expect track.cues[0].label == "1" and track.warnings.is_empty()
 }
 
@@ -13,13 +13,13 @@ test "a bad byte costs only its own character" {
   before = "00:01.000 --> 00:02.000\nCaf"
   after = " au lait\n\n00:02.000 --> 00:03.000\nThé"
   track = parse_bytes(concat([before, [0xe9], after]))
-  expect passages(track) == [(1000, 2000, "Caf\u{fffd} au lait"), (2000, 3000, "Thé")]
+  expect raw_cues(track) == [(1000, 2000, "Caf\u{fffd} au lait"), (2000, 3000, "Thé")]
   expect problems(track) == [(2, :unreadable_character)]
 }
 
 test "UTF-16 that's cut short is reported" {
   track = parse_bytes(utf16(file, false) + [0x41])
-  expect passages(track) == [(1000, 2000, "Café 🎵\u{fffd}")]
+  expect raw_cues(track) == [(1000, 2000, "Café 🎵\u{fffd}")]
   expect problems(track) == [(3, :unreadable_character)]
 }
 
@@ -39,7 +39,7 @@ test "the cues after a lost or extra byte in UTF-16 are read" {
   if each(true, false) { _ = bytes.remove(letter + each(0, 1)) } else { bytes.insert(letter, 0x41) }
 
   track = parse_bytes(bytes)
-  expect passages(track)[1..] == [(2000, 3000, "Two"), (3000, 4000, "Three"), (4000, 5000, "Four")]
+  expect raw_cues(track)[1..] == [(2000, 3000, "Two"), (3000, 4000, "Three"), (4000, 5000, "Four")]
   expect problems(track) == [(3, :unreadable_character)]
 }
 

@@ -34,7 +34,7 @@ table Markup | written: Str {
 
 type Piece = word(Spelling) | markup(Markup)
 
-type Passage { has_number: Bool, has_settings: Bool, pieces: List<Piece>, has_blank_line: Bool }
+type CueDraft { has_number: Bool, has_settings: Bool, pieces: List<Piece>, has_blank_line: Bool }
 
 // A file is a list of these. Damage falls between them, so that a word is whole or is gone.
 type Atom { text: Text, is_word: Bool = false }
@@ -43,19 +43,19 @@ fn add_characters(edit atoms: List<Atom>, text: Str) {
   for char in text.chars { atoms.push(Atom { text: "{char}" }) }
 }
 
-fn write(is_headed: Bool, passages: [Passage]) -> List<Atom> {
+fn write(is_headed: Bool, drafts: [CueDraft]) -> List<Atom> {
   var atoms = List<Atom>()
   if is_headed { atoms.push(Atom { text: "WEBVTT\n\n" }) }
-  for at, passage in passages {
-    if passage.has_number { add_characters(edit atoms, "{at + 1}\n") }
+  for at, draft in drafts {
+    if draft.has_number { add_characters(edit atoms, "{at + 1}\n") }
     add_characters(edit atoms, "{format_time(at * 1000)} --> {format_time(at * 1000 + 900)}")
-    add_characters(edit atoms, if passage.has_settings { " align:start\n" } else { "\n" })
-    for position, piece in passage.pieces {
+    add_characters(edit atoms, if draft.has_settings { " align:start\n" } else { "\n" })
+    for position, piece in draft.pieces {
       match piece {
         :word(spelling) => {
           text = "{spelling.front}{atoms.size.zero_pad(5)}{spelling.back}"
           atoms.push(Atom { text, is_word: true })
-          if passage.pieces.get(position + 1) is some(next)
+          if draft.pieces.get(position + 1) is some(next)
               and next is not :markup(:line_end | :break_tag) {
             add_characters(edit atoms, " ")
           }
@@ -64,7 +64,7 @@ fn write(is_headed: Bool, passages: [Passage]) -> List<Atom> {
       }
     }
 
-    add_characters(edit atoms, if passage.has_blank_line { "\n\n" } else { "\n" })
+    add_characters(edit atoms, if draft.has_blank_line { "\n\n" } else { "\n" })
   }
 
   atoms
@@ -145,10 +145,10 @@ fn expect_every_word(atoms: [Atom]) {
 
 test "each word of a damaged file ends up in one cue or in a warning" (
   is_headed: Bool,
-  passages: List<Passage>,
+  drafts: List<CueDraft>,
   damages: List<Damage>,
 ) {
-  var atoms = write(is_headed, passages)
+  var atoms = write(is_headed, drafts)
   expect_every_word(atoms)
   for damage in damages {
     apply(edit atoms, damage)
@@ -161,8 +161,8 @@ test "so does a word in front of any two kinds of markup, whichever line break i
   first = each(Markup.all)
   for second in Markup.all {
     pieces: List<Piece> = [:word(spelling), :markup(first), :markup(second), :word(spelling)]
-    passage = Passage { has_number: false, has_settings: false, pieces, has_blank_line: true }
-    atoms = write(true, [passage])
+    draft = CueDraft { has_number: false, has_settings: false, pieces, has_blank_line: true }
+    atoms = write(true, [draft])
     expect_every_word(atoms)
     for pick in u16(0)..3 {
       for damage in [

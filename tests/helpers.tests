@@ -1,7 +1,7 @@
 import timedtext { Cue, Problem, Track, Transcript, format_time, parse }
 
-// Each cue's start, end and lines.
-pub fn passages(track: Track) -> List<(Int, Int, Text)> {
+// Each cue's start, end and raw text.
+pub fn raw_cues(track: Track) -> List<(Int, Int, Text)> {
   track.cues.map(cue => (Int(cue.start), Int(cue.end), cue.raw))
 }
 
@@ -53,6 +53,10 @@ pub fn said(transcript: Transcript) -> List<Text> {
   transcript.passages.map(passage => "{passage.speaker() else "?"}|{passage.text}")
 }
 
+// The passages of cues that last a second each.
+pub fn said_in(texts: [Text]) -> List<Text> { said(track_by_seconds(texts).transcript()) }
+
+// Each passage's start and end.
 pub fn times(transcript: Transcript) -> List<(Int, Int)> {
   transcript.passages.map(passage => (Int(passage.start), Int(passage.end)))
 }

@@ -1,5 +1,5 @@
 import timedtext { parse }
-import ./helpers { passages, problems }
+import ./helpers { problems, raw_cues }
 
 test "a tidy file is read with no warnings" {
   track = parse("""
@@ -14,7 +14,7 @@ test "a tidy file is read with no warnings" {
 
     """)
 
-  expect passages(track) == [(1000, 2500, "Good morning,\neveryone."), (3000, 4001, "Let's begin.")]
+  expect raw_cues(track) == [(1000, 2500, "Good morning,\neveryone."), (3000, 4001, "Let's begin.")]
   expect track.cues[1].label == "2" and track.cues[1].line == 7
   expect track.warnings.is_empty()
 }
@@ -34,7 +34,7 @@ test "cues are found without blank lines" {
     Two
     """)
 
-  expect passages(track) == [(1000, 2000, "One"), (2000, 3000, "Two")]
+  expect raw_cues(track) == [(1000, 2000, "One"), (2000, 3000, "Two")]
   expect problems(track) == [(4, :missing_blank_line)]
   expect "{track.warnings[0]}" == "line 4: there's no blank line above this cue"
 }
@@ -80,7 +80,7 @@ test "a damaged cue is skipped, and its warning holds its lines" {
     Four
     """)
 
-  expect passages(track) == [(1000, 2000, "One"), (4000, 5000, "Four")]
+  expect raw_cues(track) == [(1000, 2000, "One"), (4000, 5000, "Four")]
   expect problems(track) == [
     (6, :unreadable_timing("2\n00:00:0?,000 --> 00:00:03,000\nTwo")),
     (10, :ends_before_start("3\n00:00:04,000 --> 00:00:03,000\nThree")),
@@ -94,17 +94,17 @@ test "cues that start together aren't out of order" {
 
 test "a cue may have no text, or no length" {
   track = parse("00:01.000 --> 00:02.000\n\n00:02.000 --> 00:02.000\nBlink")
-  expect passages(track) == [(1000, 2000, ""), (2000, 2000, "Blink")]
+  expect raw_cues(track) == [(1000, 2000, ""), (2000, 2000, "Blink")]
 }
 
 test "a sentence that starts with a time and names another is speech" {
   said = "The slots:\n10:15:00 and 10:45:00 are free,\nso come"
   track = parse("1\n00:00:01,000 --> 00:00:02,000\n{said}")
-  expect passages(track) == [(1000, 2000, said)] and track.warnings.is_empty()
+  expect raw_cues(track) == [(1000, 2000, said)] and track.warnings.is_empty()
 }
 
 test "text on the timing line is spoken text" {
-  expect passages(parse("00:01.000 --> 00:02.000 Hello\nthere")) == [(1000, 2000, "Hello\nthere")]
+  expect raw_cues(parse("00:01.000 --> 00:02.000 Hello\nthere")) == [(1000, 2000, "Hello\nthere")]
 }
 
 test "speech that may have run into the end time or a setting is in a warning" {
@@ -120,7 +120,7 @@ test "speech that may have run into the end time or a setting is in a warning" {
   )
 
   track = parse("{line}\nthere")
-  expect passages(track) == [(1000, 2000, "there")]
+  expect raw_cues(track) == [(1000, 2000, "there")]
   expect problems(track) == [(1, :odd_timing_line(line))]
 }
 
@@ -134,12 +134,12 @@ test "the usual settings, and times that both have more digits, get no warning" 
   )
 
   track = parse("{line}\nthere")
-  expect passages(track) == [(1000, 2000, "there")] and track.warnings.is_empty()
+  expect raw_cues(track) == [(1000, 2000, "there")] and track.warnings.is_empty()
 }
 
 test "text before the first cue is reported" {
   track = parse("\nLecture 3\nMonday\n\n00:01.000 --> 00:02.000\nHello")
-  expect passages(track) == [(1000, 2000, "Hello")]
+  expect raw_cues(track) == [(1000, 2000, "Hello")]
   expect problems(track) == [(2, :text_before_first_cue("Lecture 3\nMonday"))]
   expect problems(parse("No times")) == [(1, :text_before_first_cue("No times"))]
 }

@@ -1,7 +1,7 @@
 // Loses or adds a byte at each place in generated UTF-16 files, and looks at the other cues.
 
 import timedtext { Track, format_time, parse, parse_bytes }
-import ./helpers { passages, utf16, warned_texts }
+import ./helpers { raw_cues, utf16, warned_texts }
 
 // Read one byte out of step, some of these spell ASCII, an arrow or a line break.
 table Saying | written: Str {
@@ -48,7 +48,7 @@ fn Draft.parts(self) -> List<List<u8>> {
 // they were. With `may_grow`, the cue above that part may have more text at its end.
 fn costs(sound: Track, damaged: Track, own: Int, may_grow: Bool) -> List<Int> {
   List.filled_by(sound.cues.size, at => at + 1).filter(number => {
-    (start, end, raw) = passages(sound)[number - 1]
+    (start, end, raw) = raw_cues(sound)[number - 1]
     number != own and not damaged.cues.any(cue => {
       is_grown = may_grow and number == own - 1 and cue.raw.starts_with(raw)
       cue.start == start and cue.end == end and (cue.raw == raw or is_grown)

@@ -1,9 +1,7 @@
 // Where a transcript's passages begin, and what they hold.
 
 import timedtext { PassageWord }
-import ./helpers { cue, problems, said, times, track_by_seconds, track_of }
-
-fn said_in(texts: [Text]) -> List<Text> { said(track_by_seconds(texts).transcript()) }
+import ./helpers { cue, problems, said, said_in, times, track_of }
 
 test "a passage goes on across cues, up to a pause of 3 seconds or another speaker" {
   transcript = track_of([

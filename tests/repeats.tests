@@ -1,6 +1,6 @@
 // The lines that a cue repeats from the one before, which a transcript leaves out.
 
-import ./helpers { cue, rolling_track, said, times, track_by_seconds, track_of }
+import ./helpers { cue, rolling_track, said, said_in, times, track_by_seconds, track_of }
 
 test "rolling captions give each word once, with no warning" {
   track = rolling_track()
@@ -27,8 +27,6 @@ test after_go {
   1999, 3000, "Go"                    => ["?|Go"]
   2000, 3000, "Go / &nbsp; / <v Ann>" => ["?|Go Go"]
 }
-
-fn said_in(texts: [Text]) -> List<Text> { said(track_by_seconds(texts).transcript()) }
 
 test said_in {
   ["ANN: Go", "BO: Go / on"]                         => ["ANN|Go", "BO|Go on"]

@@ -1,7 +1,7 @@
 // Timing lines that ran into the line above, since the line break between them was lost.
 
 import timedtext { Cue, Problem, format_time, parse }
-import ./helpers { passages, problems, warned_texts }
+import ./helpers { problems, raw_cues, warned_texts }
 
 const first_timing = "00:00:01,000 --> 00:00:04,000"
 
@@ -9,7 +9,7 @@ test "speech that ran into the next timing line costs neither cue" {
   said = each("Two", "Room 12")
   line = "{said}00:00:05,000 --> 00:00:08,000"
   track = parse("{first_timing}\nOne\n{line}\nThree")
-  expect passages(track) == [(1000, 4000, "One\n{said}"), (5000, 8000, "Three")]
+  expect raw_cues(track) == [(1000, 4000, "One\n{said}"), (5000, 8000, "Three")]
   expect track.cues.map(cue => cue.line) == [1, 3]
   expect track.warnings.all(warning => warning.line == 3) and warned_texts(track) == [line]
 }
@@ -17,7 +17,7 @@ test "speech that ran into the next timing line costs neither cue" {
 test "a number that ran into its timing line is still the label" {
   line = "2 00:00:05,000 --> 00:00:08,000"
   track = parse("1\n{first_timing}\nHello\n\n{line}\nBye")
-  expect passages(track) == [(1000, 4000, "Hello"), (5000, 8000, "Bye")]
+  expect raw_cues(track) == [(1000, 4000, "Hello"), (5000, 8000, "Bye")]
   expect track.cues.filter_map(cue => cue.label) == ["1", "2"] and track.cues[1].line == 5
   expect track.warnings.map(warning => warning.line) == [5] and warned_texts(track) == [line]
 }
@@ -25,7 +25,7 @@ test "a number that ran into its timing line is still the label" {
 test "two cues may be on one line, each with its own kind of arrow" {
   line = "00:01.000 --> 00:02.000" + "00：03.000 → 00：04.000 One -> two"
   track = parse("{line}\nThree")
-  expect passages(track) == [(1000, 2000, ""), (3000, 4000, "One -> two\nThree")]
+  expect raw_cues(track) == [(1000, 2000, ""), (3000, 4000, "One -> two\nThree")]
   expect problems(track) == [(1, :missing_line_break(line)), (1, :missing_blank_line)]
   expect "{track.warnings[0]}"
     == "line 1: a timing line ran into other text, and was read apart from it"
@@ -44,7 +44,7 @@ test "a start time isn't guessed, nor taken from a line that can be read" {
   )
 
   track = parse("1\n{first_timing}\nHello\n\n{line}\nBye")
-  expect passages(track) == [(1000, 4000, "Hello")]
+  expect raw_cues(track) == [(1000, 4000, "Hello")]
   expect warned_texts(track) == ["{line}\nBye"]
 }
 
@@ -60,7 +60,7 @@ test "a negative start time is damage, and no line break was lost" {
   )
 
   track = parse("{first_timing}\nHello\n{above}{line}\nBye\n\n00:09.000 --> 00:10.000\nAfter")
-  expect passages(track) == [(1000, 4000, "Hello"), (9000, 10_000, "After")]
+  expect raw_cues(track) == [(1000, 4000, "Hello"), (9000, 10_000, "After")]
   expect problems(track).filter(((_, problem)) => problem != :missing_blank_line)
     == [(3 + above.size, :unreadable_timing("{line}\nBye"))]
 }
@@ -69,7 +69,7 @@ test "anything more than that minus sign still ran into the timing line" {
   front = each("- ", "--", "well-", "-5", "–")
   line = "{front}00:00:05,000 --> 00:00:08,000"
   track = parse("{first_timing}\nOne\n{line}\nTwo")
-  expect passages(track) == [(1000, 4000, "One\n{front}"), (5000, 8000, "Two")]
+  expect raw_cues(track) == [(1000, 4000, "One\n{front}"), (5000, 8000, "Two")]
   expect warned_texts(track) == [line]
 }
 
@@ -77,7 +77,7 @@ test "a negative time doesn't cost the cue that ran into its line" {
   front = "-00:01.000 --> 00:02.000{each("", " One")}"
   line = "{front}00:03.000 --> 00:04.000"
   track = parse("{line}\nTwo")
-  expect passages(track) == [(3000, 4000, "Two")] and warned_texts(track) == [line, front]
+  expect raw_cues(track) == [(3000, 4000, "Two")] and warned_texts(track) == [line, front]
 }
 
 test "a comment or a header that ran into a timing line is skipped and quoted" {
@@ -139,34 +139,34 @@ fn Form.write(self, start: Int, end: Int) -> Text {
 type Joint = kept | lost | space
 
 // The lines above a timing line, and what's left of the line break between them and it.
-type Passage { above: List<Line>, joint: Joint, form: Form, start: u16, length: u16 }
+type CueDraft { above: List<Line>, joint: Joint, form: Form, start: u16, length: u16 }
 
 test "a file whose timing lines ran into the lines above gives what it would have given" (
   is_headed: Bool,
-  written: List<Passage>,
+  written: List<CueDraft>,
 ) {
   // Each line of the sound file, and the number of the line that it's on in the damaged one.
   var sound: List<Text> = if is_headed { ["WEBVTT", ""] } else { [] }
   var damaged = copy sound, numbers = List.filled_by(sound.size, at => at + 1)
   var joined = Set<Int>()
-  for passage in written {
-    for line in passage.above {
+  for draft in written {
+    for line in draft.above {
       sound.push(line.written)
       damaged.push(line.written)
       numbers.push(damaged.size)
     }
 
     // A line that can still be read is outside the rule: more hours, or speech on a timing line.
-    timing = passage.form.write(passage.start, Int(passage.start) + passage.length)
-    is_within_limit = match passage.above.last() {
+    timing = draft.form.write(draft.start, Int(draft.start) + draft.length)
+    is_within_limit = match draft.above.last() {
       some(:blank) => false
-      some(:number) => passage.joint == :space
-      some(_) => passage.joint != :kept
-      none => passage.joint == :lost and sound.last() is some(last) and not last.is_empty()
+      some(:number) => draft.joint == :space
+      some(_) => draft.joint != :kept
+      none => draft.joint == :lost and sound.last() is some(last) and not last.is_empty()
     }
 
     if is_within_limit {
-      gap = if passage.joint == :space { " " } else { "" }
+      gap = if draft.joint == :space { " " } else { "" }
       sound[sound.size - 1].add(gap)
       damaged[damaged.size - 1].add(gap + timing)
       joined.add(damaged.size)

@@ -1,7 +1,7 @@
 // Shifting a track to later or earlier times.
 
 import timedtext { Problem, TimeTooLarge, Track, parse }
-import ./helpers { cue, passages, problems, rolling_track, said, times, track_of }
+import ./helpers { cue, problems, raw_cues, rolling_track, said, times, track_of }
 
 const largest = 9223372036854775807
 
@@ -62,9 +62,9 @@ test "a time before zero becomes zero, and a later shift starts from there" {
 
 test "a cue is left out if it would start before zero and be over by then" {
   track = track_of([cue(1000, 2000, ""), cue(2000, 2000, "Oh"), cue(2000, 3000, "Hello")])
-  expect passages(track.shifted(-2000)) == [(0, 0, "Oh"), (0, 1000, "Hello")]
-  expect passages(track.shifted(-1999)) == [(0, 1, ""), (1, 1, "Oh"), (1, 1001, "Hello")]
-  expect passages(track.shifted(-2001)) == [(0, 999, "Hello")]
+  expect raw_cues(track.shifted(-2000)) == [(0, 0, "Oh"), (0, 1000, "Hello")]
+  expect raw_cues(track.shifted(-1999)) == [(0, 1, ""), (1, 1, "Oh"), (1, 1001, "Hello")]
+  expect raw_cues(track.shifted(-2001)) == [(0, 999, "Hello")]
   expect track.shifted(each(-3000, Int.min_value())).cues.is_empty()
 }
 
@@ -114,7 +114,7 @@ test "the format, the header, labels and settings are kept" {
 
 test "cues that are brought to zero keep their order, though the file has another" {
   earlier = track_of([cue(2000, 5000, "b"), cue(1000, 4000, "a")]).shifted(-3000)
-  expect passages(earlier) == [(0, 1000, "a"), (0, 2000, "b")]
+  expect raw_cues(earlier) == [(0, 1000, "a"), (0, 2000, "b")]
 }
 
 test "a line isn't a repeat of a cue that was left out" {
@@ -167,7 +167,7 @@ test "a cue that's left out is quoted in a warning, which lasts through later sh
   expect track.shifted(-3999).cues.size == 2 and track.shifted(-3999).warnings.is_empty()
 
   earlier = track.shifted(-4000)
-  expect passages(earlier) == [(0, 2000, "law")]
+  expect raw_cues(earlier) == [(0, 2000, "law")]
   expect problems(earlier) == [(3, :left_out_by_shift("ANN: the second"))]
   expect "{earlier.warnings[0]}" == "line 3: a shift put the cue before zero, so it was left out"
   expect earlier.shifted(500).warnings == earlier.warnings

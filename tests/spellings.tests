@@ -1,7 +1,7 @@
 // Timing lines as translation tools and word processors write them.
 
 import timedtext { Millis, Track, format_time, parse }
-import ./helpers { passages, problems, slips }
+import ./helpers { problems, raw_cues, slips }
 
 // The second cue has no blank line above it, and `timing` is line 5.
 fn file_around(timing: Str) -> Text { "1\n00:00:01,000 --> 00:00:04,000\nOne\n2\n{timing}\nTwo" }
@@ -18,7 +18,7 @@ test "a timing line with spaces in its times, or another arrow, gives its cue" {
     )
   )
 
-  expect passages(track) == [(1000, 4000, "One"), (5000, 8000, "Two")]
+  expect raw_cues(track) == [(1000, 4000, "One"), (5000, 8000, "Two")]
   expect track.cues.filter_map(cue => cue.label) == ["1", "2"]
   expect problems(track) == [(4, :missing_blank_line)]
 }
@@ -26,13 +26,13 @@ test "a timing line with spaces in its times, or another arrow, gives its cue" {
 test "such a line with other damage is skipped and quoted" {
   timing = "00: 00: 65,000 -> 00: 00: 68,000"
   track = parse(file_around(timing))
-  expect passages(track) == [(1000, 4000, "One")]
+  expect raw_cues(track) == [(1000, 4000, "One")]
   expect problems(track).has((5, :unreadable_timing("2\n{timing}\nTwo")))
 }
 
 test "times of day with an arrow between them are still speech" {
   track = parse(file_around("10: 30 → 11: 00"))
-  expect passages(track) == [(1000, 4000, "One\n2\n10: 30 → 11: 00\nTwo")]
+  expect raw_cues(track) == [(1000, 4000, "One\n2\n10: 30 → 11: 00\nTwo")]
   expect track.warnings.is_empty()
 }
 
@@ -83,7 +83,7 @@ test "however a timing line is spelled, its times are exact and what follows is 
   timing = [write_time(start, start_colons), arrow.written, write_time(end, end_colons)].join(gap)
   said = "10: 30 → 11：00 — a -> b --&gt; c"
   track = parse("{timing} align:start {said}\nthere")
-  expect passages(track) == [(Int(start), end, "{said}\nthere")] and track.warnings.is_empty()
+  expect raw_cues(track) == [(Int(start), end, "{said}\nthere")] and track.warnings.is_empty()
   expect track.cues[0].settings == Map.of_pairs([("align", "start")])
 }
 
