@@ -1,10 +1,9 @@
-// Reads and shifts a very long file, and files that are built to make a reader slow. Work that grew
-// with the square of their size would take minutes, so the time limit can be loose.
+// Reads and shifts a very long file, and files that are built to make a reader slow.
 
 import timedtext { format_time, parse, parse_bytes }
+import ./harness { cue, timed }
 
 const count = 200_000
-const time_limit = 30s
 const timing = "00:01.000 --> 00:09.000\n"
 
 fn main() {
@@ -97,19 +96,6 @@ fn main() {
   timed("a cue whose many words are shifted to zero", () => {
     song.shifted(-count * 5).cues[0].words().size == count * 5
   })
-}
-
-fn timed<E>(title: Str, check: fn() -> Bool fails E) {
-  began = Clock.monotonic()
-  if not check() { panic("a file was read wrongly") }
-
-  took = Clock.monotonic() - began
-  Console.print("{title}: {took.ms()} ms")
-  if took > time_limit { panic("a file took too long") }
-}
-
-fn cue(start: Int, end: Int, text: Str) -> Text {
-  "{format_time(start)} --> {format_time(end)}\n{text}\n\n"
 }
 
 // The title shows throughout, so a lookup can't stop at the first cue that has ended.

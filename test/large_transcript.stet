@@ -1,11 +1,10 @@
 // Makes and searches the transcripts of a very long file, and of files that are built to be slow.
-// Work that grew with the square of their size would take minutes, so the time limit can be loose.
 
 import timedtext { Transcript, format_time, parse }
+import ./harness { cue, timed }
 
 const count = 200_000
 const many = 1_000_000
-const time_limit = 30s
 
 fn main() {
   timed("rolling captions, searched 20 times", () => are_rolling_captions_searched())
@@ -55,19 +54,6 @@ fn main() {
   })
 
   timed("two cues whose speakers differ at scattered lines", () => are_scattered_speakers_read())
-}
-
-fn timed(title: Str, check: fn() -> Bool) {
-  began = Clock.monotonic()
-  if not check() { panic("a transcript or a search was wrong") }
-
-  took = Clock.monotonic() - began
-  Console.print("{title}: {took.ms()} ms")
-  if took > time_limit { panic("a transcript or a search took too long") }
-}
-
-fn cue(start: Int, end: Int, text: Str) -> Text {
-  "{format_time(start)} --> {format_time(end)}\n{text}\n\n"
 }
 
 fn transcript_of(file: Str) -> Transcript { parse(file).transcript() }
