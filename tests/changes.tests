@@ -1,16 +1,43 @@
-// Which lines change the speaker, and to whom.
+// Where turns begin and end: at voice tags, labels, dashes and >>, whatever spaces, unseen
+// characters and line breaks stand around those. What counts as a label is in speakers.tests.
 
-import ./helpers { said, said_in, track_by_seconds }
+import timedtext { SpeakerLabels, parse }
+import ./helpers { after_ann, cue_with, file_with, said, said_in, track_by_seconds, turns }
 
-// The passages when `line` follows ANN's question. It's the same in her cue and in the next.
-fn after_ann(line: Str) -> List<Text> {
-  apart = said_in(["ANN: Who?", line])
-  for line_break in ["\n", "<br>"] {
-    together = said_in(["ANN: Who?{line_break}{line}"])
-    expect (line, together) == (line, apart)
-  }
+test turns {
+  "<v Ann Lee>Hi\nthere"              => ["Ann Lee|Hi\nthere"]
+  "<v.loud Ann> Hi </v> <v Bo &amp; Cy & Di>Yo</v>\n(door)" => ["Ann|Hi", "Bo & Cy & Di|Yo", "?|(door)"]
+  "<v Ann>Note: hi\nExample: yo"      => ["Ann|Note: hi\nExample: yo"]
+  "ANN: Hi\nBo: Yo\nagain"            => ["ANN|Hi", "Bo|Yo\nagain"]
+  "ANN:\n- Hi"                        => ["ANN|- Hi"]
+  "ANN:\nBO: Yo"                      => ["ANN|", "BO|Yo"]
+  "&gt;&gt; ANN: Hi\n>> Yo"           => ["ANN|Hi", "?|>> Yo"]
+  "- ANN: It was\n-5 degrees\n- Cold" => ["ANN|It was\n-5 degrees", "?|- Cold"]
+  "<i><b>ANN</b>: Hi: you</i>"        => ["ANN|Hi: you"]
+  "[SPEAKER_00]: Hi"                  => ["SPEAKER_00|Hi"]
+}
 
-  apart
+test "a speaker may change after a <br>" {
+  expect turns("ANN: Hi<br>BO: Yo") == ["ANN|Hi", "BO|Yo"]
+  expect cue_with("ANN: Hi<br>BO: Yo").raw == "ANN: Hi<br>BO: Yo"
+  expect cue_with("- Hi<br>- Yo").turns == cue_with("- Hi\n- Yo").turns
+  expect turns("<v Ann>Hi<br>BO: Yo") == ["Ann|Hi\nBO: Yo"]
+}
+
+test "inside a turn, a <br> and the spaces around it stay as written" {
+  expect turns("<br> a <br> b<br><br>c <br>\n<br>d") == ["?|a \n b\n\nc\nd"]
+  expect turns("a <br>&nbsp;") == ["?|a \n\u{a0}"]
+}
+
+test "a cue's text leaves out its speakers, and its style carries from turn to turn" {
+  cue = cue_with("<i>ANN: Hi\nBO: Yo\nANN: Bye</i>")
+  expect cue.text() == "Hi\nYo\nBye" and cue.speakers() == ["ANN", "BO"]
+  expect cue.turns.all(turn => turn.spans[0].style.italic)
+}
+
+test "a speaker doesn't carry into the next cue" {
+  track = parse(file_with("<v Ann>Hi\n\n") + file_with("Yo"))
+  expect track.cues[1].speakers().is_empty()
 }
 
 test "characters that can't be seen don't hide a label, a dash or >>" {
@@ -77,58 +104,6 @@ test "in front of anything else it stays in the text, and changes no speaker" (
   }
 }
 
-test "a colon in a remark or in brackets doesn't end a label" {
-  track = track_by_seconds([
-    "ANN: Who?",
-    "BO (at 10:30): Me.",
-    "I took them.",
-    "Cy Lee (00:01:23): No: I did.",
-    "[Di: host]: Stop.",
-    "[00:01:23]: Go.",
-    "ED (note: off) left",
-  ])
-
-  expect track.warnings.is_empty()
-  expect said(track.transcript()) == [
-    "ANN|Who?",
-    "BO (at 10:30)|Me. I took them.",
-    "Cy Lee (00:01:23)|No: I did.",
-    "Di: host|Stop. [00:01:23]: Go. ED (note: off) left",
-  ]
-}
-
-table Filler | written: Str | has_letter: Bool {
-  word       | "at"         | true
-  han        | "田"         | true
-  number     | "10"         | false
-  colon      | ":"          | false
-  clause     | ": "         | false
-  nested     | "(:)"        | false
-  comma      | ", "         | false
-}
-
-test "whatever closed parentheses or brackets hold, the label ends at the colon after them" (
-  fillers: List<Filler>,
-) {
-  inside = fillers.map(filler => filler.written).join("")
-  is_name =
-    not inside.is_blank() and (fillers.any(filler => filler.has_letter) or not inside.has(':'))
-
-  for speech in ["Me.", "No: I (said: [so]): yes"] {
-    for name in ["BO ({inside})", "Bo Lee (off) ({inside})"] {
-      expect after_ann("{name}: {speech}") == ["ANN|Who?", "{name}|{speech}"]
-    }
-
-    line = "[{inside}]: {speech}"
-    expect after_ann(line)
-      == if is_name { ["ANN|Who?", "{inside.trim()}|{speech}"] } else { ["ANN|Who? {line}"] }
-  }
-
-  for line in ["BO ({inside}: Me.", "[{inside}: Me.", "BO ({inside}) left", "[{inside}] left"] {
-    expect after_ann(line) == ["ANN|Who? {line}"]
-  }
-}
-
 test "a new speaker may begin with a number after >> or a long dash" {
   track = track_by_seconds([
     "ANN: How cold?",
@@ -153,66 +128,69 @@ test "a mark changes the speaker whatever follows it, unless it may be a minus s
   }
 }
 
-test "a closed reading is no part of a name, and doesn't hide a label" {
-  texts: List<Text> = [
-    "[<ruby>田中<rt>たなか</rt></ruby>]: はい",
-    "[田中]: そうです",
-    "<ruby>Ito<rt>イトウ</rt></ruby>: Me.",
-  ]
-
-  track = track_by_seconds(texts)
-  expect said(track.transcript()) == ["田中|はい そうです", "Ito|Me."]
-  expect track.cues.map(cue => cue.raw) == texts and track.warnings.is_empty()
+table Row | written: Str {
+  speech  | "Hello there"
+  lead_in | "Example:"
+  labeled | "ANN: Hi"
+  dashed  | "- Yo"
+  voiced  | "<v Bo>Yo"
 }
 
-table Reading | written: Str {
-  kana        | "たなか"
-  capitals    | "CY"
-  label       | "CY: "
-  opening     | "(["
-  closing     | "])"
-  dash        | "- "
-  digit       | "5"
+table Silence | written: Str {
+  line_end    | "\n"
   space       | " "
-  italic      | "<i>x</i>"
-  line_end    | "x\nx"
+  no_break    | "&nbsp;"
   break_tag   | "<br>"
-  break_code  | "&#10;"
+  italic_end  | "</i>"
+  voice_end   | "</v>"
+  override    | `{\i0}`
+  timestamp   | "<00:05.000>"
 }
 
-table Spoken | front: Str         | rest: Str {
-  named      | "Ito Ken:"         | " Me."
-  bracketed  | "[田中]:"          | " はい"
-  remarked   | ">> BO (at 1:30):" | " Me."
-  above      | "BO:"              | "\nMe."
-  dashed     | "- M"              | "e."
-  minus      | "-5"               | " degrees"
-  lead_in    | "Example:"         | ""
-  unspaced   | "BO:"              | "Me."
-}
-
-test "closed readings at the start of a line change neither who speaks nor what's said" (
-  spoken: Spoken,
-  readings: List<(u8, List<Reading>)>,
+test "markup and whitespace at the end of a cue change none of its words or speakers" (
+  rows: List<Row>,
+  ending: List<Silence>,
 ) {
-  var pieces = spoken.front.chars.map(char => "{char}") + [""]
-  for (pick, parts) in readings {
-    // Where the line has no label, it's still two lines if a reading breaks it.
-    has_label = spoken is :named | :bracketed | :remarked | :above
-    fitting = parts.filter(part => has_label or part is not :line_end | :break_tag)
-    at = Int(pick) % pieces.size
-    pieces[at].insert(0, "<rt>{fitting.map(part => part.written).join("")}</rt>")
+  text = rows.map(row => row.written).join("\n")
+  plain = cue_with(text)
+  padded = cue_with(text + ending.map(silence => silence.written).join(""))
+  expect padded.words().map(word => word.text) == plain.words().map(word => word.text)
+  expect padded.speakers() == plain.speakers()
+}
+
+table Piece | written: Str {
+  word      | "hello "
+  label     | "ANN:"
+  bracketed | "[Bo]: "
+  dash      | "- "
+  chevrons  | "&gt;&gt; "
+  voice     | "<v Cy>"
+  voice_end | "</v>"
+  italic    | "<i>"
+  space     | " "
+  timestamp | "<00:05.000>"
+}
+
+table Break | written: Str {
+  line_end  | "\n"
+  tag       | "<br>"
+  closed    | "<BR />"
+}
+
+test "each word has the same speaker after a <br> as after a line break" (
+  rows: List<(List<Piece>, Break)>,
+  labels: SpeakerLabels,
+) {
+  var tagged = "", plain = ""
+  for (pieces, ending) in rows {
+    row = pieces.map(piece => piece.written).join("")
+    tagged.add(row + ending.written)
+    plain.add(row + "\n")
   }
 
-  line = pieces.join("") + spoken.rest
-  expect (line, after_ann(line)) == (line, after_ann(spoken.front + spoken.rest))
-}
+  said = [tagged, plain].map(text => {
+    parse(file_with(text), labels).cues[0].turns.map(turn => (turn.speaker, turn.words()))
+  })
 
-test "a label may follow the end of a reading from the line above, but isn't read inside one" {
-  expect after_ann("漢<rt>かん\nじ</rt>BO: Me.") == ["ANN|Who? 漢", "BO|Me."]
-  expect after_ann("漢<rt>かん\nBO: じ</rt>です") == ["ANN|Who? 漢です"]
-}
-
-test "a reading that's never closed is still part of a name" {
-  expect after_ann("[<ruby>田中<rt>たなか]: はい") == ["ANN|Who?", "田中たなか|はい"]
+  expect (tagged, said[0]) == (tagged, said[1])
 }

@@ -1,4 +1,4 @@
-import timedtext { Cue, Problem, Track, Transcript, format_time, parse }
+import timedtext { Cue, Problem, SpeakerLabels, Track, Transcript, format_time, parse }
 
 // Each cue's start, end and raw text.
 pub fn raw_cues(track: Track) -> List<(Int, Int, Text)> {
@@ -48,6 +48,12 @@ pub fn rolling_track() -> Track {
   ])
 }
 
+// Each turn as "speaker|text", with ? for a speaker who isn't named.
+pub fn turns(text: Str, speaker_labels: SpeakerLabels = :names) -> List<Text> {
+  cue = parse(file_with(text), speaker_labels).cues[0]
+  cue.turns.map(turn => "{turn.speaker else "?"}|{turn.text()}")
+}
+
 // Each passage as "speaker|text", with ? for a speaker who isn't known.
 pub fn said(transcript: Transcript) -> List<Text> {
   transcript.passages.map(passage => "{passage.speaker() else "?"}|{passage.text}")
@@ -55,6 +61,17 @@ pub fn said(transcript: Transcript) -> List<Text> {
 
 // The passages of cues that last a second each.
 pub fn said_in(texts: [Text]) -> List<Text> { said(track_by_seconds(texts).transcript()) }
+
+// The passages when `line` follows ANN's question. It's the same in her cue and in the next.
+pub fn after_ann(line: Str) -> List<Text> {
+  apart = said_in(["ANN: Who?", line])
+  for line_break in ["\n", "<br>"] {
+    together = said_in(["ANN: Who?{line_break}{line}"])
+    expect (line, together) == (line, apart)
+  }
+
+  apart
+}
 
 // Each passage's start and end.
 pub fn times(transcript: Transcript) -> List<(Int, Int)> {

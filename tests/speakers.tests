@@ -1,24 +1,7 @@
-import timedtext { SpeakerLabels, parse }
-import ./helpers { cue_with, file_with }
+// Which text is a speaker's label, and whom it names. Where turns begin and end is in
+// changes.tests.
 
-// Each turn as "speaker|text", with ? for a speaker who isn't named.
-fn turns(text: Str, labels: SpeakerLabels = :names) -> List<Text> {
-  cue = parse(file_with(text), labels).cues[0]
-  cue.turns.map(turn => "{turn.speaker else "?"}|{turn.text()}")
-}
-
-test turns {
-  "<v Ann Lee>Hi\nthere"              => ["Ann Lee|Hi\nthere"]
-  "<v.loud Ann> Hi </v> <v Bo &amp; Cy & Di>Yo</v>\n(door)" => ["Ann|Hi", "Bo & Cy & Di|Yo", "?|(door)"]
-  "<v Ann>Note: hi\nExample: yo"      => ["Ann|Note: hi\nExample: yo"]
-  "ANN: Hi\nBo: Yo\nagain"            => ["ANN|Hi", "Bo|Yo\nagain"]
-  "ANN:\n- Hi"                        => ["ANN|- Hi"]
-  "ANN:\nBO: Yo"                      => ["ANN|", "BO|Yo"]
-  "&gt;&gt; ANN: Hi\n>> Yo"           => ["ANN|Hi", "?|>> Yo"]
-  "- ANN: It was\n-5 degrees\n- Cold" => ["ANN|It was\n-5 degrees", "?|- Cold"]
-  "<i><b>ANN</b>: Hi: you</i>"        => ["ANN|Hi: you"]
-  "[SPEAKER_00]: Hi"                  => ["SPEAKER_00|Hi"]
-}
+import ./helpers { after_ann, cue_with, said, track_by_seconds, turns }
 
 test "names are written in many ways" {
   name = each(
@@ -52,18 +35,6 @@ test "other text with a colon stays as it is" {
   expect turns(text) == ["?|{text}"]
 }
 
-test "a speaker may change after a <br>" {
-  expect turns("ANN: Hi<br>BO: Yo") == ["ANN|Hi", "BO|Yo"]
-  expect cue_with("ANN: Hi<br>BO: Yo").raw == "ANN: Hi<br>BO: Yo"
-  expect cue_with("- Hi<br>- Yo").turns == cue_with("- Hi\n- Yo").turns
-  expect turns("<v Ann>Hi<br>BO: Yo") == ["Ann|Hi\nBO: Yo"]
-}
-
-test "inside a turn, a <br> and the spaces around it stay as written" {
-  expect turns("<br> a <br> b<br><br>c <br>\n<br>d") == ["?|a \n b\n\nc\nd"]
-  expect turns("a <br>&nbsp;") == ["?|a \n\u{a0}"]
-}
-
 test "speech in front of a line break isn't part of a name" {
   expect turns("Hello{each("&#10;", "&NewLine;")}BO: Yo") == ["?|Hello\nBO: Yo"]
 }
@@ -93,17 +64,6 @@ test "a caller can narrow what counts as a label" {
   text = "Theorem: a\nANN (aside): b\n[Bo]: c\n<v Cy>d"
   expect turns(text, :capitals) == ["?|Theorem: a", "ANN (aside)|b", "Bo|c", "Cy|d"]
   expect turns(text, :tags_only) == ["?|Theorem: a\nANN (aside): b\n[Bo]: c", "Cy|d"]
-}
-
-test "a cue's text leaves out its speakers, and its style carries from turn to turn" {
-  cue = cue_with("<i>ANN: Hi\nBO: Yo\nANN: Bye</i>")
-  expect cue.text() == "Hi\nYo\nBye" and cue.speakers() == ["ANN", "BO"]
-  expect cue.turns.all(turn => turn.spans[0].style.italic)
-}
-
-test "a speaker doesn't carry into the next cue" {
-  track = parse(file_with("<v Ann>Hi\n\n") + file_with("Yo"))
-  expect track.cues[1].speakers().is_empty()
 }
 
 table Phrase  | written: Str    | is_name: Bool | is_remark: Bool {
@@ -152,69 +112,118 @@ test "just a short name and its remarks leave the text to become a speaker" (
   }
 }
 
-table Row | written: Str {
-  speech  | "Hello there"
-  lead_in | "Example:"
-  labeled | "ANN: Hi"
-  dashed  | "- Yo"
-  voiced  | "<v Bo>Yo"
+test "a colon in a remark or in brackets doesn't end a label" {
+  track = track_by_seconds([
+    "ANN: Who?",
+    "BO (at 10:30): Me.",
+    "I took them.",
+    "Cy Lee (00:01:23): No: I did.",
+    "[Di: host]: Stop.",
+    "[00:01:23]: Go.",
+    "ED (note: off) left",
+  ])
+
+  expect track.warnings.is_empty()
+  expect said(track.transcript()) == [
+    "ANN|Who?",
+    "BO (at 10:30)|Me. I took them.",
+    "Cy Lee (00:01:23)|No: I did.",
+    "Di: host|Stop. [00:01:23]: Go. ED (note: off) left",
+  ]
 }
 
-table Silence | written: Str {
-  line_end    | "\n"
-  space       | " "
-  no_break    | "&nbsp;"
-  break_tag   | "<br>"
-  italic_end  | "</i>"
-  voice_end   | "</v>"
-  override    | `{\i0}`
-  timestamp   | "<00:05.000>"
+table Filler | written: Str | has_letter: Bool {
+  word       | "at"         | true
+  han        | "田"         | true
+  number     | "10"         | false
+  colon      | ":"          | false
+  clause     | ": "         | false
+  nested     | "(:)"        | false
+  comma      | ", "         | false
 }
 
-test "markup and whitespace at the end of a cue change none of its words or speakers" (
-  rows: List<Row>,
-  ending: List<Silence>,
+test "whatever closed parentheses or brackets hold, the label ends at the colon after them" (
+  fillers: List<Filler>,
 ) {
-  text = rows.map(row => row.written).join("\n")
-  plain = cue_with(text)
-  padded = cue_with(text + ending.map(silence => silence.written).join(""))
-  expect padded.words().map(word => word.text) == plain.words().map(word => word.text)
-  expect padded.speakers() == plain.speakers()
-}
+  inside = fillers.map(filler => filler.written).join("")
+  is_name =
+    not inside.is_blank() and (fillers.any(filler => filler.has_letter) or not inside.has(':'))
 
-table Piece | written: Str {
-  word      | "hello "
-  label     | "ANN:"
-  bracketed | "[Bo]: "
-  dash      | "- "
-  chevrons  | "&gt;&gt; "
-  voice     | "<v Cy>"
-  voice_end | "</v>"
-  italic    | "<i>"
-  space     | " "
-  timestamp | "<00:05.000>"
-}
+  for speech in ["Me.", "No: I (said: [so]): yes"] {
+    for name in ["BO ({inside})", "Bo Lee (off) ({inside})"] {
+      expect after_ann("{name}: {speech}") == ["ANN|Who?", "{name}|{speech}"]
+    }
 
-table Break | written: Str {
-  line_end  | "\n"
-  tag       | "<br>"
-  closed    | "<BR />"
-}
-
-test "each word has the same speaker after a <br> as after a line break" (
-  rows: List<(List<Piece>, Break)>,
-  labels: SpeakerLabels,
-) {
-  var tagged = "", plain = ""
-  for (pieces, ending) in rows {
-    row = pieces.map(piece => piece.written).join("")
-    tagged.add(row + ending.written)
-    plain.add(row + "\n")
+    line = "[{inside}]: {speech}"
+    expect after_ann(line)
+      == if is_name { ["ANN|Who?", "{inside.trim()}|{speech}"] } else { ["ANN|Who? {line}"] }
   }
 
-  said = [tagged, plain].map(text => {
-    parse(file_with(text), labels).cues[0].turns.map(turn => (turn.speaker, turn.words()))
-  })
+  for line in ["BO ({inside}: Me.", "[{inside}: Me.", "BO ({inside}) left", "[{inside}] left"] {
+    expect after_ann(line) == ["ANN|Who? {line}"]
+  }
+}
 
-  expect (tagged, said[0]) == (tagged, said[1])
+test "a closed reading is no part of a name, and doesn't hide a label" {
+  texts: List<Text> = [
+    "[<ruby>田中<rt>たなか</rt></ruby>]: はい",
+    "[田中]: そうです",
+    "<ruby>Ito<rt>イトウ</rt></ruby>: Me.",
+  ]
+
+  track = track_by_seconds(texts)
+  expect said(track.transcript()) == ["田中|はい そうです", "Ito|Me."]
+  expect track.cues.map(cue => cue.raw) == texts and track.warnings.is_empty()
+}
+
+table Reading | written: Str {
+  kana        | "たなか"
+  capitals    | "CY"
+  label       | "CY: "
+  opening     | "(["
+  closing     | "])"
+  dash        | "- "
+  digit       | "5"
+  space       | " "
+  italic      | "<i>x</i>"
+  line_end    | "x\nx"
+  break_tag   | "<br>"
+  break_code  | "&#10;"
+}
+
+table Spoken | front: Str         | rest: Str {
+  named      | "Ito Ken:"         | " Me."
+  bracketed  | "[田中]:"          | " はい"
+  remarked   | ">> BO (at 1:30):" | " Me."
+  above      | "BO:"              | "\nMe."
+  dashed     | "- M"              | "e."
+  minus      | "-5"               | " degrees"
+  lead_in    | "Example:"         | ""
+  unspaced   | "BO:"              | "Me."
+}
+
+test "closed readings at the start of a line change neither who speaks nor what's said" (
+  spoken: Spoken,
+  readings: List<(u8, List<Reading>)>,
+) {
+  var pieces = spoken.front.chars.map(char => "{char}") + [""]
+  for (pick, parts) in readings {
+    // Where the line has no label, it's still two lines if a reading breaks it.
+    has_label = spoken is :named | :bracketed | :remarked | :above
+    fitting = parts.filter(part => has_label or part is not :line_end | :break_tag)
+    at = Int(pick) % pieces.size
+    pieces[at].insert(0, "<rt>{fitting.map(part => part.written).join("")}</rt>")
+  }
+
+  line = pieces.join("") + spoken.rest
+  expect (line, after_ann(line)) == (line, after_ann(spoken.front + spoken.rest))
+}
+
+test "a label may follow the end of a reading from the line above, but isn't read inside one" {
+  expect after_ann("漢<rt>かん\nじ</rt>BO: Me.") == ["ANN|Who? 漢", "BO|Me."]
+  expect after_ann("漢<rt>かん\nBO: じ</rt>です") == ["ANN|Who? 漢です"]
+}
+
+test "a reading that's never closed is still part of a name" {
+  expect after_ann("[<ruby>田中<rt>たなか]: はい") == ["ANN|Who?", "田中たなか|はい"]
 }
