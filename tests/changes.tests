@@ -194,3 +194,22 @@ test "each word has the same speaker after a <br> as after a line break" (
 
   expect (tagged, said[0]) == (tagged, said[1])
 }
+
+test "a mark doesn't take a line from an open voice tag, or from a name alone above it" {
+  track = track_by_seconds(["<v Ann>Who? / >> Me.", "BO: / —1945.", ">> Yes."])
+  expect said(track.transcript()) == ["Ann|Who? >> Me.", "BO|—1945.", "?|>> Yes."]
+  expect track.cues.all(cue => cue.turns.size == 1) and track.warnings.is_empty()
+}
+
+test "a turn loses a first span of no-break spaces, unless a mark follows it" {
+  opening = each("", "ANN: ", "<v Ann>")
+  texts = ["&nbsp;Me.", "&nbsp;<i>Me.</i>", "&nbsp;<i>- Me.</i>"].map(text => opening + text)
+  track = track_by_seconds(texts)
+  expect track.cues.map(cue => cue.text()) == ["\u{a0}Me.", "Me.", "\u{a0}- Me."]
+  expect track.warnings.is_empty()
+}
+
+test "a wide space is passed over in front of a label, but not in front of a mark" {
+  track = track_by_seconds(["ANN: Who?", "\u{3000}BO: Me.", "\u{3000}- No."])
+  expect said(track.transcript()) == ["ANN|Who?", "BO|Me. - No."] and track.warnings.is_empty()
+}

@@ -49,3 +49,20 @@ test "sound UTF-16 is read as written, though half of each of two letters may sp
   expect track.cues.map(cue => cue.text()) == [first, "Two", "Three", "Four"]
   expect track.warnings.is_empty()
 }
+
+test "UTF-16 that lost a byte can be shifted and searched" {
+  written = "\u{feff}1\n00:00:01,000 --> 00:00:02,000\nOne\n\n"
+    + "2\n00:00:02,000 --> 00:00:03,000\nTwo\n\n"
+    + "3\n00:00:03,000 --> 00:00:04,000\nANN: Wärme&shy;lehre\n"
+  var bytes = utf16(written, is_big_endian: each(true, false))
+  _ = bytes.remove(written.cut('w').0.to_utf16().size * 2 + each(0, 1))
+
+  track = parse_bytes(bytes).shifted(-2000)
+  expect raw_cues(track).map(((start, end, _)) => (start, end)) == [(0, 1000), (1000, 2000)]
+  expect problems(track) == [(2, :left_out_by_shift("One")), (7, :unreadable_character)]
+
+  transcript = track.transcript()
+  hits = transcript.search("wärmelehre")
+  expect hits.size == 1 and hits[0].speaker == "ANN"
+  expect hits[0].start == 1000 and hits[0].end == 2000
+}

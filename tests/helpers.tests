@@ -30,11 +30,14 @@ pub fn cue(start: Int, end: Int, lines: Str) -> Text {
 }
 
 // Reads a headed file of those cues.
-pub fn track_of(cues: [Text]) -> Track { parse("WEBVTT\n" + cues.join("")) }
+pub fn track_of(cues: [Text], speaker_labels: SpeakerLabels = :names) -> Track {
+  parse("WEBVTT\n" + cues.join(""), speaker_labels)
+}
 
 // Cues that last a second each, with no gaps, from 1000 on.
-pub fn track_by_seconds(texts: [Text]) -> Track {
-  track_of(List.filled_by(texts.size, at => cue(at * 1000 + 1000, at * 1000 + 2000, texts[at])))
+pub fn track_by_seconds(texts: [Text], speaker_labels: SpeakerLabels = :names) -> Track {
+  cues = List.filled_by(texts.size, at => cue(at * 1000 + 1000, at * 1000 + 2000, texts[at]))
+  track_of(cues, speaker_labels)
 }
 
 // Automatic captions, in which each line is shown again as it moves up.

@@ -63,3 +63,14 @@ test "a cue is compared with the one before it in the track, and not in the file
   skipping = track_of([cue(1000, 2000, "ANN: a"), cue(9000, 0, "x"), cue(2000, 3000, "a / b")])
   expect said(skipping.transcript()) == ["ANN|a", "?|b"]
 }
+
+test "a phrase is found across a repeat with a direction mark, but not across a change of speaker" {
+  track = track_by_seconds(["&lrm;ANN: one", "&lrm;ANN: one / two", "two / >>3 more"])
+  transcript = track.transcript()
+  expect said(transcript) == ["ANN|one two", "?|>>3 more"] and track.warnings.is_empty()
+  expect times(transcript) == [(1000, 3000), (3000, 4000)]
+
+  hits = transcript.search("one two")
+  expect hits.size == 1 and hits[0].words.map(word => word.line) == [3, 6]
+  expect transcript.search("two 3").is_empty()
+}

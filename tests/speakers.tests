@@ -1,7 +1,7 @@
 // Which text is a speaker's label, and whom it names. Where turns begin and end is in
 // changes.tests.
 
-import ./helpers { after_ann, cue_with, said, track_by_seconds, turns }
+import ./helpers { after_ann, cue_with, said, times, track_by_seconds, turns }
 
 test "names are written in many ways" {
   name = each(
@@ -226,4 +226,30 @@ test "a label may follow the end of a reading from the line above, but isn't rea
 
 test "a reading that's never closed is still part of a name" {
   expect after_ann("[<ruby>田中<rt>たなか]: はい") == ["ANN|Who?", "田中たなか|はい"]
+}
+
+test "what a caller doesn't count as a label stays in the text, with its direction mark" {
+  texts: List<Text> = ["&lrm;ANN (at 10:30): Who?", "&lrm;Bo Lee (at 10:31): Me.", ">>20, I think."]
+  ann = "\u{200e}ANN (at 10:30): Who?"
+  bo = "\u{200e}Bo Lee (at 10:31): Me."
+
+  capitals = track_by_seconds(texts, :capitals)
+  expect said(capitals.transcript()) == ["ANN (at 10:30)|Who? {bo}", "?|>>20, I think."]
+
+  tags_only = track_by_seconds(texts, :tags_only)
+  expect said(tags_only.transcript()) == ["?|{ann} {bo}", "?|>>20, I think."]
+  expect tags_only.cues[0].text() == ann
+
+  for track in [capitals, tags_only] {
+    expect times(track.transcript())[0] == (1000, 3000)
+    expect track.cues[1].text() == bo and track.warnings.is_empty()
+  }
+}
+
+test "a reading makes a speaker of a lead-in if it's on the line below, and not on the same one" {
+  track = track_by_seconds(["Example: <rt>x</rt>", "Example: / <rt>x</rt>"])
+  expect track.cues[0].speakers().is_empty()
+  expect track.cues[0].words().map(word => word.text) == ["Example:"]
+  expect track.cues[1].speakers() == ["Example"] and track.cues[1].words().is_empty()
+  expect track.warnings.is_empty()
 }
