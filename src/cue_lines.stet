@@ -2,7 +2,7 @@
 
 import unicode
 import ./cues { Cue, Turn, Word }
-import ./speakers { marks_change_of_speaker }
+import ./speakers { has_change_mark }
 import ./times { Millis }
 
 // A name may be as long as the file, and stand for any number of lines and passages. So it's
@@ -103,7 +103,7 @@ fn divide_turn(turn: Turn, speaker: Speaker?, cue_line: Int) -> List<Line> {
       line.text.add(text)
       line.pieces.push(Piece { word, is_joined: gap.is_empty() })
     } else {
-      marks_change = lines.is_empty() and marks_change_of_speaker(whole)
+      marks_change = lines.is_empty() and has_change_mark(whole)
       pieces: List<Piece> = [Piece { word, is_joined: false }]
       lines.push(Line { silent_above: [], speaker, marks_change, text, pieces })
     }

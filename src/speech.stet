@@ -4,7 +4,7 @@
 import unicode
 import ./cues { Span, Style, Turn, spoken_text }
 import ./readings { drop_spoken, spoken_part }
-import ./speakers { SpeakerLabels, marks_change_of_speaker, read_speaker_label }
+import ./speakers { SpeakerLabels, has_change_mark, read_speaker_change }
 import ./tags { Effect, Token }
 import ./timed_spans { TimedSpans }
 import ./times { Millis }
@@ -77,8 +77,7 @@ fn is_text(token: Token) -> Bool { token is :text(text) and not text.trim().is_e
 
 // A speaker may change at any row. But where one speaks on, the spaces around a <br> are kept.
 fn Speech.add_row(edit self, edit tokens: [Token], place: Place) -> Bool {
-  is_tagged = @voice.is_from_tag or tokens.any(token => token is :voice(some(_)))
-  if not is_tagged { @read_label(edit tokens, is_last: not place.has_words_after) }
+  @follow_speaker(edit tokens, place.has_words_after)
 
   // What's kept is found in the plain text, since tags may stand anywhere around it.
   plain = plain_text(tokens)
@@ -118,16 +117,19 @@ fn Speech.add_row(edit self, edit tokens: [Token], place: Place) -> Bool {
 }
 
 // Begins a turn if the row shows that the speaker has changed, and takes any label out of it.
-fn Speech.read_label(edit self, edit tokens: [Token], is_last: Bool) {
-  spoken = spoken_part(tokens, @is_in_closed_reading)
+fn Speech.follow_speaker(edit self, edit tokens: [Token], has_words_after: Bool) {
+  // A voice tag that's open, or begins anywhere in the row, outranks what the text says.
+  if @voice.is_from_tag or tokens.any(token => token is :voice(some(_))) { return }
 
-  // A name with nothing after it in the cue is a lead-in, such as "Example:".
-  if read_speaker_label(spoken, @labels) is some(label)
-      and not (is_last and unicode.trim(spoken[label.size..]).is_empty()) {
-    @begin_turn(label.name, is_from_tag: false)
-    drop_spoken(edit tokens, @is_in_closed_reading, label.size)
-  } else if marks_change_of_speaker(spoken) and @has_spoken() {
-    @begin_turn(none, is_from_tag: false)
+  spoken = spoken_part(tokens, @is_in_closed_reading)
+  match read_speaker_change(spoken, @labels, has_words_after) else return {
+    :labeled(label) => {
+      @begin_turn(label.name, is_from_tag: false)
+      drop_spoken(edit tokens, @is_in_closed_reading, label.size)
+    }
+
+    // Someone who was named and hasn't spoken yet speaks this row, though it has a mark.
+    :marked => if @has_spoken() { @begin_turn(none, is_from_tag: false) }
   }
 }
 
@@ -148,7 +150,7 @@ pub fn Speech.finish(take self) -> List<Turn> {
   var spans = (take @timed).finish(), voices = take @earlier_voices, turns = List<Turn>()
   voices.push(take @voice)
   while voices.pop() is some(voice) {
-    own = trimmed(spans.split_off(voice.first_span))
+    own = without_blank_ends(spans.split_off(voice.first_span))
 
     // A name is kept even if nothing follows it, since it was taken out of the text.
     if not own.is_empty() or voice.speaker is not none {
@@ -160,22 +162,26 @@ pub fn Speech.finish(take self) -> List<Turn> {
   turns
 }
 
-// Drops the whitespace at both ends of a turn.
-fn trimmed(take spans: List<Span>) -> List<Span> {
+// Drops the blank spans at both ends of a turn, except as `find_first_kept` says. The spans that
+// are then at its ends lose only ASCII whitespace, so a no-break space in one of those stays.
+fn without_blank_ends(take spans: List<Span>) -> List<Span> {
   last = spans.find_last_where(span => not span.text.is_blank()) else return []
   spans.truncate(last + 1)
-
-  // No-break spaces in front of a dash or >> stay, even if a tag gives them a span of their own.
-  is_marked = spans[0].text.is_blank() and marks_change_of_speaker(spoken_text(spans))
-  first = spans.find_where(span => {
-    if is_marked { not span.text.trim().is_empty() } else { not span.text.is_blank() }
-  })
-
-  if first is some(at) { spans.remove_range(0, at) }
+  if find_first_kept(spans) is some(first) { spans.remove_range(0, first) }
 
   if edit spans.first() is some(span) { span.text = span.text.trim_start() }
   if edit spans.last() is some(span) { span.text = span.text.trim_end() }
   spans
+}
+
+// No-break spaces in front of a change mark stay, even if a tag gives them a blank span of their
+// own. So "&nbsp;<i>- Me" keeps its space, and "&nbsp;<i>Me" doesn't. This goes by the turn's text
+// alone, and holds too where the mark changed no speaker, as in a voice tag.
+fn find_first_kept(spans: [Span]) -> Size? {
+  first_seen = try spans.find_where(span => not span.text.is_blank())
+  if first_seen == 0 or not has_change_mark(spoken_text(spans)) { return first_seen }
+
+  spans.find_where(span => not span.text.trim().is_empty())
 }
 
 spec fn joined_text(tokens: [Token]) -> [u8] {
