@@ -11,11 +11,10 @@ import ./lines {
   Kind, classify, is_blank, is_number, is_of_kind, may_be_timing, read_timing, has_time_after_arrow,
 }
 import ./numbering { check_numbering }
-import ./readings { join_broken_labels }
+import ./rows { RawLine }
 import ./settings { read_settings }
 import ./speakers { SpeakerLabels }
-import ./speech { Speech, has_words }
-import ./tags { mark_closed_readings, tokenize }
+import ./speech { read_turns }
 import ./warnings { ReadingLog, Warning }
 
 // A file's lines, and what each one is.
@@ -179,17 +178,6 @@ fn Source.read_cue(self, block: Block, labels: SpeakerLabels, edit log: ReadingL
   }
 
   spoken = @spoken_lines(block, settings.run_on, edit log)
-  var tokens = spoken.map(line => tokenize(line.text))
-  mark_closed_readings(edit tokens)
-  join_broken_labels(edit tokens, labels)
-  last = tokens.find_last_where(line => has_words(line))
-  var speech = Speech(timing.start, timing.end, labels)
-  for at, line in spoken {
-    if not speech.add_line(edit tokens[at], is_last: at >= (last else 0)) {
-      log.warn(line.index, :bad_word_time)
-    }
-  }
-
   cue = Cue {
     line: block.timing + 1,
     label: if block.has_label() { unicode.trim(@lines[block.first]) } else { none },
@@ -197,17 +185,15 @@ fn Source.read_cue(self, block: Block, labels: SpeakerLabels, edit log: ReadingL
     end: timing.end,
     settings: settings.values,
     raw: spoken.map(line => line.text).join("\n"),
-    turns: speech.finish(),
+    turns: read_turns(spoken, timing.start, timing.end, labels, edit log),
   }
 
   proof spoken_lines_are_in_raw_text(self, cue)
   cue
 }
 
-type SpokenLine { index: Size, text: Str }
-
 // `run_on` is any speech on the timing line itself.
-fn Source.spoken_lines(self, block: Block, run_on: Str, edit log: ReadingLog) -> List<SpokenLine> {
+fn Source.spoken_lines(self, block: Block, run_on: Str, edit log: ReadingLog) -> List<RawLine> {
   require block.end <= @lines.size
   proved require is_one_cue(@kinds, block)
 
@@ -215,17 +201,15 @@ fn Source.spoken_lines(self, block: Block, run_on: Str, edit log: ReadingLog) ->
   claim result.map(line => line.text.bytes)
     == @speech(run_on, block.timing + 1, @next_timing(block.timing + 1))
 
-  var spoken = List<SpokenLine>()
-  if not run_on.is_empty() {
-    spoken.push(SpokenLine { index: block.timing, text: run_on })
-  }
+  var spoken = List<RawLine>()
+  if not run_on.is_empty() { spoken.push(RawLine { index: block.timing, text: run_on }) }
 
   for at in block.timing + 1..block.end {
     invariant spoken.map(line => line.text.bytes) == @speech(run_on, block.timing + 1, at)
 
     if @kinds[at] is :blank | :empty_row | :aside | :stray_header { continue }
     if @kinds[at - 1] == :blank { log.warn(at, :text_after_blank_line) }
-    spoken.push(SpokenLine { index: at, text: @lines[at] })
+    spoken.push(RawLine { index: at, text: @lines[at] })
   }
 
   spoken

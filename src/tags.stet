@@ -7,8 +7,10 @@ import ./times { Millis, read_time }
 
 pub type Effect = bold | italic | underline | strikethrough
 
+// One line can't show whether a reading is closed. So here none is, and all text is spoken, until
+// rows.stet has seen the whole cue.
 pub type Token =
-  | text(Text)
+  | text(Text, is_spoken: Bool)
   | line_break
   | effect(Effect, is_on: Bool)
   | ruby_start
@@ -44,7 +46,7 @@ pub fn tokenize(line: Str) -> List<Token> {
       text.add(decoded)
       rest = after
     } else if read_markup(opener, rest) is some((found, after)) {
-      if not text.is_empty() { tokens.push(:text(replace(edit text, ""))) }
+      if not text.is_empty() { tokens.push(:text(replace(edit text, ""), is_spoken: true)) }
       tokens.append(found)
       rest = after
     } else {
@@ -53,24 +55,8 @@ pub fn tokenize(line: Str) -> List<Token> {
   }
 
   text.add(rest)
-  if not text.is_empty() { tokens.push(:text(text)) }
+  if not text.is_empty() { tokens.push(:text(text, is_spoken: true)) }
   tokens
-}
-
-// Finds the readings that have an end tag, on any of a cue's lines. A new <ruby> ends one too, but
-// then its end tag was lost, and it may hold speech.
-pub fn mark_closed_readings(edit lines: [List<Token>]) {
-  var is_closed = false
-  for edit tokens in reverse lines {
-    for edit token in reverse tokens {
-      match token {
-        :reading_end => is_closed = true
-        :ruby_start => is_closed = false
-        :reading_start(_) => token = :reading_start(is_closed)
-        else => {}
-      }
-    }
-  }
 }
 
 // HTML also takes some names without their semicolon, which would spoil "?a=1&copy=2".

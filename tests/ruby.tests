@@ -1,5 +1,5 @@
-import timedtext { Style }
-import ./helpers { cue_with }
+import timedtext { Style, parse }
+import ./helpers { cue_with, file_with, problems }
 
 test "a closed reading is in the spans, but not in the text or the words" {
   cue = cue_with("<ruby>漢<rt>かん{each("</rt></ruby>", "</rt>", "</ruby>")}字です")
@@ -55,4 +55,13 @@ test "just the syllables of closed readings are left out, and the spans have the
   expect without_spaces(spans.map(span => span.text).join("")) == all
   readings = spans.filter(span => span.style.ruby_text)
   expect without_spaces(readings.map(span => span.text).join("")) == marked
+}
+
+test "the line break above a lead-in is spoken, though a reading in the lead-in has one too" {
+  expect cue_with("so\n<rt>x\ny</rt>Example:").text() == "so\nExample:"
+}
+
+test "a speaker's label that a reading breaks counts as being on the line of its colon" {
+  track = parse(file_with("B<00:00.500><rt>x\ny</rt>O: Me.<br><00:00.500>Yes."))
+  expect track.cues[0].speakers() == ["BO"] and problems(track) == [(3, :bad_word_time)]
 }
