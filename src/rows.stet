@@ -19,8 +19,11 @@ pub data Row {
 
 pub fn read_rows(lines: [RawLine], labels: SpeakerLabels) -> List<Row> {
   var rows = split_rows(lines)
-  mark_closed_readings(edit rows)
-  join_broken_labels(edit rows, labels)
+  if rows.any(row => row.tokens.any(token => token is :reading_start(_))) {
+    mark_closed_readings(edit rows)
+    join_broken_labels(edit rows, labels)
+  }
+
   mark_surroundings(edit rows)
   rows
 }

@@ -77,7 +77,13 @@ fn Speech.follow_speaker(edit self, edit row: Row) {
   // A voice tag that's open, or begins anywhere in the row, outranks what the text says.
   if @voice.is_from_tag or row.tokens.any(token => token is :voice(some(_))) { return }
 
-  spoken = row.spoken_text()
+  // Most rows have no tags, and needn't be copied to be read.
+  spoken = match row.tokens {
+    [] => return
+    [:text(text, is_spoken)] if is_spoken => text[..]
+    else => row.spoken_text()[..]
+  }
+
   match read_speaker_change(spoken, @labels, row.has_words_after) else return {
     :labeled(label) => {
       @begin_turn(label.name, is_from_tag: false)

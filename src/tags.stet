@@ -96,6 +96,8 @@ fn read_markup(opener: u8, rest: Str) -> (List<Token>, Str)? {
 
 // Reads what's between < and >, such as "/i", "c.yellow", "font color=red" or "00:01.500".
 fn read_tag(inside: Str) -> List<Token>? {
+  // Each <br> costs a row, so its usual spelling is spared the work below.
+  if inside == "br" { return [:line_break] }
   if looks_like_timestamp(inside) { return [:time(read_time(inside))] }
 
   is_start = not inside.starts_with("/")
