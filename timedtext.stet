@@ -14,6 +14,7 @@ import ./src/shifts
 import ./src/speakers
 import ./src/timeline
 import ./src/times
+import ./src/timings
 import ./src/transcript
 import ./src/warnings
 
@@ -106,9 +107,9 @@ pub fn parse(text: Str, speaker_labels: SpeakerLabels = :names) -> Track {
 
   // A timing line in the usual form is one of those, and its cue starts and ends when it says.
   claim every at in 0..written.size {
-    start = lines.usual_start(written[at])
-    end = lines.usual_end(written[at])
-    if lines.is_usual_timing(written[at]) and start <= end {
+    start = timings.usual_start(written[at])
+    end = timings.usual_end(written[at])
+    if timings.is_usual_timing(written[at]) and start <= end {
       any cue in result.cues { cue.line == at + 1 and cue.start == start and cue.end == end }
     }
   }
@@ -150,9 +151,9 @@ fn read_lines(written: [Str], speaker_labels: SpeakerLabels) -> Track {
 
   // A timing line in the usual form is one of those, and its cue starts and ends when it says.
   claim every at in 0..written.size {
-    start = lines.usual_start(written[at])
-    end = lines.usual_end(written[at])
-    if lines.is_usual_timing(written[at]) and start <= end {
+    start = timings.usual_start(written[at])
+    end = timings.usual_end(written[at])
+    if timings.is_usual_timing(written[at]) and start <= end {
       any cue in result.cues { cue.line == at + 1 and cue.start == start and cue.end == end }
     }
   }
@@ -181,7 +182,7 @@ fn read_lines(written: [Str], speaker_labels: SpeakerLabels) -> Track {
 
   // So the claim on usual timing lines follows from those on sound ones.
   prove every line in written {
-    if lines.is_usual_timing(line) and lines.usual_start(line) <= lines.usual_end(line) {
+    if timings.is_usual_timing(line) and timings.usual_start(line) <= timings.usual_end(line) {
       reader.is_sound_timing(line)
     }
   }

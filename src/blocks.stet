@@ -1,7 +1,7 @@
 // Divides a file's lines among its cues. Only timing lines start a cue, so blank lines and numbers
 // can be missing or wrong.
 
-import ./lines { Kind }
+import ./line_kinds { Kind }
 
 // One cue's lines, by index: from `first` up to but not including `end`. If `first` isn't the
 // timing line, it's the cue's label.

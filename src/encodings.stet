@@ -1,7 +1,8 @@
 // Turns a file's bytes into text, so that one bad byte doesn't cost the whole file.
 
 import ./headed { opens_aside }
-import ./lines { read_timing, split_lines }
+import ./lines { split_lines }
+import ./timings { read_timing }
 import ./warnings { ReadingLog }
 
 const replacement_character = "\u{fffd}"

@@ -1,7 +1,10 @@
 // What a WebVTT file has besides cues: its header, comments, style sheets and regions.
 
 import unicode
-import ./lines { Kind, has_time_after_arrow, is_blank, is_number, is_of_kind, read_timing, spaces }
+import ./damaged_timings { has_time_after_arrow }
+import ./line_kinds { Kind, is_blank, is_number, is_of_kind }
+import ./lines { spaces }
+import ./timings { read_timing }
 
 const signature = "WEBVTT"
 

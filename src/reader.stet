@@ -6,15 +6,15 @@ part reader_rules, proofs/reader
 import unicode
 import ./blocks { Block, find_blocks, holds_label, is_one_cue }
 import ./cues { Cue }
+import ./damaged_timings { has_time_after_arrow }
 import ./headed
-import ./lines {
-  Kind, classify, is_blank, is_number, is_of_kind, may_be_timing, read_timing, has_time_after_arrow,
-}
+import ./line_kinds { Kind, classify, is_blank, is_number, is_of_kind }
 import ./numbering { check_numbering }
 import ./rows { RawLine }
 import ./settings { read_settings }
 import ./speakers { SpeakerLabels }
 import ./speech { read_turns }
+import ./timings { may_be_timing, read_timing }
 import ./warnings { ReadingLog, Warning }
 
 // A file's lines, and what each one is.

@@ -5,11 +5,13 @@ part proofs/run_ins
 
 import unicode
 import ./cues { Cue }
-import ./lines { is_negative_timing, read_timing, spaces }
+import ./damaged_timings { is_negative_timing }
+import ./lines { spaces }
 import ./reader { Source, is_sound_timing, is_timed_by }
 import ./spellings { Respelled, has_arrow }
 import ./timeline { has_each_overlap, names_an_overlap, overlap }
 import ./times { read_time }
+import ./timings { read_timing }
 import ./warnings { Problem, ReadingLog, Warning }
 
 // A file's lines, once those line breaks are put back.

@@ -1,6 +1,6 @@
-// Lemmas for the claims on lines.
+// Lemmas for the claims on timing lines.
 
-part of lines
+part of timings
 
 // Real lines are usual ones, so the claims about those say something.
 pub proof fn real_lines_are_usual() {
