@@ -69,9 +69,11 @@ pub type Track {
   pub readonly header: List<Text>,  // The WEBVTT line and those directly below it.
   pub readonly cues: List<Cue>,  // By start time, and in the file's order if it gives the same.
   pub readonly warnings: List<Warning>,  // By line.
-  skips: List<Size>,
+
+  // For each cue, how many of those directly before it end no later. A lookup jumps over them.
+  outlasted: List<Size>,
 }
-  claim timeline.is_in_order(@cues) and timeline.is_index(@cues, @skips)
+  claim timeline.is_in_order(@cues) and timeline.is_index(@cues, @outlasted)
 
   // Each overlap is reported on the later cue, and each such warning names two cues that do
   // overlap.
@@ -159,7 +161,7 @@ fn read_lines(written: [Str], speaker_labels: SpeakerLabels) -> Track {
   }
 
   // A number directly above a timing line is that cue's label, and no other number is.
-  claim every cue in result.cues { reader.is_labeled_by(written, cue) }
+  claim every cue in result.cues { reader.has_its_cue_label(written, cue) }
 
   // A cue has the spoken lines between its timing line and the next, and no others.
   claim every cue in result.cues { reader.Source(written).is_raw_text_of(cue) }
@@ -195,15 +197,15 @@ fn read_lines(written: [Str], speaker_labels: SpeakerLabels) -> Track {
     reader.raw_text_keeps_numbers(source, cue)
   }
 
-  skips = timeline.build_index(cue_list)
-  var found = log.warnings + timeline.overlap_warnings(cue_list, skips)
+  outlasted = timeline.build_index(cue_list)
+  var found = log.warnings + timeline.overlap_warnings(cue_list, outlasted)
   found.sort_by_int(warning => warning.line)
   Track {
     format: if source.is_headed { :headed } else { :numbered },
     header: source.header(),
     cues: cue_list,
     warnings: found,
-    skips,
+    outlasted,
   }
 }
 
@@ -222,7 +224,7 @@ pub fn Track.showing_at(self, time: Int) -> List<read Cue> {
   claim identical(result, @cues.filter(cue => cue.start <= time < cue.end))
   claim terminates
 
-  found = timeline.find_showing(@cues, @skips, time)
+  found = timeline.find_showing(@cues, @outlasted, time)
   var showing = List<read Cue>()
   spec var done = 0
   for position, at in found {
@@ -242,7 +244,7 @@ pub fn Track.showing_at(self, time: Int) -> List<read Cue> {
 pub fn Track.transcript(self, repeats: Repeats = :dropped) -> Transcript {
   spec shown = cue_lines.divide(@cues)
   spec fresh = repeated.without_repeats(shown)
-  spec said = passages.words_of(result.passages)
+  spec said = passages.passage_words(result.passages)
 
   // The passages have the words of those lines, once and in order. It's claimed of `divide` that a
   // cue's lines have just its words, and of `without_repeats` that it drops only the repeats.
@@ -299,7 +301,7 @@ pub fn Track.shifted(self, amount: Int) -> Track fails TimeTooLarge {
   claim if succeeds {
     every warning in result.warnings {
       warning.problem is :overlap(_) or @warnings.has(warning) or any cue in @cues {
-        shifts.loses_words(cue, amount) and shifts.quotes(warning, cue)
+        shifts.loses_words(cue, amount) and shifts.quotes_cue(warning, cue)
       }
     }
   }
@@ -309,7 +311,7 @@ pub fn Track.shifted(self, amount: Int) -> Track fails TimeTooLarge {
     every cue in @cues {
       cue.words().is_empty()
         or (any kept in result.cues { shifts.is_moved(cue, kept, amount) })
-        or any warning in result.warnings { shifts.quotes(warning, cue) }
+        or any warning in result.warnings { shifts.quotes_cue(warning, cue) }
     }
   }
 
@@ -322,20 +324,20 @@ pub fn Track.shifted(self, amount: Int) -> Track fails TimeTooLarge {
     shifts.words_move(cue, cue_list[at], amount)
   }
 
-  skips = timeline.build_index(cue_list)
+  outlasted = timeline.build_index(cue_list)
 
   // The cues that are left overlap just as they did, so only leaving one out can change a warning.
   var found = @warnings
   if cue_list.size < @cues.size {
     // The sort is stable, so the warnings of this shift and earlier ones come last on their lines.
     found.retain(warning => warning.problem is not :overlap(_) | :left_out_by_shift(_))
-    found.append(timeline.overlap_warnings(cue_list, skips))
+    found.append(timeline.overlap_warnings(cue_list, outlasted))
     found.append(@warnings.filter(warning => warning.problem is :left_out_by_shift(_)))
     found.append(shifts.left_out_warnings(@cues, amount))
     found.sort_by_int(warning => warning.line)
   }
 
-  Track { format: @format, header: @header, cues: cue_list, warnings: found, skips }
+  Track { format: @format, header: @header, cues: cue_list, warnings: found, outlasted }
 }
 
 // Writes a time as 01:02:03.456.

@@ -7,17 +7,17 @@ import ./line_kinds { Kind }
 // timing line, it's the cue's label.
 pub data Block { first: Size, timing: Size, end: Size } where first <= timing < end
 
-pub fn Block.has_label(self) -> Bool { @first < @timing }
+pub fn Block.has_cue_label(self) -> Bool { @first < @timing }
 
 // Whether a line labels the cue below it. Text does so only if it's alone between a blank line and
 // a timing line, where it's a cue's name or a damaged number.
-fn is_label(kinds: [Kind], at: Size) -> Bool {
+fn is_cue_label(kinds: [Kind], at: Size) -> Bool {
   if at + 1 >= kinds.size or kinds[at + 1] != :timing { return false }
 
   match kinds[at] {
     :number => true
     :text => at == 0 or kinds[at - 1] == :blank
-    :blank | :empty_row | :timing | :aside | :stray_header => false
+    :blank | :padding | :timing | :aside | :stray_header => false
   }
 }
 
@@ -50,17 +50,19 @@ pub fn find_blocks(kinds: [Kind]) -> List<Block> {
 pub spec fn is_one_cue(kinds: [Kind], block: Block) -> Bool {
   block.end <= kinds.size
     and block.first
-      == (if holds_label(kinds, block.timing - 1) { block.timing - 1 } else { block.timing })
-    and (block.end == kinds.size or kinds[block.end] == :timing or holds_label(kinds, block.end))
+      == (if holds_cue_label(kinds, block.timing - 1) { block.timing - 1 } else { block.timing })
+    and (block.end == kinds.size
+      or kinds[block.end] == :timing
+      or holds_cue_label(kinds, block.end))
     and every at in block.first..block.end {
       (kinds[at] == :timing) == (at == block.timing)
-        and holds_label(kinds, at) == (at < block.timing)
+        and holds_cue_label(kinds, at) == (at < block.timing)
     }
 }
 
 // A number is a label exactly when a timing line follows it directly. Other text also has to be
 // alone.
-pub spec fn holds_label(kinds: [Kind], at: Int) -> Bool {
+pub spec fn holds_cue_label(kinds: [Kind], at: Int) -> Bool {
   0 <= at < kinds.size - 1
     and kinds[at + 1] == :timing
     and (kinds[at] == :number or (kinds[at] == :text and (at == 0 or kinds[at - 1] == :blank)))
@@ -85,5 +87,5 @@ fn timing_lines(kinds: [Kind]) -> List<Size> {
 }
 
 fn first_line(kinds: [Kind], timing: Size) -> Size {
-  if timing > 0 and is_label(kinds, timing - 1) { timing - 1 } else { timing }
+  if timing > 0 and is_cue_label(kinds, timing - 1) { timing - 1 } else { timing }
 }

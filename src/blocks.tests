@@ -14,8 +14,8 @@ test "a number with a blank line below it isn't a label" {
 }
 
 test "text is a label only if a blank line is above it" {
-  expect find_blocks([:timing, :blank, :text, :timing])[1].has_label()
-  expect not find_blocks([:timing, :text, :text, :timing])[1].has_label()
+  expect find_blocks([:timing, :blank, :text, :timing])[1].has_cue_label()
+  expect not find_blocks([:timing, :text, :text, :timing])[1].has_cue_label()
 }
 
 expect find_blocks([:number, :text]).is_empty()

@@ -77,7 +77,7 @@ pub fn Cue.speakers(self) -> List<Text> { Set.of(@turns.filter_map(turn => turn.
 // The spoken text, split at whitespace and at timestamps. No time is estimated, so words with no
 // timestamp between them have the same times.
 pub fn Cue.words(self) -> List<Word> {
-  claim result == @turns.flat_map(turn => words_of(turn.spans, turn.spans.size))
+  claim result == @turns.flat_map(turn => span_words(turn.spans, turn.spans.size))
   claim every turn in @turns { can_split(turn.spans, turn.spans.size) }
   claim terminates
 
@@ -85,13 +85,13 @@ pub fn Cue.words(self) -> List<Word> {
 }
 
 pub fn Turn.words(self) -> List<Word> {
-  claim result == words_of(@spans, @spans.size) and can_split(@spans, @spans.size)
+  claim result == span_words(@spans, @spans.size) and can_split(@spans, @spans.size)
 
   var words = List<Word>(), first: Size = 0
 
   // A word may change its style partway through, so spans that aren't parted are read together.
   for at, span in @spans {
-    invariant first == stretch_start(@spans, at) and words == words_of(@spans, at)
+    invariant first == stretch_start(@spans, at) and words == span_words(@spans, at)
 
     if at + 1 < @spans.size and not are_parted(span, @spans[at + 1]) { continue }
 

@@ -21,7 +21,8 @@ pub fn is_damaged_timing(text: Str) -> Bool {
   words = (rest else "").words_n(5)
   if words.first_items(3).find_where(word => starts_like_time(word)) is some(end_time) {
     // A sentence, such as "10:15:00 to 10:45:00 is lunch", has words on both sides of that time.
-    return not (words[..end_time].any(is_spoken) and is_spoken(words.get(end_time + 1) else ""))
+    return not (words[..end_time].any(is_ordinary_word)
+      and is_ordinary_word(words.get(end_time + 1) else ""))
   }
 
   if first.bytes.find_in(decimal_marks) is none { return false }
@@ -42,7 +43,7 @@ pub fn is_negative_timing(line: Str) -> Bool {
 }
 
 // False of a piece of an arrow, and of a setting.
-fn is_spoken(word: Str) -> Bool {
+fn is_ordinary_word(word: Str) -> Bool {
   word.first_chars(1).chars.any(char => unicode.is_letter(char)) and not word.has(':')
 }
 

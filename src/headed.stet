@@ -53,7 +53,7 @@ pub fn mark_asides(lines: [Str], edit kinds: [Kind]) {
     }
 
     // A comment with an arrow isn't a timing line after all, so the spaces below it aren't padding.
-    if is_in_aside and kinds[at] == :empty_row { kinds[at] = :blank }
+    if is_in_aside and kinds[at] == :padding { kinds[at] = :blank }
 
     if (at == 0 or kinds[at - 1] == :blank) and opens_aside(line) and not hides_cue(lines, at) {
       is_in_aside = true

@@ -7,9 +7,9 @@ import ./timings { may_be_timing, read_timing }
 
 pub type Kind =
   | blank
-  | empty_row  // Spaces directly below a timing line, which automatic captions write as padding.
-  | number     // Only digits.
-  | timing     // A timing line, whether or not it can be read.
+  | padding  // Spaces directly below a timing line, which automatic captions write as padding.
+  | number   // Only digits.
+  | timing   // A timing line, whether or not it can be read.
   | text
   | aside         // Part of a header, a comment, a style sheet or a region.
   | stray_header  // Part of a later segment's header that has no blank line above it.
@@ -24,7 +24,7 @@ pub spec fn is_number(line: Str) -> Bool {
 // Whether a line holds what its kind says.
 pub spec fn is_of_kind(line: Str, kind: Kind) -> Bool {
   match kind {
-    :blank | :empty_row => is_blank(line)
+    :blank | :padding => is_blank(line)
     :number => is_number(line)
     :timing => may_be_timing(line)
     :text | :stray_header => not is_blank(line) and not is_number(line)
@@ -49,7 +49,7 @@ pub fn classify(lines: [Str]) -> List<Kind> {
 
     // If padding counted as a blank line, the speech below it could pass for a comment or a label.
     is_padding = kind == :blank and not line.is_empty() and kinds.last() == :timing
-    kinds.push(if is_padding { :empty_row } else { kind })
+    kinds.push(if is_padding { :padding } else { kind })
   }
 
   kinds

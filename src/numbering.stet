@@ -11,7 +11,7 @@ pub fn check_numbering(lines: [Str], blocks: [Block], edit log: ReadingLog) {
 
   // Many transcripts have no numbers at all, and that isn't damage.
   has_numbers = blocks.any(block => {
-    block.has_label() and unicode.trim(lines[block.first]).bytes.all(byte => byte.is_digit())
+    block.has_cue_label() and unicode.trim(lines[block.first]).bytes.all(byte => byte.is_digit())
   })
 
   // An offset is a cue's number less its position. After a wrong number the count may go on from
@@ -19,7 +19,7 @@ pub fn check_numbering(lines: [Str], blocks: [Block], edit log: ReadingLog) {
   // warning.
   var agreed_offset: Int? = none, latest_offset: Int? = none
   for position, block in blocks {
-    if not block.has_label() {
+    if not block.has_cue_label() {
       if has_numbers { log.warn(block.timing, :missing_number) }
       continue
     }

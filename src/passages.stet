@@ -61,12 +61,12 @@ fn Passage.add(edit self, piece: Piece) {
   @words.push(piece.word)
 }
 
-pub spec fn words_of(passages: [Passage]) -> [PassageWord] {
+pub spec fn passage_words(passages: [Passage]) -> [PassageWord] {
   passages.flat_map(passage => passage.words)
 }
 
 pub fn gather(cues: [CueLines], warnings: [Warning]) -> List<Passage> {
-  claim words_of(result) == cues.flat_map(cue => words_in(cue.lines))
+  claim passage_words(result) == cues.flat_map(cue => words_in(cue.lines))
 
   skipped = warnings.filter_map(warning => match warning.problem {
     :unreadable_timing(_) | :ends_before_start(_) => warning.line
@@ -75,14 +75,14 @@ pub fn gather(cues: [CueLines], warnings: [Warning]) -> List<Passage> {
 
   var passages = List<Passage>(), floor = Floor {}
   for position, cue in cues {
-    invariant words_of(passages) == cues[..position].flat_map(done => words_in(done.lines))
+    invariant passage_words(passages) == cues[..position].flat_map(done => words_in(done.lines))
 
-    spec earlier = words_of(passages)
+    spec earlier = passage_words(passages)
 
     // A skipped cue that shares a line with this one is in front of it.
     section = skipped.partition_point(line => line <= cue.line)
     for at, line in cue.lines {
-      invariant words_of(passages) == earlier + words_in(cue.lines[..at])
+      invariant passage_words(passages) == earlier + words_in(cue.lines[..at])
 
       floor.begin_line(line, section)
       add_line(edit passages, line, floor)
@@ -96,10 +96,10 @@ pub fn gather(cues: [CueLines], warnings: [Warning]) -> List<Passage> {
 }
 
 fn add_line(edit passages: List<Passage>, line: Line, floor: Floor) {
-  claim words_of(passages) == words_of(old passages) + line.words()
+  claim passage_words(passages) == passage_words(old passages) + line.words()
 
   for at, piece in line.pieces {
-    invariant words_of(passages) == words_of(old passages) + line.words()[..at]
+    invariant passage_words(passages) == passage_words(old passages) + line.words()[..at]
 
     if not (at == 0 and floor.has_changed)
         and edit passages.last() is some(passage)

@@ -4,7 +4,7 @@
 part reader_rules, proofs/reader
 
 import unicode
-import ./blocks { Block, find_blocks, holds_label, is_one_cue }
+import ./blocks { Block, find_blocks, holds_cue_label, is_one_cue }
 import ./cues { Cue }
 import ./damaged_timings { has_time_after_arrow }
 import ./headed
@@ -57,8 +57,8 @@ pub fn Source.would_be_aside(self, at: Size, text: Str) -> Bool {
 }
 
 // Returns the cues in the file's order.
-pub fn Source.read_cues(self, labels: SpeakerLabels, edit log: ReadingLog) -> List<Cue> {
-  claim every cue in result { is_timed_by(@lines, cue) and is_labeled_by(@lines, cue) }
+pub fn Source.read_cues(self, speaker_labels: SpeakerLabels, edit log: ReadingLog) -> List<Cue> {
+  claim every cue in result { is_timed_by(@lines, cue) and has_its_cue_label(@lines, cue) }
   claim every cue in result { @is_raw_text_of(cue) }
   claim every at in 0..@lines.size {
     is_accounted_for(@lines, at, @is_headed, result, log.warnings)
@@ -87,11 +87,11 @@ pub fn Source.read_cues(self, labels: SpeakerLabels, edit log: ReadingLog) -> Li
 
     invariant every cue in cues { position > 0 and cue.line <= blocks[position - 1].timing + 1 }
 
-    if block.first > 0 and @kinds[block.first - 1] is not :blank | :empty_row {
+    if block.first > 0 and @kinds[block.first - 1] is not :blank | :padding {
       log.warn(block.first, :missing_blank_line)
     }
 
-    cue = @read_cue(block, labels, edit log) else continue
+    cue = @read_cue(block, speaker_labels, edit log) else continue
     if cues.last() is some(above) and cue.start < above.start {
       log.warn(block.timing, :out_of_order)
     }
@@ -113,7 +113,7 @@ fn Source.check_preamble(self, end: Size, edit log: ReadingLog) {
 
   first = @kinds[..end].find_where(kind => kind is :text | :number) else return
   log.warn(first, :text_before_first_cue(@written(first, end)))
-  prove log.warnings.last() is some(warning) and quotes(@lines, first, end, warning)
+  prove log.warnings.last() is some(warning) and quotes_lines(@lines, first, end, warning)
 }
 
 // Speech could look like such a header, so it's never left out without a warning.
@@ -138,28 +138,33 @@ fn Source.check_stray_headers(self, edit log: ReadingLog) {
       first = at + 1
     } else if @kinds.get(at + 1) != :stray_header {
       log.warn(first, :header_inside_cue(@written(first, at + 1)))
-      prove log.warnings.last() is some(warning) and quotes(@lines, first, at + 1, warning)
+      prove log.warnings.last() is some(warning) and quotes_lines(@lines, first, at + 1, warning)
       first = at + 1
     }
   }
 }
 
-fn Source.read_cue(self, block: Block, labels: SpeakerLabels, edit log: ReadingLog) -> Cue? {
+fn Source.read_cue(
+  self,
+  block: Block,
+  speaker_labels: SpeakerLabels,
+  edit log: ReadingLog,
+) -> Cue? {
   require block.end <= @lines.size
   proved require is_one_cue(@kinds, block)
 
   claim if is_sound_timing(@lines[block.timing]) { result is not none }
   claim if result is some(cue) { cue.line == block.timing + 1 and is_timed_by(@lines, cue) }
-  claim if result is some(cue) { is_labeled_by(@lines, cue) and @is_raw_text_of(cue) }
+  claim if result is some(cue) { has_its_cue_label(@lines, cue) and @is_raw_text_of(cue) }
 
   // The block's lines are in the cue, or else in a new warning.
   claim (old log.warnings).is_prefix_of(log.warnings)
   claim if result is some(cue) {
     every at in block.first..block.end {
-      @kinds[at] is :blank | :empty_row | :aside | :stray_header or is_in_cue(@lines, at, cue)
+      @kinds[at] is :blank | :padding | :aside | :stray_header or is_in_cue(@lines, at, cue)
     }
   } else {
-    log.warnings.last() is some(warning) and quotes(@lines, block.first, block.end, warning)
+    log.warnings.last() is some(warning) and quotes_lines(@lines, block.first, block.end, warning)
   }
 
   timing = read_timing(@lines[block.timing]) else {
@@ -177,42 +182,50 @@ fn Source.read_cue(self, block: Block, labels: SpeakerLabels, edit log: ReadingL
     log.warn(block.timing, :odd_timing_line(@lines[block.timing]))
   }
 
-  spoken = @spoken_lines(block, settings.run_on, edit log)
+  raw_lines = @raw_lines(block, settings.trailing_speech, edit log)
   cue = Cue {
     line: block.timing + 1,
-    label: if block.has_label() { unicode.trim(@lines[block.first]) } else { none },
+    label: if block.has_cue_label() { unicode.trim(@lines[block.first]) } else { none },
     start: timing.start,
     end: timing.end,
     settings: settings.values,
-    raw: spoken.map(line => line.text).join("\n"),
-    turns: read_turns(spoken, timing.start, timing.end, labels, edit log),
+    raw: raw_lines.map(line => line.text).join("\n"),
+    turns: read_turns(raw_lines, timing.start, timing.end, speaker_labels, edit log),
   }
 
-  proof spoken_lines_are_in_raw_text(self, cue)
+  proof raw_lines_are_in_raw_text(self, cue)
   cue
 }
 
-// `run_on` is any speech on the timing line itself.
-fn Source.spoken_lines(self, block: Block, run_on: Str, edit log: ReadingLog) -> List<RawLine> {
+// `trailing_speech` is any speech on the timing line itself.
+fn Source.raw_lines(
+  self,
+  block: Block,
+  trailing_speech: Str,
+  edit log: ReadingLog,
+) -> List<RawLine> {
   require block.end <= @lines.size
   proved require is_one_cue(@kinds, block)
 
   claim (old log.warnings).is_prefix_of(log.warnings)
   claim result.map(line => line.text.bytes)
-    == @speech(run_on, block.timing + 1, @next_timing(block.timing + 1))
+    == @raw_lines_between(trailing_speech, block.timing + 1, @next_timing(block.timing + 1))
 
-  var spoken = List<RawLine>()
-  if not run_on.is_empty() { spoken.push(RawLine { index: block.timing, text: run_on }) }
-
-  for at in block.timing + 1..block.end {
-    invariant spoken.map(line => line.text.bytes) == @speech(run_on, block.timing + 1, at)
-
-    if @kinds[at] is :blank | :empty_row | :aside | :stray_header { continue }
-    if @kinds[at - 1] == :blank { log.warn(at, :text_after_blank_line) }
-    spoken.push(RawLine { index: at, text: @lines[at] })
+  var raw_lines = List<RawLine>()
+  if not trailing_speech.is_empty() {
+    raw_lines.push(RawLine { index: block.timing, text: trailing_speech })
   }
 
-  spoken
+  for at in block.timing + 1..block.end {
+    invariant raw_lines.map(line => line.text.bytes)
+      == @raw_lines_between(trailing_speech, block.timing + 1, at)
+
+    if @kinds[at] is :blank | :padding | :aside | :stray_header { continue }
+    if @kinds[at - 1] == :blank { log.warn(at, :text_after_blank_line) }
+    raw_lines.push(RawLine { index: at, text: @lines[at] })
+  }
+
+  raw_lines
 }
 
 // The lines from `first` up to `end`, for a warning to hold.

@@ -19,7 +19,7 @@ pub spec fn is_timed_by(lines: [Str], cue: Cue) -> Bool {
 
 // Whether a cue has the label that the line above its timing line gives it. A number there is
 // always its label. Nothing else can be, but for a line that's alone above the timing line.
-pub spec fn is_labeled_by(lines: [Str], cue: Cue) -> Bool {
+pub spec fn has_its_cue_label(lines: [Str], cue: Cue) -> Bool {
   above = cue.line - 2
   if not (0 <= above < lines.size) { return cue.label is none }
 
@@ -37,24 +37,25 @@ pub spec fn Source.is_raw_text_of(self, cue: Cue) -> Bool {
   if not (1 <= cue.line <= @lines.size) { return false }
 
   timing = read_timing(@lines[cue.line - 1]) else return false
-  run_on = read_settings(timing.rest).run_on
-  cue.raw == @speech(run_on, cue.line, @next_timing(cue.line)).join("\n")
+  trailing_speech = read_settings(timing.rest).trailing_speech
+  cue.raw == @raw_lines_between(trailing_speech, cue.line, @next_timing(cue.line)).join("\n")
 }
 
-// The spoken lines from `first` up to `end`, after `run_on` if that isn't empty.
-spec fn Source.speech(self, run_on: [u8], first: Int, end: Int) -> [[u8]] {
+// The spoken lines from `first` up to `end`, after `trailing_speech` if that isn't empty.
+spec fn Source.raw_lines_between(self, trailing_speech: [u8], first: Int, end: Int) -> [[u8]] {
   decreases max(end, 0)
 
   if end <= max(first, 0) {
-    return if run_on.size == 0 { [] } else { [run_on] }
+    return if trailing_speech.size == 0 { [] } else { [trailing_speech] }
   }
 
-  above = @speech(run_on, first, end - 1)
-  if @is_spoken(end - 1) { above + [@lines[end - 1].bytes] } else { above }
+  above = @raw_lines_between(trailing_speech, first, end - 1)
+  if @is_raw_line(end - 1) { above + [@lines[end - 1].bytes] } else { above }
 }
 
-spec fn Source.is_spoken(self, at: Int) -> Bool {
-  0 <= at < @lines.size and @kinds[at] is :text | :number and not holds_label(@kinds, at)
+// Whether a line belongs in the raw text of the cue above it.
+spec fn Source.is_raw_line(self, at: Int) -> Bool {
+  0 <= at < @lines.size and @kinds[at] is :text | :number and not holds_cue_label(@kinds, at)
 }
 
 // The first timing line from `from` on, or the end of the file.
@@ -113,11 +114,11 @@ spec fn is_in_cue(lines: [Str], at: Int, cue: Cue) -> Bool {
 // Whether a warning says that lines were skipped, and quotes this one among them.
 spec fn is_in_warning(lines: [Str], at: Int, warning: Warning) -> Bool {
   any first in 0..=at {
-    any end in at + 1..=lines.size { quotes(lines, first, end, warning) }
+    any end in at + 1..=lines.size { quotes_lines(lines, first, end, warning) }
   }
 }
 
-spec fn quotes(lines: [Str], first: Int, end: Int, warning: Warning) -> Bool {
+spec fn quotes_lines(lines: [Str], first: Int, end: Int, warning: Warning) -> Bool {
   0 <= first < warning.line <= end <= lines.size
     and warning.problem is :unreadable_timing(text)
       | :ends_before_start(text)

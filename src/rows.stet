@@ -17,11 +17,11 @@ pub data Row {
   has_words_after: Bool = false,    // A later row of the cue has words.
 }
 
-pub fn read_rows(lines: [RawLine], labels: SpeakerLabels) -> List<Row> {
+pub fn read_rows(lines: [RawLine], speaker_labels: SpeakerLabels) -> List<Row> {
   var rows = split_rows(lines)
   if rows.any(row => row.tokens.any(token => token is :reading_start(_))) {
     mark_closed_readings(edit rows)
-    join_broken_labels(edit rows, labels)
+    join_broken_speaker_labels(edit rows, speaker_labels)
   }
 
   mark_surroundings(edit rows)
@@ -81,12 +81,15 @@ fn mark_closed_readings(edit rows: [Row]) {
 
 // A reading may go over the end of a row. Where it's in a speaker's label, this makes one row of
 // that label, on the line of its colon.
-fn join_broken_labels(edit rows: List<Row>, labels: SpeakerLabels) {
+fn join_broken_speaker_labels(edit rows: List<Row>, speaker_labels: SpeakerLabels) {
   var kept: Size = 0        // The rows in front of this are the result so far.
   var label_left: Size = 0  // How much of a label's spoken text is in the rows to come.
   for at in 0..rows.size {
     goes_on_above = label_left > 0
-    if not rows[at].begins_in_reading { label_left = broken_label_size(rows[at..], labels) }
+    if not rows[at].begins_in_reading {
+      label_left = broken_speaker_label_size(rows[at..], speaker_labels)
+    }
+
     if label_left > 0 {
       label_left = max(label_left - rows[at].spoken_text().size, 0)
     }
@@ -107,7 +110,7 @@ fn join_broken_labels(edit rows: List<Row>, labels: SpeakerLabels) {
 
 // The size of any speaker's label in the first row and those that readings link to it, if they're
 // read as one. It's 0 if no row is linked.
-fn broken_label_size(rows: [Row], labels: SpeakerLabels) -> Size {
+fn broken_speaker_label_size(rows: [Row], speaker_labels: SpeakerLabels) -> Size {
   require not rows.is_empty()
 
   last = rows[1..].find_where(row => not row.begins_in_reading) else (rows.size - 1)
@@ -115,7 +118,7 @@ fn broken_label_size(rows: [Row], labels: SpeakerLabels) -> Size {
 
   var spoken = ""
   for row in rows[..=last] { spoken.add(row.spoken_text()) }
-  read_speaker_label(spoken, labels)?.size else 0
+  read_speaker_label(spoken, speaker_labels)?.size else 0
 }
 
 // Tells each row what the others around it have.

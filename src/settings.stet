@@ -2,9 +2,10 @@
 
 import ./lines { spaces }
 
-// `run_on` is what's left after the settings, which is speech that lost its line break. If they
-// aren't all usual, some of that speech may have been taken for a setting or for the end of one.
-pub data Settings { values: Map<Text, Text>, are_usual: Bool, run_on: Str }
+// `trailing_speech` is what's left after the settings, which is speech that lost its line break. If
+// they aren't all usual, some of that speech may have been taken for a setting or for the end of
+// one.
+pub data Settings { values: Map<Text, Text>, are_usual: Bool, trailing_speech: Str }
 
 const number_characters = ascii_set("0123456789-.")
 
@@ -25,7 +26,7 @@ pub fn read_settings(rest: Str) -> Settings {
     left = (others else "").trim_start()
   }
 
-  Settings { values, are_usual, run_on: left }
+  Settings { values, are_usual, trailing_speech: left }
 }
 
 // The settings of WebVTT, and the corners of SubRip's box.

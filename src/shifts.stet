@@ -3,7 +3,7 @@
 part proofs/shifts
 
 import ./cues {
-  Cue, Span, Turn, Word, are_parted, can_split, spoken_bytes, stretch_start, words_of,
+  Cue, Span, Turn, Word, are_parted, can_split, spoken_bytes, stretch_start, span_words,
 }
 import ./times { Millis }
 import ./warnings { Warning }
@@ -30,11 +30,11 @@ pub spec fn remaining(cues: [Cue], amount: Int) -> [Cue] {
 pub spec fn loses_words(cue: Cue, amount: Int) -> Bool {
   cue.start + amount < 0
     and cue.end + amount <= 0
-    and any turn in cue.turns { not words_of(turn.spans, turn.spans.size).is_empty() }
+    and any turn in cue.turns { not span_words(turn.spans, turn.spans.size).is_empty() }
 }
 
 // Whether a warning says that a shift left out the cue.
-pub spec fn quotes(warning: Warning, cue: Cue) -> Bool {
+pub spec fn quotes_cue(warning: Warning, cue: Cue) -> Bool {
   warning.line == cue.line and warning.problem is :left_out_by_shift(raw) and raw == cue.raw
 }
 
@@ -103,12 +103,12 @@ pub fn shift_cues(cues: [Cue], amount: Int) -> List<Cue> fails TimeTooLarge {
 pub fn left_out_warnings(cues: [Cue], amount: Int) -> List<Warning> {
   claim every cue in cues {
     if loses_words(cue, amount) {
-      any warning in result { quotes(warning, cue) }
+      any warning in result { quotes_cue(warning, cue) }
     }
   }
 
   claim every warning in result {
-    any cue in cues { loses_words(cue, amount) and quotes(warning, cue) }
+    any cue in cues { loses_words(cue, amount) and quotes_cue(warning, cue) }
   }
 
   var found = List<Warning>()

@@ -32,10 +32,10 @@ const change_marks: List<Text> = [">>>", ">>", "-", "–", "—"]
 // has more words after this line.
 pub fn read_speaker_change(
   line: Str,
-  labels: SpeakerLabels,
+  speaker_labels: SpeakerLabels,
   has_words_after: Bool,
 ) -> SpeakerChange? {
-  if read_speaker_label(line, labels) is some(label) {
+  if read_speaker_label(line, speaker_labels) is some(label) {
     // A name with nothing after it in the cue is a lead-in, such as "Example:", and stays as text.
     is_lead_in = not has_words_after and unicode.trim(line[label.size..]).is_empty()
     if not is_lead_in { return :labeled(label) }
@@ -76,10 +76,10 @@ fn is_direction_mark(char: Char) -> Bool {
   char is '\u{61c}' | '\u{200e}' | '\u{200f}' | '\u{202a}'..='\u{202e}' | '\u{2066}'..='\u{2069}'
 }
 
-pub fn read_speaker_label(line: Str, labels: SpeakerLabels) -> SpeakerLabel? {
+pub fn read_speaker_label(line: Str, speaker_labels: SpeakerLabels) -> SpeakerLabel? {
   claim if result is some(label) { line.is_boundary(label.size) }
 
-  if labels == :tags_only or not line.has(':') { return none }
+  if speaker_labels == :tags_only or not line.has(':') { return none }
 
   rest = cut_change_mark(line)?.1 else line
   seen = unicode.split_prefix_where(rest, may_precede_name).1
@@ -89,7 +89,7 @@ pub fn read_speaker_label(line: Str, labels: SpeakerLabels) -> SpeakerLabel? {
   // With no space after it, the colon is part of something like a time or a web address.
   if line.get(colon + 1) is some(next) and not spaces.has(next) { return none }
 
-  name = try read_name(unicode.trim(seen.first_bytes(colon - start)), labels)
+  name = try read_name(unicode.trim(seen.first_bytes(colon - start)), speaker_labels)
   SpeakerLabel { name, size: colon + 1 }
 }
 
@@ -122,7 +122,7 @@ fn skip_remarks(text: Str) -> Size? {
 }
 
 // Reads what stands in front of a label's colon.
-fn read_name(text: Str, labels: SpeakerLabels) -> Str? {
+fn read_name(text: Str, speaker_labels: SpeakerLabels) -> Str? {
   // What stands in front of a break such as &#10; is the line above, and would be lost as part of
   // the name.
   if text.chars.any(is_line_break) { return none }
@@ -135,7 +135,7 @@ fn read_name(text: Str, labels: SpeakerLabels) -> Str? {
 
   // Remarks are kept with the name, but needn't look like one.
   name = text.cut('(').0
-  if labels == :capitals and name.chars.any(char => unicode.is_lower(char)) { return none }
+  if speaker_labels == :capitals and name.chars.any(char => unicode.is_lower(char)) { return none }
   if is_name(name) { text } else { none }
 }
 

@@ -15,16 +15,16 @@ pub fn read_turns(
   lines: [RawLine],
   start: Millis,
   end: Millis,
-  labels: SpeakerLabels,
+  speaker_labels: SpeakerLabels,
   edit log: ReadingLog,
 ) -> List<Turn> {
   require start <= end
 
   claim (old log.warnings).is_prefix_of(log.warnings)
 
-  var speech = Speech { labels, timed: TimedSpans(start, end) }
+  var speech = Speech { speaker_labels, timed: TimedSpans(start, end) }
   var last_warned: Size? = none
-  for row in take read_rows(lines, labels) {
+  for row in take read_rows(lines, speaker_labels) {
     line_index = row.line_index
     if not speech.add_row(row) and last_warned != line_index {
       log.warn(line_index, :bad_word_time)
@@ -40,7 +40,7 @@ type Voice { speaker: Text?, first_span: Size, is_from_tag: Bool = false }
 
 // What a cue has said so far.
 type Speech {
-  labels: SpeakerLabels,
+  speaker_labels: SpeakerLabels,
   timed: TimedSpans,
   voice: Voice = Voice { speaker: none, first_span: 0 },
   earlier_voices: List<Voice> = [],
@@ -84,7 +84,7 @@ fn Speech.follow_speaker(edit self, edit row: Row) {
     else => row.spoken_text()[..]
   }
 
-  match read_speaker_change(spoken, @labels, row.has_words_after) else return {
+  match read_speaker_change(spoken, @speaker_labels, row.has_words_after) else return {
     :labeled(label) => {
       @begin_turn(label.name, is_from_tag: false)
       row.drop_spoken(label.size)

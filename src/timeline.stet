@@ -7,10 +7,11 @@
 import ./cues { Cue }
 import ./warnings { Warning }
 
-// The `skips[at]` cues directly before the one at `at` end no later than it does.
-pub spec fn is_index(cues: [Cue], skips: [Size]) -> Bool {
-  skips.size == cues.size and every at in 0..skips.size {
-    skips[at] <= at and every passed in at - skips[at]..at { cues[passed].end <= cues[at].end }
+// The `outlasted[at]` cues directly before the one at `at` end no later than it does.
+pub spec fn is_index(cues: [Cue], outlasted: [Size]) -> Bool {
+  outlasted.size == cues.size and every at in 0..outlasted.size {
+    outlasted[at] <= at
+      and every passed in at - outlasted[at]..at { cues[passed].end <= cues[at].end }
   }
 }
 
@@ -23,18 +24,18 @@ pub spec fn is_in_order(cues: [Cue]) -> Bool {
 pub fn build_index(cues: [Cue]) -> List<Size> {
   claim is_index(cues, result)
 
-  var skips = List<Size>()
+  var outlasted = List<Size>()
   for at, cue in cues {
-    outlasting = last_ending_after(cues[..at], skips, at, cue.end)
-    skips.push(if outlasting is some(found) { at - found - 1 } else { at })
+    outlasting = last_ending_after(cues[..at], outlasted, at, cue.end)
+    outlasted.push(if outlasting is some(found) { at - found - 1 } else { at })
   }
 
-  skips
+  outlasted
 }
 
 // Returns the last of the first `count` cues that ends after `time`.
-fn last_ending_after(cues: [Cue], skips: [Size], count: Size, time: Int) -> Size? {
-  proved require is_index(cues, skips) and count <= cues.size
+fn last_ending_after(cues: [Cue], outlasted: [Size], count: Size, time: Int) -> Size? {
+  proved require is_index(cues, outlasted) and count <= cues.size
 
   claim if result is some(found) { found < count }
   claim if result is some(found) {
@@ -50,15 +51,15 @@ fn last_ending_after(cues: [Cue], skips: [Size], count: Size, time: Int) -> Size
     decreases left
 
     if cues[left - 1].end > time { return left - 1 }
-    left -= 1 + skips[left - 1]
+    left -= 1 + outlasted[left - 1]
   }
 
   none
 }
 
 // Returns the indexes of the cues that have started and haven't ended, in order.
-pub fn find_showing(cues: [Cue], skips: [Size], time: Int) -> List<Size> {
-  proved require is_index(cues, skips) and is_in_order(cues)
+pub fn find_showing(cues: [Cue], outlasted: [Size], time: Int) -> List<Size> {
+  proved require is_index(cues, outlasted) and is_in_order(cues)
 
   claim every at in result { at < cues.size and cues[at].start <= time < cues[at].end }
   claim every at in 0..cues.size {
@@ -71,7 +72,7 @@ pub fn find_showing(cues: [Cue], skips: [Size], time: Int) -> List<Size> {
 
   started = cues.partition_point(cue => cue.start <= time)
   var found = List<Size>(), left: Size = started
-  while last_ending_after(cues, skips, left, time) is some(showing) {
+  while last_ending_after(cues, outlasted, left, time) is some(showing) {
     invariant left <= started
     invariant every at in found { left <= at < started and time < cues[at].end }
     invariant every at in left..started {
@@ -97,8 +98,8 @@ pub spec fn overlap(a: Cue, b: Cue) -> Bool { max(a.start, b.start) < min(a.end,
 
 // Returns the nearest cue before the one at `at` that overlaps it. Naming just one keeps the number
 // of warnings down to the number of cues, even if they all overlap.
-fn find_overlap(cues: [Cue], skips: [Size], at: Size) -> Size? {
-  proved require is_index(cues, skips) and is_in_order(cues) and at < cues.size
+fn find_overlap(cues: [Cue], outlasted: [Size], at: Size) -> Size? {
+  proved require is_index(cues, outlasted) and is_in_order(cues) and at < cues.size
 
   claim if result is some(earlier) {
     earlier < at and overlap(cues[earlier], cues[at])
@@ -107,11 +108,11 @@ fn find_overlap(cues: [Cue], skips: [Size], at: Size) -> Size? {
   }
 
   if cues[at].start == cues[at].end { return none }
-  last_ending_after(cues, skips, at, cues[at].start)
+  last_ending_after(cues, outlasted, at, cues[at].start)
 }
 
-pub fn overlap_warnings(cues: [Cue], skips: [Size]) -> List<Warning> {
-  proved require is_index(cues, skips) and is_in_order(cues)
+pub fn overlap_warnings(cues: [Cue], outlasted: [Size]) -> List<Warning> {
+  proved require is_index(cues, outlasted) and is_in_order(cues)
 
   // Each overlap is reported on the later cue, and each warning names two cues that do overlap.
   claim every at in 0..cues.size {
@@ -126,7 +127,7 @@ pub fn overlap_warnings(cues: [Cue], skips: [Size]) -> List<Warning> {
 
   var found = List<Warning>()
   for at, cue in cues {
-    if find_overlap(cues, skips, at) is some(earlier) {
+    if find_overlap(cues, outlasted, at) is some(earlier) {
       found.push(Warning { line: cue.line, problem: :overlap(other_line: cues[earlier].line) })
     }
   }

@@ -18,10 +18,10 @@ pub spec fn stretch_start(spans: [Span], at: Int) -> Int {
 }
 
 // The words of the stretches that end among the first `count` spans.
-pub spec fn words_of(spans: [Span], count: Int) -> [Word] {
+pub spec fn span_words(spans: [Span], count: Int) -> [Word] {
   if count <= 0 or count > spans.size { return [] }
 
-  before = words_of(spans, count - 1)
+  before = span_words(spans, count - 1)
   last = spans[count - 1]
   if count < spans.size and not are_parted(last, spans[count]) { return before }
 

@@ -179,7 +179,7 @@ table Break | written: Str {
 
 test "each word has the same speaker after a <br> as after a line break" (
   rows: List<(List<Piece>, Break)>,
-  labels: SpeakerLabels,
+  speaker_labels: SpeakerLabels,
 ) {
   var tagged = "", plain = ""
   for (pieces, ending) in rows {
@@ -189,7 +189,7 @@ test "each word has the same speaker after a <br> as after a line break" (
   }
 
   said = [tagged, plain].map(text => {
-    parse(file_with(text), labels).cues[0].turns.map(turn => (turn.speaker, turn.words()))
+    parse(file_with(text), speaker_labels).cues[0].turns.map(turn => (turn.speaker, turn.words()))
   })
 
   expect (tagged, said[0]) == (tagged, said[1])

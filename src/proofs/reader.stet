@@ -7,23 +7,23 @@ pub proof fn raw_text_keeps_numbers(source: Source, cue: Cue) {
 
   claim keeps_its_numbers(source.lines, cue)
 
-  spoken_lines_are_in_raw_text(source, cue)
+  raw_lines_are_in_raw_text(source, cue)
 }
 
-proof fn spoken_lines_are_in_raw_text(source: Source, cue: Cue) {
+proof fn raw_lines_are_in_raw_text(source: Source, cue: Cue) {
   require source.is_raw_text_of(cue)
 
   claim every at in cue.line..source.next_timing(cue.line) {
-    if source.is_spoken(at) { cue.raw.bytes.contains(source.lines[at]) }
+    if source.is_raw_line(at) { cue.raw.bytes.contains(source.lines[at]) }
   }
 
   if read_timing(source.lines[cue.line - 1]) is some(timing) {
-    spec run_on = read_settings(timing.rest).run_on
+    spec trailing_speech = read_settings(timing.rest).trailing_speech
     spec end = source.next_timing(cue.line)
     prove every at in cue.line..end {
-      if source.is_spoken(at) { cue.raw.bytes.contains(source.lines[at]) }
+      if source.is_raw_line(at) { cue.raw.bytes.contains(source.lines[at]) }
     } by {
-      join_contains_part(source.speech(run_on, cue.line, end), source.lines[at])
+      join_contains_part(source.raw_lines_between(trailing_speech, cue.line, end), source.lines[at])
     }
   }
 }

@@ -19,8 +19,8 @@ proof fn turns_words_move(before: Cue, after: Cue, amount: Int, count: Int) {
   require every turn in after.turns { can_split(turn.spans, turn.spans.size) }
 
   claim are_words_moved(
-    before.turns[..count].flat_map(turn => words_of(turn.spans, turn.spans.size)),
-    after.turns[..count].flat_map(turn => words_of(turn.spans, turn.spans.size)),
+    before.turns[..count].flat_map(turn => span_words(turn.spans, turn.spans.size)),
+    after.turns[..count].flat_map(turn => span_words(turn.spans, turn.spans.size)),
     amount,
   )
 
@@ -35,7 +35,7 @@ proof fn spans_words_move(before: [Span], after: [Span], amount: Int, count: Int
   require are_moved(before, after, amount) and 0 <= count <= before.size
   require can_split(before, count) and can_split(after, count)
 
-  claim are_words_moved(words_of(before, count), words_of(after, count), amount)
+  claim are_words_moved(span_words(before, count), span_words(after, count), amount)
 
   if count > 0 {
     spans_words_move(before, after, amount, count - 1)
