@@ -325,18 +325,7 @@ pub fn Track.shifted(self, amount: Int) -> Track fails TimeTooLarge {
   }
 
   outlasted = timeline.build_index(cue_list)
-
-  // The cues that are left overlap just as they did, so only leaving one out can change a warning.
-  var found = @warnings
-  if cue_list.size < @cues.size {
-    // The sort is stable, so the warnings of this shift and earlier ones come last on their lines.
-    found.retain(warning => warning.problem is not :overlap(_) | :left_out_by_shift(_))
-    found.append(timeline.overlap_warnings(cue_list, outlasted))
-    found.append(@warnings.filter(warning => warning.problem is :left_out_by_shift(_)))
-    found.append(shifts.left_out_warnings(@cues, amount))
-    found.sort_by_int(warning => warning.line)
-  }
-
+  found = shifts.shift_warnings(@warnings, @cues, amount, cue_list, outlasted)
   Track { format: @format, header: @header, cues: cue_list, warnings: found, outlasted }
 }
 

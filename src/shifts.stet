@@ -1,10 +1,11 @@
-// Moves cues to later or earlier times.
+// Moves cues to later or earlier times, and brings their warnings up to date.
 
 part proofs/shifts
 
 import ./cues {
   Cue, Span, Turn, Word, are_parted, can_split, spoken_bytes, stretch_start, span_words,
 }
+import ./timeline { is_in_order, is_index, overlap_warnings }
 import ./times { Millis }
 import ./warnings { Warning }
 
@@ -99,8 +100,32 @@ pub fn shift_cues(cues: [Cue], amount: Int) -> List<Cue> fails TimeTooLarge {
   kept
 }
 
+// Returns the warnings after a shift of `cues` that keeps only `kept`, whose index is `outlasted`.
+pub fn shift_warnings(
+  warnings: [Warning],
+  cues: [Cue],
+  amount: Int,
+  kept: [Cue],
+  outlasted: [Size],
+) -> List<Warning> {
+  proved require is_index(kept, outlasted) and is_in_order(kept)
+
+  // The cues that are kept overlap just as they did, so only leaving one out can change a warning.
+  if kept.size == cues.size { return warnings }
+
+  var found = warnings.filter(warning => warning.problem is not :overlap(_))
+  found.append(overlap_warnings(kept, outlasted))
+  found.append(left_out_warnings(cues, amount))
+
+  // Both sorts are stable, so the warnings of this shift and earlier ones come last on their lines.
+  // On a long list, two sorts by an Int are quicker than one by a pair.
+  found.sort_by_int(warning => Int(warning.problem is :left_out_by_shift(_)))
+  found.sort_by_int(warning => warning.line)
+  found
+}
+
 // Quotes each cue with words that a shift leaves out.
-pub fn left_out_warnings(cues: [Cue], amount: Int) -> List<Warning> {
+fn left_out_warnings(cues: [Cue], amount: Int) -> List<Warning> {
   claim every cue in cues {
     if loses_words(cue, amount) {
       any warning in result { quotes_cue(warning, cue) }
