@@ -89,15 +89,17 @@ fn advance(phrase: [Term], fallbacks: [Size], matched: Size, text: [Term], at: S
       == (ends_at(phrase, size - 1, text, at) and text[at].key == phrase[size - 1].key)
   }
 
+  // Each fallback is shorter than the last, so the size is down to 0 by the last pass. Counting the
+  // passes shows that the loop ends even to `stet add`, which doesn't use the claims.
   var size = matched
-  while size == phrase.size or phrase[size].key != text[at].key {
+  for passes in 0..matched + 1 {
     // This much of the phrase is still matched.
-    invariant size <= matched and ends_at(phrase, size, text, at)
+    invariant size <= matched - passes and ends_at(phrase, size, text, at)
 
     // The fallbacks pass over no longer match that `text[at]` would continue.
     invariant every longer in size + 2..=matched + 1 { not ends_at(phrase, longer, text, at + 1) }
-    decreases size
 
+    if size < phrase.size and phrase[size].key == text[at].key { break }
     if size == 0 { return 0 }
     prove every shorter in 0..size {
       ends_at(phrase, shorter, text, at) == ends_at(phrase, shorter, phrase, size)
