@@ -25,7 +25,7 @@ fn decode_utf16(bytes: [u8], read_unit: fn([u8]) -> u16?) -> Text {
 
   // On a line of its own, U+FFFD would part a label from its timing line, and both would become
   // speech of the cue above.
-  kept = if is_below_label(before) { before.trim_end_chars(line_breaks) } else { before[..] }
+  kept = if is_below_cue_label(before) { before.trim_end_chars(line_breaks) } else { before[..] }
   "{kept}{replacement_character}{after}"
 }
 
@@ -63,7 +63,7 @@ fn is_line_break(unit: u16?) -> Bool { unit is 0x0a | 0x0d }
 fn is_ascii(unit: u16?) -> Bool { unit is 0..=0x7f }
 
 // Whether what follows the text would begin the line below a cue's label.
-fn is_below_label(text: Str) -> Bool {
+fn is_below_cue_label(text: Str) -> Bool {
   split_lines(text + replacement_character) is [.., above, label, last]
     and above.is_blank()
     and not (label.is_blank() or opens_aside(label))

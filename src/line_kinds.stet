@@ -7,7 +7,7 @@ import ./timings { may_be_timing, read_timing }
 
 pub type Kind =
   | blank
-  | padding  // Spaces directly below a timing line, which automatic captions write as padding.
+  | padding  // Spaces directly below a timing line, as automatic captions write.
   | number   // Only digits.
   | timing   // A timing line, whether or not it can be read.
   | text

@@ -31,7 +31,7 @@ pub spec fn has_its_cue_label(lines: [Str], cue: Cue) -> Bool {
   }
 }
 
-// Whether a cue's raw text is any speech on its timing line, and then each spoken line down to the
+// Whether a cue's raw text is any speech on its timing line, and then each raw line down to the
 // next timing line, once and in order.
 pub spec fn Source.is_raw_text_of(self, cue: Cue) -> Bool {
   if not (1 <= cue.line <= @lines.size) { return false }
@@ -41,7 +41,7 @@ pub spec fn Source.is_raw_text_of(self, cue: Cue) -> Bool {
   cue.raw == @raw_lines_between(trailing_speech, cue.line, @next_timing(cue.line)).join("\n")
 }
 
-// The spoken lines from `first` up to `end`, after `trailing_speech` if that isn't empty.
+// The raw lines from `first` up to `end`, after `trailing_speech` if that isn't empty.
 spec fn Source.raw_lines_between(self, trailing_speech: [u8], first: Int, end: Int) -> [[u8]] {
   decreases max(end, 0)
 
